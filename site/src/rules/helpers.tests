@@ -1,0 +1,14 @@
+import ./network { Station }
+import ./timetable { LegId, timetable }
+
+// The leg on which the named train leaves a station.
+pub fn leaving(train: Str, station: Station) -> LegId {
+  timetable.find_where(leg => leg.train.name() == train and leg.from() == station)
+    else panic("no such departure")
+}
+
+// The leg on which the named train reaches a station.
+pub fn reaching(train: Str, station: Station) -> LegId {
+  timetable.find_where(leg => leg.train.name() == train and leg.to() == station)
+    else panic("no such arrival")
+}
