@@ -1,4 +1,5 @@
 import ./network { Station }
+import ./running { Connection, Delay }
 import ./timetable { LegId, timetable }
 
 // The leg on which the named train leaves a station.
@@ -11,4 +12,13 @@ pub fn leaving(train: Str, station: Station) -> LegId {
 pub fn reaching(train: Str, station: Station) -> LegId {
   timetable.find_where(leg => leg.train.name() == train and leg.to() == station)
     else panic("no such arrival")
+}
+
+pub fn connection(feeder: Str, station: Station, onward: Str) -> Connection {
+  Connection { feeder: reaching(feeder, station), onward: leaving(onward, station) }
+}
+
+// An express that reaches the junction late.
+pub fn late(express: Str, minutes: Size) -> Delay {
+  Delay { leg: reaching(express, :jasenec), minutes }
 }

@@ -10,8 +10,9 @@ pub fn clock_text(time: Minute) -> Text {
   "{time.floor_div(60).floor_mod(24).zero_pad(2)}:{time.floor_mod(60).zero_pad(2)}"
 }
 
-// One trip from end to end of a line. `hour` is the hour in which it sets out.
-pub data Train { line: Line, direction: Direction, hour: Int }
+// One trip from end to end of a line. `hour` is the hour in which it sets out, and `unit` says
+// which of the line's sets of coaches works it.
+pub data Train { line: Line, direction: Direction, hour: Int, unit: Int }
 
 // As on Czech railways, one direction has the odd numbers and the other has the even ones.
 pub fn Train.name(self) -> Text {
@@ -30,16 +31,7 @@ pub fn Train.terminus(self) -> Station {
   @line.stations(@direction).last() else panic("a line has stations")
 }
 
-// Which set of coaches works the trip. The river and spa lines have two sets that take turns, the
-// mountain line has one, and each express has its own.
-pub fn Train.unit(self) -> (Line, Int) {
-  turn = if @direction == :down { 0 } else { 1 }
-  match @line {
-    :main => (@line, @hour * 2 + turn)
-    :river | :spa => (@line, (@hour + turn) % 2)
-    :mountain => (@line, 0)
-  }
-}
+pub fn Train.shares_unit(self, other: Train) -> Bool { @line == other.line and @unit == other.unit }
 
 // A train's published run through one section.
 pub data Leg { train: Train, section: Section, departs: Minute }
@@ -78,13 +70,30 @@ pub const timetable: List<Leg> = services.flat_map(legs_of).sorted_by(leg => leg
 fn legs_of(service: Service) -> List<Leg> {
   var legs = List<Leg>()
   for hour in service.first..=service.last {
-    train = Train { line: service.line, direction: service.direction, hour }
+    train = Train {
+      line: service.line,
+      direction: service.direction,
+      hour,
+      unit: service.unit(hour),
+    }
+
     for i, section in service.line.sections(service.direction) {
       legs.push(Leg { train, section, departs: at(hour, service.minutes[i]) })
     }
   }
 
   legs
+}
+
+// The river and spa lines have two sets of coaches that take turns, the mountain line has one, and
+// each express has its own.
+fn Service.unit(self, hour: Int) -> Int {
+  turn = if @direction == :down { 0 } else { 1 }
+  match @line {
+    :main => hour * 2 + turn
+    :river | :spa => (hour + turn) % 2
+    :mountain => 0
+  }
 }
 
 pub fn Train.legs(self) -> List<LegId> {
@@ -99,7 +108,7 @@ pub fn Train.legs(self) -> List<LegId> {
 // The trip that the same coaches work after this one.
 pub fn Train.next_trip(self) -> Train? {
   last = try @legs().last()
-  timetable[last + 1..].first_where(leg => leg.train.unit() == @unit())?.train
+  timetable[last + 1..].first_where(leg => leg.train.shares_unit(self))?.train
 }
 
 // Whether no later train leaves the same station in the same direction today.

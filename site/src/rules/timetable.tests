@@ -11,8 +11,7 @@ test "a river train calls at every station" {
 
 test "coaches always set out from the station where they last arrived" {
   for id, leg in timetable {
-    before =
-      timetable[..id].last_where(other => other.train.unit() == leg.train.unit()) else continue
+    before = timetable[..id].last_where(other => other.train.shares_unit(leg.train)) else continue
     expect before.to() == leg.from() and before.arrives() < leg.departs
   }
 }
