@@ -1,0 +1,97 @@
+// What a plan does to the people who travel on it.
+import ./running { Connection, Plan }
+import ./timetable { LegId }
+
+// People who get off at the end of the same leg, and who all make the same change or none.
+pub data Party { size: Size, last_leg: LegId, change: Connection? = none }
+
+// `leg` is the one on which they really arrive. A stranded party has no number of minutes, so it
+// can't be added to the delayed by mistake.
+pub type Fate = arrives(leg: LegId, minutes_late: Int) | stranded
+
+// The two costs of a plan. There's no rate of exchange between them.
+pub data Loss { minutes: Int = 0, stranded: Int = 0 }
+
+pub fn Loss.plus(self, other: Loss) -> Loss {
+  Loss { minutes: @minutes + other.minutes, stranded: @stranded + other.stranded }
+}
+
+// Getting people home comes first, and minutes only decide between plans that strand as many.
+pub fn Loss.is_better_than(self, other: Loss) -> Bool {
+  (@stranded, @minutes) < (other.stranded, other.minutes)
+}
+
+// Whether any train at all still leaves the right way once the passengers are ready for it.
+spec fn has_way_on(plan: Plan, change: Connection) -> Bool {
+  if change.onward >= plan.runs.size { return false }
+  any run in plan.runs {
+    run.leg.goes_same_way(plan.runs[change.onward].leg)
+      and run.departs >= plan.ready_after(change.feeder)
+  }
+}
+
+pub fn Party.fate(self, plan: Plan) -> Fate {
+  // A party is stranded exactly when it has to change and the last service has gone.
+  claim (result is :stranded) == (@change is some(change) and not has_way_on(plan, change))
+
+  // Lateness is measured against the published arrival of the train that they meant to take.
+  claim if result is :arrives(leg, minutes_late) {
+    minutes_late == max(0, plan.runs[leg].arrives - plan.runs[@last_leg].leg.arrives())
+  }
+
+  planned = plan.runs[@last_leg].leg
+  var leg = @last_leg
+  if @change is some(change) and not plan.keeps(change) {
+    boarded = next_departure(plan, change) else return :stranded
+    train = plan.runs[boarded].leg.train
+    leg = plan.runs.find_where(run => run.leg.section == planned.section and run.leg.train == train)
+      else panic("every train runs the whole of its line")
+  }
+
+  :arrives(leg, max(0, plan.runs[leg].arrives - planned.arrives()))
+}
+
+// The first train that people can catch after they've missed this connection.
+fn next_departure(plan: Plan, missed: Connection) -> LegId? {
+  claim (result is none) == not has_way_on(plan, missed)
+
+  wanted = plan.runs[missed.onward].leg
+  ready = plan.ready_after(missed.feeder)
+  var first: LegId? = none
+  for id, run in plan.runs {
+    if run.departs < ready or not run.leg.goes_same_way(wanted) { continue }
+    if first is some(found) and plan.runs[found].departs <= run.departs { continue }
+    first = id
+  }
+
+  first
+}
+
+pub fn Party.loss(self, fate: Fate) -> Loss {
+  // Nobody is counted both as stranded and as delayed.
+  claim result.minutes == 0 or result.stranded == 0
+
+  match fate {
+    :arrives(_, minutes_late) => Loss { minutes: @size * minutes_late }
+    :stranded => Loss { stranded: @size }
+  }
+}
+
+spec fn stranded_in(party: Party, plan: Plan) -> Int {
+  if party.change is some(change) and not has_way_on(plan, change) { party.size } else { 0 }
+}
+
+spec fn minutes_lost_by(party: Party, plan: Plan) -> Int {
+  if party.fate(plan) is :arrives(_, minutes_late) { party.size * minutes_late } else { 0 }
+}
+
+pub fn total_loss(parties: [Party], plan: Plan) -> Loss {
+  // Everyone who loses the last service is in one count, and only the others are in the minutes.
+  claim result.stranded == parties.sum(party => stranded_in(party, plan))
+  claim result.minutes == parties.sum(party => minutes_lost_by(party, plan))
+
+  var total = Loss {}
+  for party in parties { total = total.plus(party.loss(party.fate(plan))) }
+
+  total
+}
