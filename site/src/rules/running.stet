@@ -70,6 +70,11 @@ pub fn Plan.keeps(self, connection: Connection) -> Bool {
   @runs[connection.onward].departs >= @ready_after(connection.feeder)
 }
 
+// Whether the onward train will have left before the passengers can reach it.
+pub fn Plan.breaks(self, connection: Connection) -> Bool {
+  connection.onward < @runs.size and not @keeps(connection)
+}
+
 // Trains use each section in their published order, so a meeting stays at its published station.
 // A leg then only ever waits for legs that are listed before it, and one pass settles them all.
 pub fn forecast(legs: [Leg], delays: [Delay], holds: [Connection]) -> Plan {

@@ -1,0 +1,115 @@
+// A shift at the desk: the clock, the queue of threatened connections and the orders given so far.
+import json { Json }
+import ./demand { connections }
+import ./evening { Evening, Report }
+import ./passengers { Loss, total_loss }
+import ./running { Connection, Delay, Plan, forecast }
+import ./timetable { Minute, timetable }
+
+// The clock stops for an order this many minutes before the train is due to leave.
+const notice_minutes = 2
+
+pub type Choice = hold | go
+
+pub data Order { connection: Connection, choice: Choice }
+pub Order is Json
+
+pub data LoggedOrder { order: Order, time: Minute }
+
+pub type Shift {
+  pub readonly evening: Evening,
+  pub readonly log: List<LoggedOrder>,
+  pub readonly reports_heard: Size,
+  // How the evening runs if there are no more delays and no more holds.
+  pub readonly plan: Plan,
+  // The most urgent comes first.
+  pub readonly queue: List<Connection>,
+}
+  // The plan is of the published timetable, and every hold that was ordered is obeyed.
+  claim @plan.runs.size == timetable.size
+  claim every id in 0..timetable.size { @plan.runs[id].leg == timetable[id] }
+  claim every hold in holds_in(@log) { not @plan.breaks(hold) }
+  // The queue has every connection that will be missed and that has no order yet, and no others.
+  claim @queue == connections.filter(connection => is_open(connection, @plan, @log))
+  // The shift doesn't end while there's a delay still to be reported.
+  claim @reports_heard <= @evening.reports.size
+  claim if @queue.is_empty() { @reports_heard == @evening.reports.size }
+
+fn is_open(connection: Connection, plan: Plan, log: [LoggedOrder]) -> Bool {
+  plan.breaks(connection) and not log.any(entry => entry.order.connection == connection)
+}
+
+pub fn Shift.new(take evening: Evening) -> Shift { run_until_order_is_due(evening, [], 0) }
+
+// The shift after these orders. Any that doesn't answer a connection in the queue is left out.
+pub fn replay(take evening: Evening, orders: [Order]) -> Shift {
+  var shift = Shift(evening)
+  for order in orders { _ = shift.give(order) }
+
+  shift
+}
+
+// Returns false, and changes nothing, if the connection isn't waiting for an order.
+pub fn Shift.give(edit self, order: Order) -> Bool {
+  claim result == (old @queue).has(order.connection)
+  claim if not result { identical(self, old self) }
+
+  // A connection never gets a second order.
+  claim not @queue.has(order.connection)
+
+  if not @queue.has(order.connection) { return false }
+  log = @log + [LoggedOrder { order, time: @now() }]
+  self = run_until_order_is_due(@evening, log, @reports_heard)
+  true
+}
+
+// Lets reports come in, one at a time, until a train needs an order before the next report.
+fn run_until_order_is_due(
+  take evening: Evening,
+  take log: List<LoggedOrder>,
+  heard: Size,
+) -> Shift {
+  require heard <= evening.reports.size
+  claim result.log == log
+
+  holds = holds_in(log)
+  var reports_heard = heard
+  loop {
+    plan = forecast(timetable, delays_in(evening.reports[..reports_heard]), holds)
+    queue = connections.filter(connection => is_open(connection, plan, log))
+    if reports_heard == evening.reports.size
+        or (queue.size > 0 and deadline(queue[0]) < evening.reports[reports_heard].time()) {
+      return Shift { evening, log, reports_heard, plan, queue }
+    }
+
+    reports_heard += 1
+  }
+}
+
+fn deadline(connection: Connection) -> Minute {
+  timetable[connection.onward].departs - notice_minutes
+}
+
+fn holds_in(log: [LoggedOrder]) -> List<Connection> {
+  log.filter(entry => entry.order.choice == :hold).map(entry => entry.order.connection)
+}
+
+fn delays_in(reports: [Report]) -> List<Delay> { reports.map(report => report.delay) }
+
+pub fn Shift.is_over(self) -> Bool { @queue.is_empty() }
+
+// The time on the clock, which is when the last train arrives once the shift is over.
+pub fn Shift.now(self) -> Minute {
+  if @queue.first() is some(next) { return deadline(next) }
+  @plan.runs.map(run => run.arrives).max() else panic("the timetable has trains")
+}
+
+pub fn Shift.orders(self) -> List<Order> { @log.map(entry => entry.order) }
+pub fn Shift.holds(self) -> List<Connection> { holds_in(@log) }
+pub fn Shift.reports(self) -> [Report] { @evening.reports[..@reports_heard] }
+pub fn Shift.loss(self) -> Loss { total_loss(@evening.parties, @plan) }
+
+// How the evening would run with these holds in place of the dispatcher's, on what's known so far.
+pub fn Shift.plan_with(self, holds: [Connection]) -> Plan {
+  forecast(timetable, delays_in(@reports()), holds)
+}

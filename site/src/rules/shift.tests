@@ -1,0 +1,60 @@
+import ./evening { EveningNumber }
+import ./helpers { connection }
+import ./timetable { at }
+
+const first_connection = connection("Ex 573", :jasenec, "Os 4807")
+
+test "a shift opens just before the first threatened train is due to leave" {
+  shift = Shift(Evening(1))
+  expect shift.now() == at(18, 3)
+  expect shift.reports().size == 1
+  expect shift.queue == [first_connection, connection("Ex 573", :jasenec, "Os 5307")]
+}
+
+test "a hold brings newly threatened connections into the queue" {
+  shift = replay(Evening(1), [Order { connection: first_connection, choice: :hold }])
+  expect shift.queue == [
+    connection("Ex 573", :jasenec, "Os 5307"),
+    connection("Os 4807", :dubova, "Os 7107"),
+    connection("Os 4806", :jasenec, "Ex 576"),
+  ]
+}
+
+test "go threatens nothing else" {
+  shift = replay(Evening(1), [Order { connection: first_connection, choice: :go }])
+  expect shift.queue == [connection("Ex 573", :jasenec, "Os 5307")]
+}
+
+test "a second order for the same connection is ignored" {
+  go = Order { connection: first_connection, choice: :go }
+  expect replay(Evening(1), [go, Order { ..go, choice: :hold }]).orders() == [go]
+}
+
+test "holding for the later of two expresses keeps the other's connection too" {
+  var shift = Shift(Evening(2))
+  from_praha = connection("Ex 571", :jasenec, "Os 4805")
+  expect shift.queue.has(from_praha)
+  expect shift.give(Order { connection: connection("Ex 572", :jasenec, "Os 4805"), choice: :hold })
+  expect not shift.queue.has(from_praha) and shift.plan.keeps(from_praha)
+}
+
+test "orders in any sequence never turn the clock back, or change a departure that has happened" (
+  number: EveningNumber,
+  picks: List<(u8, Choice)>,
+) {
+  var shift = Shift(Evening(number))
+  while not shift.is_over() {
+    (pick, choice) = picks.get(shift.log.size) else (0, :hold)
+    before = copy shift
+    expect shift.give(Order { connection: shift.queue[Int(pick) % shift.queue.size], choice })
+    expect shift.now() >= before.now()
+    expect shift.reports().all(report => report.time() <= shift.now())
+    expect shift.queue.all(open => timetable[open.onward].departs > shift.now())
+    expect shift.holds().all(hold => shift.plan.keeps(hold))
+    for id, run in before.plan.runs {
+      if run.departs <= before.now() { expect shift.plan.runs[id].departs == run.departs }
+    }
+  }
+
+  expect shift.log.size > 0
+}
