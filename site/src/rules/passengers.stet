@@ -52,7 +52,7 @@ pub fn Party.fate(self, plan: Plan) -> Fate {
 }
 
 // The first train that people can catch after they've missed this connection.
-fn next_departure(plan: Plan, missed: Connection) -> LegId? {
+pub fn next_departure(plan: Plan, missed: Connection) -> LegId? {
   claim (result is none) == not has_way_on(plan, missed)
 
   wanted = plan.runs[missed.onward].leg

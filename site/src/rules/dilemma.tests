@@ -1,0 +1,61 @@
+import ./evening { Evening, EveningNumber, Report }
+import ./helpers { connection, late, reaching }
+import ./shift { Order }
+
+const from_express = connection("Ex 577", :jasenec, "Os 4811")
+const to_last_mountain_train = connection("Os 4811", :dubova, "Os 7111")
+
+// The express is due at 19:56 and comes at 20:16, so a hold makes the 20:05 leave at 20:20.
+fn small_evening() -> Evening {
+  Evening {
+    number: 99,
+    reports: [Report { delay: late("Ex 577", 20), trouble: :deer }],
+    parties: [
+      Party { size: 100, last_leg: reaching("Ex 577", :brno) },
+      Party { size: 10, last_leg: reaching("Os 4811", :lipnicka), change: from_express },
+      Party { size: 3, last_leg: reaching("Os 4811", :mlynce) },
+      Party { size: 5, last_leg: reaching("Os 4810", :jasenec) },
+      Party { size: 7, last_leg: reaching("Os 7111", :hute), change: to_last_mountain_train },
+    ],
+  }
+}
+
+test "each group's loss is worked out for both choices" {
+  dilemma = weigh(Shift(small_evening()), from_express)
+  expect dilemma.wait() == 15
+  expect dilemma.stakes == [
+    Stake { group: :changing, people: 10, hold: Loss { minutes: 150 }, go: Loss { minutes: 600 } },
+    Stake { group: :loses_connection, people: 7, hold: Loss { stranded: 7 }, go: Loss {} },
+    Stake { group: :aboard, people: 3, hold: Loss { minutes: 45 }, go: Loss {} },
+    Stake { group: :other_trains, people: 5, hold: Loss { minutes: 70 }, go: Loss {} },
+  ]
+  expect dilemma.loss(:hold) == Loss { minutes: 265, stranded: 7 }
+  expect dilemma.loss(:go) == Loss { minutes: 600 }
+  expect dilemma.threatened() == [to_last_mountain_train, connection("Os 4810", :jasenec, "Ex 580")]
+}
+
+test "a hold for the later express also saves the earlier one's connection" {
+  dilemma = weigh(Shift(Evening(2)), connection("Ex 572", :jasenec, "Os 4805"))
+  expect dilemma.also_saved() == [connection("Ex 571", :jasenec, "Os 4805")]
+  expect dilemma.stakes.any(stake => stake.group == :gains_connection)
+}
+
+test "the two sides differ by just what the order does to the whole evening" (
+  number: EveningNumber,
+  choices: List<Choice>,
+) {
+  var shift = Shift(Evening(number))
+  for choice in choices {
+    next = copy (shift.queue.first() else break)
+    dilemma = weigh(shift, next)
+    held = total_loss(shift.evening.parties, dilemma.hold)
+    expect held.plus(dilemma.loss(:go)) == shift.loss().plus(dilemma.loss(:hold))
+
+    // What's shown is what happens, unless another delay is reported.
+    reports_heard = shift.reports_heard
+    expect shift.give(Order { connection: next, choice })
+    if shift.reports_heard == reports_heard {
+      expect shift.plan == (if choice == :hold { dilemma.hold } else { dilemma.go })
+    }
+  }
+}
