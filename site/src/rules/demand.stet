@@ -12,10 +12,10 @@ const longest_connection = 30
 data Flow { station: Station, from: (Line, Direction), to: (Line, Direction), people: Int }
 
 const flows: List<Flow> = [
-  Flow { station: :jasenec, from: (:main, :down), to: (:river, :down), people: 24 },
-  Flow { station: :jasenec, from: (:main, :down), to: (:spa, :down), people: 16 },
-  Flow { station: :jasenec, from: (:main, :up), to: (:river, :down), people: 15 },
-  Flow { station: :jasenec, from: (:main, :up), to: (:spa, :down), people: 14 },
+  Flow { station: :jasenec, from: (:main, :down), to: (:river, :down), people: 31 },
+  Flow { station: :jasenec, from: (:main, :down), to: (:spa, :down), people: 20 },
+  Flow { station: :jasenec, from: (:main, :up), to: (:river, :down), people: 20 },
+  Flow { station: :jasenec, from: (:main, :up), to: (:spa, :down), people: 17 },
   Flow { station: :jasenec, from: (:river, :up), to: (:main, :up), people: 10 },
   Flow { station: :jasenec, from: (:spa, :up), to: (:main, :up), people: 9 },
   Flow { station: :dubova, from: (:river, :down), to: (:mountain, :down), people: 7 },

@@ -60,7 +60,7 @@ pub fn Evening.people_on(self, connection: Connection) -> Int {
 fn Story.reports(self) -> List<Report> {
   match self {
     :tuesday => [
-      report(at(17, 56), 17, :signals),
+      report(at(17, 56), 15, :signals),
       report(at(19, 59), 10, :freight),
       report(at(20, 56), 19, :deer),
     ]
