@@ -31,17 +31,30 @@ pub fn weigh(shift: Shift, connection: Connection) -> Dilemma {
   var stakes = List<Stake>()
   for group in Group.all {
     members = affected.filter(party => group_of(party, connection, hold, go) == group)
-    if members.is_empty() { continue }
-    people = members.sum(party => party.size)
-    stakes.push(Stake {
-      group,
-      people,
-      hold: total_loss(members, hold),
-      go: total_loss(members, go),
-    })
+    if not members.is_empty() { stakes.push(stake_of(group, members, hold, go)) }
   }
 
   Dilemma { connection, hold, go, stakes }
+}
+
+// People off a late train are shown with their whole delay. Bystanders are only shown with what
+// this order adds, since they may be late already because of an earlier one.
+fn stake_of(group: Group, members: [Party], hold: Plan, go: Plan) -> Stake {
+  lost_either_way = if group is :changing | :gains_connection {
+    0
+  } else {
+    members.sum(
+      party => min(party.loss(party.fate(hold)).minutes, party.loss(party.fate(go)).minutes)
+    )
+  }
+
+  discount = Loss { minutes: -lost_either_way }
+  Stake {
+    group,
+    people: members.sum(party => party.size),
+    hold: total_loss(members, hold).plus(discount),
+    go: total_loss(members, go).plus(discount),
+  }
 }
 
 fn group_of(party: Party, connection: Connection, hold: Plan, go: Plan) -> Group {
@@ -76,4 +89,8 @@ pub fn Dilemma.threatened(self) -> List<Connection> {
 // The other connections that the hold would save.
 pub fn Dilemma.also_saved(self) -> List<Connection> {
   connections.filter(other => other != @connection and @go.breaks(other) and @hold.keeps(other))
+}
+
+pub fn Dilemma.plan(self, choice: Choice) -> read Plan {
+  if choice == :hold { @hold } else { @go }
 }

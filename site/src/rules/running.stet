@@ -178,3 +178,12 @@ fn earliest_departure(earlier: [Run], leg: Leg, holds: [Connection]) -> Departur
 fn pause_between(before: Leg, after: Leg) -> Int {
   if before.train == after.train { stop_minutes } else { turnaround_minutes }
 }
+
+// The hold that made this leg late, found by following each wait back to the one before it.
+pub fn Plan.hold_behind(self, leg: LegId) -> LegId? {
+  match @runs[leg].cause {
+    :timetable => none
+    :held(_) => leg
+    :late_running(earlier) | :single_track(earlier) => @hold_behind(earlier)
+  }
+}

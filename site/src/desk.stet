@@ -1,0 +1,27 @@
+// The page's state: the shift that's being worked, and the connection that's open on the desk.
+import ./rules/dilemma { weigh }
+import ./rules/evening { Evening }
+import ./rules/running { Connection }
+import ./rules/shift { Order, replay }
+
+var orders: List<Order> = []
+var picked: Connection? = none
+
+live evening = Evening(1)
+pub live shift = replay(@evening, @orders)
+
+// The most urgent connection is open, unless the dispatcher has picked another from the queue.
+pub live open_connection = if @picked is some(connection) and @shift.queue.has(connection) {
+  @picked
+} else {
+  @shift.queue.first()
+}
+
+pub live dilemma = @open_connection.map(connection => weigh(@shift, connection))
+
+pub fn pick(connection: Connection) { @picked = connection }
+
+pub fn give(order: Order) {
+  @orders = @shift.orders() + [order]
+  @picked = none
+}

@@ -1,0 +1,82 @@
+// The question that's open on the desk, and its two answers.
+import ../desk
+import ../rules/dilemma { Dilemma }
+import ../rules/running { change_minutes }
+import ../rules/timetable { LegId, clock_text, is_last_of_day, timetable }
+import ./choice_card { ChoiceCard }
+import ./trace_table { TraceTable }
+import ./words { minutes, passengers, station_of, train_name }
+import ../rules/shift { Shift }
+
+pub view Decision(dilemma: Dilemma) {
+  live onward = timetable[dilemma.connection.onward]
+
+  <section class="decision" aria-labelledby="question">
+    <header aria-live="polite">
+      <h2 id="question">
+        if is_last_of_day(dilemma.connection.onward) {
+          "Does the last train to {@onward.train.terminus().title} wait?"
+        } else {
+          "Does the {clock_text(@onward.departs)} to {@onward.train.terminus().title} wait?"
+        }
+      </h2>
+      <Situation dilemma={dilemma}/>
+    </header>
+    <div class="choices">
+      <ChoiceCard dilemma={dilemma} choice={:hold}/>
+      <ChoiceCard dilemma={dilemma} choice={:go}/>
+    </div>
+    <p class="balance">{balance(dilemma)}</p>
+    <div class="consequences"><TraceTable dilemma={dilemma}/></div>
+  </section>
+}
+
+view Situation(dilemma: Dilemma) {
+  live feeder = dilemma.go.runs[dilemma.connection.feeder]
+  live people = desk.shift.evening.people_on(dilemma.connection)
+
+  <p class="situation">
+    <b>{@feeder.leg.train.name()}</b>
+    " from {@feeder.leg.train.origin().title} is "
+    <b>"{minutes(@feeder.late_arriving())} late"</b>
+    " {why_late(desk.shift, dilemma.connection.feeder)}, and reaches"
+    " {station_of(dilemma.connection).title} at {clock_text(@feeder.arrives)}. It has "
+    <b>{passengers(@people)}</b>
+    " for {train_name(dilemma.connection.onward)}, who need {minutes(change_minutes)} to change."
+  </p>
+}
+
+fn why_late(shift: Shift, feeder: LegId) -> Text {
+  if shift.plan.hold_behind(feeder) is some(held) {
+    return "because you held {train_name(held)} at {timetable[held].from().title}"
+  }
+
+  report = shift.reports().first_where(report => report.delay.leg == feeder)
+    else panic("a train is only late after a hold or a report")
+  "because of {report.trouble.text}"
+}
+
+// Sums up the difference that holding makes, without turning stranded people into minutes.
+fn balance(dilemma: Dilemma) -> Text {
+  (hold, go) = (dilemma.loss(:hold), dilemma.loss(:go))
+  extra_minutes = hold.minutes - go.minutes
+  extra_stranded = hold.stranded - go.stranded
+  amount = extra_minutes.abs().with_noun("passenger minute", "passenger minutes")
+  time = if extra_minutes > 0 {
+    "costs {amount} more"
+  } else if extra_minutes < 0 {
+    "saves {amount}"
+  } else {
+    "costs the same in minutes"
+  }
+
+  if extra_stranded == 0 { return "On balance, holding {time}." }
+  link = if extra_minutes != 0 and (extra_minutes > 0) != (extra_stranded > 0) {
+    "but"
+  } else {
+    "and"
+  }
+
+  "On balance, holding {time}, {link} strands {extra_stranded.abs()} "
+    + (if extra_stranded > 0 { "more." } else { "fewer." })
+}

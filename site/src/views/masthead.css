@@ -1,0 +1,10 @@
+.masthead { display: flex; flex-wrap: wrap; align-items: center; gap: 0.6rem 2rem; padding-block: 0.8rem }
+hgroup { flex: 1 1 18rem }
+h1 { margin: 0; font-size: 1.5rem; line-height: 1.2 }
+hgroup p { margin: 0; color: var(--muted-foreground); font-size: 0.85rem }
+
+dl { display: flex; gap: 1.75rem; margin: 0 }
+dt { color: var(--muted-foreground); font-size: 0.7rem; letter-spacing: 0.06em; text-transform: uppercase }
+dd { margin: 0; font-size: 1.4rem; font-weight: 700; line-height: 1.15; font-variant-numeric: tabular-nums }
+.clock { color: #ffd470 }
+.alarming dd { color: var(--destructive) }

@@ -1,0 +1,26 @@
+// The top of the desk: the clock, and the evening's two running totals.
+import ../desk
+import ../rules/timetable { clock_text }
+
+pub view Masthead() {
+  live loss = desk.shift.loss()
+  live caveat = if desk.shift.is_over() { "" } else { ", forecast" }
+
+  <header class="masthead">
+    <hgroup>
+      <h1>"Hold the Connection"</h1>
+      <p>"You're the dispatcher at Jasenec junction · {desk.shift.evening.title()}"</p>
+    </hgroup>
+    <dl>
+      <div><dt>"Time"</dt><dd class="clock">{clock_text(desk.shift.now())}</dd></div>
+      <div>
+        <dt>"Minutes lost{@caveat}"</dt>
+        <dd class="total-minutes">{@loss.minutes.with_commas()}</dd>
+      </div>
+      <div class.alarming={@loss.stranded > 0}>
+        <dt>"Stranded{@caveat}"</dt>
+        <dd class="total-stranded">"{@loss.stranded}"</dd>
+      </div>
+    </dl>
+  </header>
+}

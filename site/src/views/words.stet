@@ -1,0 +1,29 @@
+// Phrases that several views share.
+import ../rules/network { Station }
+import ../rules/passengers { Loss }
+import ../rules/running { Connection }
+import ../rules/shift { Choice }
+import ../rules/timetable { LegId, timetable }
+
+pub fn train_name(leg: LegId) -> Text { timetable[leg].train.name() }
+
+pub fn station_of(connection: Connection) -> Station { timetable[connection.onward].from() }
+
+pub fn connection_name(connection: Connection) -> Text {
+  "{train_name(connection.feeder)} → {train_name(connection.onward)}"
+}
+
+pub fn passengers(count: Int) -> Text { count.with_noun("passenger", "passengers") }
+
+pub fn minutes(count: Int) -> Text { count.with_noun("minute", "minutes") }
+
+pub fn choice_name(choice: Choice) -> Str {
+  if choice == :hold { "Hold" } else { "Go" }
+}
+
+pub fn listed(items: [Text]) -> Text {
+  if items.size < 2 { return items.join("") }
+  "{items[..items.size - 1].join(", ")} and {items[items.size - 1]}"
+}
+
+expect listed(["a"]) == "a" and listed(["a", "b", "c"]) == "a, b and c"
