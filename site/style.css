@@ -33,6 +33,28 @@ main { padding: 1.25rem var(--gutter) 3rem }
   text-transform: uppercase;
 }
 
+.legend {
+  display: flex;
+  flex-wrap: wrap;
+  justify-content: center;
+  gap: 0.2rem 1.25rem;
+  margin: 0;
+  padding: 0 1rem 0.7rem;
+  color: var(--muted-foreground);
+  font-size: 0.8rem;
+}
+
+.legend span::before {
+  content: "";
+  display: inline-block;
+  width: 1.4rem;
+  margin-inline-end: 0.4rem;
+  border-top: 2px solid var(--tone, currentColor);
+  vertical-align: middle;
+}
+
+.legend .go::before { border-top-style: dashed }
+
 @keyframes arrive {
   from { opacity: 0; translate: 0 0.4rem }
 }

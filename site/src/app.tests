@@ -1,5 +1,6 @@
 import test_tabs { css, open_tab }
-import ./helpers { press_each, rows_of, text_of }
+import ./helpers { press_each, rows_of, text_of, times_drawn }
+import ./rules/timetable { at }
 
 with test_tabs
 
@@ -84,9 +85,27 @@ test "the trace follows both choices through the stops, the meeting and the next
     "Meets Os 4806, which leaves Mlýnce | 18:28 | 18:37 +9 | on time",
     "Dubová | 18:40 | 18:47 +7 | on time",
     "Kamenný Brod | 18:54 | 19:00 +6 | on time",
-    "Next trip: Os 4808 leaves Kamenný Brod | 19:02 | 19:04 +2 | on time",
+    "Next trip: Os 4808 sets out | 19:02 | 19:04 +2 | on time",
     "Meets Os 4809, which leaves Mlýnce | 19:29 | on time | on time",
     "Jasenec | 19:49 | on time | on time",
     "Os 4806 reaches Jasenec | 18:49 | 18:58 +9 | on time",
   ]
+}
+
+test "the train graph draws both choices for each train that they change" {
+  tab = open_tab("/")
+  (start, end) = (at(17, 50), at(20, 5))
+  expect times_drawn(tab, "[data-train='Os 4807'] .later", start, end, 502.0)
+    == "18:15 18:25 18:26 18:36 18:37 18:47 18:48 19:00"
+  expect times_drawn(tab, "[data-train='Os 4807'] .earlier", start, end, 502.0)
+    == "18:05 18:15 18:16 18:26 18:29 18:40 18:41 18:54"
+  expect times_drawn(tab, "[data-train='Os 4806'] .later", start, end, 502.0)
+    == "18:02 18:15 18:16 18:27 18:37 18:47 18:48 18:58"
+  expect tab.count(css(".lost-time")) == 3
+  expect text_of(tab, ".feeder text") == "Ex 573 arrives 18:11"
+
+  // Jasenec is at the top, and the stations are 10, 20, 31 and 44 minutes down a plot of 272.
+  points = tab.attribute(css("[data-train='Os 4807'] .later"), "points") else ""
+  expect points.words().list().map(point => point.cut(',').1 else "")
+    == ["44.0", "105.8", "105.8", "167.6", "167.6", "235.6", "235.6", "316.0"]
 }

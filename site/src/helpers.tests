@@ -1,4 +1,5 @@
 import test_tabs { BrowserTab, css, wait }
+import ./rules/timetable { Minute, clock_text }
 
 // Presses each button in turn, and gives the clock time to run on after each.
 pub fn press_each(tab: BrowserTab, buttons: [Str]) {
@@ -13,4 +14,17 @@ pub fn text_of(tab: BrowserTab, selector: Str) -> Text { tab.texts(css(selector)
 pub fn rows_of(tab: BrowserTab, selector: Str, columns: Size) -> List<Text> {
   cells = tab.texts(css("{selector} tbody td"))
   List.filled_by(cells.size / columns, row => cells[row * columns..][..columns].join(" | "))
+}
+
+// Reads a line of a train graph back into times, given the minutes that the plot spans.
+pub fn times_drawn(tab: BrowserTab, selector: Str, start: Minute, end: Minute, right: F64) -> Text {
+  var times = List<Text>()
+  points = tab.attribute(css(selector), "points") else panic("it has no points")
+  for point in points.words() {
+    x = point.cut(',').0.to_float() else panic("that isn't a number")
+    minutes = ((x - 104.0) / (right - 104.0) * F64(end - start)).round()
+    times.push(clock_text(start + minutes.to_int_clamped(-999, 999)))
+  }
+
+  times.join(" ")
 }

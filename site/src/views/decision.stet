@@ -4,6 +4,7 @@ import ../rules/dilemma { Dilemma }
 import ../rules/running { change_minutes }
 import ../rules/timetable { LegId, clock_text, is_last_of_day, timetable }
 import ./choice_card { ChoiceCard }
+import ./choice_graph { ChoiceGraph }
 import ./trace_table { TraceTable }
 import ./words { minutes, passengers, station_of, train_name }
 import ../rules/shift { Shift }
@@ -27,7 +28,10 @@ pub view Decision(dilemma: Dilemma) {
       <ChoiceCard dilemma={dilemma} choice={:go}/>
     </div>
     <p class="balance">{balance(dilemma)}</p>
-    <div class="consequences"><TraceTable dilemma={dilemma}/></div>
+    <div class="consequences">
+      <TraceTable dilemma={dilemma}/>
+      <ChoiceGraph dilemma={dilemma}/>
+    </div>
   </section>
 }
 

@@ -1,3 +1,4 @@
+.trace :global(.framed) { margin: 0; padding: 0 }
 .trace :global(table) { font-size: 0.875rem; font-variant-numeric: tabular-nums }
 .trace :global(td), .trace :global(th) { position: relative; height: auto; padding: 0.38rem 0.6rem }
 .trace :global(td:not(:first-child)) { white-space: nowrap }

@@ -63,7 +63,7 @@ fn describe(step: Step) -> Text {
     :departure => "{train} leaves {station}"
     :stop => station
     :meeting => "Meets {train}, which leaves {station}"
-    :next_trip => "Next trip: {train} leaves {station}"
+    :next_trip => "Next trip: {train} sets out"
     :next_trip_end => station
     :other_train => "{train} reaches {station}"
   }
