@@ -2,10 +2,11 @@ import ./desk
 import ./views/decision { Decision }
 import ./views/masthead { Masthead }
 import ./views/queue { Queue }
+import ./views/track_map { TrackMap }
 
 view Page() {
   <div class="page">
-    <div class="panel dark"><Masthead/></div>
+    <div class="panel dark"><Masthead/><TrackMap/></div>
     if desk.dilemma is some(dilemma) {
       <main class="desk">
         <aside><Queue/></aside>

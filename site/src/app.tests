@@ -1,4 +1,4 @@
-import test_tabs { css, open_tab }
+import test_tabs { css, open_tab, wait }
 import ./helpers { press_each, rows_of, text_of, times_drawn }
 import ./rules/timetable { at }
 
@@ -108,4 +108,40 @@ test "the train graph draws both choices for each train that they change" {
   points = tab.attribute(css("[data-train='Os 4807'] .later"), "points") else ""
   expect points.words().list().map(point => point.cut(',').1 else "")
     == ["44.0", "105.8", "105.8", "167.6", "167.6", "235.6", "235.6", "316.0"]
+}
+
+test "the map shows where each train is, and which single tracks are occupied" {
+  tab = open_tab("/")
+  press_each(tab, ["Hold", "Go"])
+  expect text_of(tab, ".clock") == "18:44"
+
+  // Os 4807 left Mlýnce at 18:37 and is due in Dubová at 18:47. They're at 800 and 920 on the map.
+  held = ".marker[data-train='Os 4807']"
+  expect text_of(tab, held) == "4807 +7"
+  expect tab.attribute(css(held), "transform") == "translate(884.0 88)"
+  expect tab.attribute(css(".marker[data-train='Os 7107']"), "transform") == "translate(920.0 130)"
+  expect tab.count(css(".marker.in-question")) == 2
+
+  // Both river trains and both spa trains are under way, and the mountain train is waiting.
+  expect tab.count(css(".track.occupied")) == 4
+}
+
+test "the clock runs on to the next decision, unless motion is reduced" {
+  tab = open_tab("/")
+  press_each(tab, ["Go"])
+  tab.click("Go")
+  wait(1s)
+  expect "18:07" < text_of(tab, ".clock") < "20:03"
+  wait(2s)
+  expect text_of(tab, ".clock") == "20:03"
+  tab.set_reduced_motion(true)
+  tab.click("Go")
+  expect text_of(tab, ".clock") == "20:07"
+}
+
+test "a double click gives one order" {
+  tab = open_tab("/")
+  tab.double_click("Go")
+  wait(3s)
+  expect tab.texts(css(".ticket strong")) == ["Ex 573 → Os 5307"]
 }

@@ -23,8 +23,8 @@ pub table Line | title: Str {
   mountain     | "Mountain line"
 }
 
-// The track between two neighboring stations. Trains can pass each other at every station.
-// `minutes` is the published running time, and a late train can do it in `fastest`.
+// The track between two neighboring stations. `minutes` is the published running time, and
+// a late train can do it in `fastest`.
 pub table Section | line: Line | near: Station | far: Station  | minutes: Int | fastest: Int {
   main_1          | :main      | :praha        | :jasenec      | 64           | 62
   main_2          | :main      | :jasenec      | :brno         | 52           | 50

@@ -15,15 +15,19 @@ pub fn clock_text(time: Minute) -> Text {
 pub data Train { line: Line, direction: Direction, hour: Int, unit: Int }
 
 // As on Czech railways, one direction has the odd numbers and the other has the even ones.
-pub fn Train.name(self) -> Text {
-  number = 2 * (@hour - 15) + (if @direction == :down { 1 } else { 0 })
-  match @line {
-    :main => "Ex {570 + number}"
-    :river => "Os {4800 + number}"
-    :spa => "Os {5300 + number}"
-    :mountain => "Os {7100 + number}"
+pub fn Train.number(self) -> Int {
+  series = match @line {
+    :main => 570
+    :river => 4800
+    :spa => 5300
+    :mountain => 7100
   }
+
+  series + 2 * (@hour - 15) + (if @direction == :down { 1 } else { 0 })
 }
+
+// "Os" is short for osobní vlak, which is a stopping train.
+pub fn Train.name(self) -> Text { "{if @line == :main { "Ex" } else { "Os" }} {@number()}" }
 
 pub fn Train.origin(self) -> Station { @line.stations(@direction)[0] }
 

@@ -15,7 +15,10 @@ pub view ChoiceCard(dilemma: Dilemma, choice: Choice) {
 
   <article class="choice {choice.name}" aria-label="If you press {choice_name(choice)}">
     <header>
-      <button on.click={desk.give(Order { connection: dilemma.connection, choice })}>
+      <button
+        aria-disabled={desk.give.running}
+        on.click={desk.give(Order { connection: dilemma.connection, choice })}
+      >
         <Icon name={if choice == :hold { icons.hand } else { icons.chevrons_right }}/>
         {choice_name(choice)}
       </button>

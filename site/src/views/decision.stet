@@ -52,7 +52,8 @@ view Situation(dilemma: Dilemma) {
 
 fn why_late(shift: Shift, feeder: LegId) -> Text {
   if shift.plan.hold_behind(feeder) is some(held) {
-    return "because you held {train_name(held)} at {timetable[held].from().title}"
+    train = if timetable[held].train == timetable[feeder].train { "it" } else { train_name(held) }
+    return "because you held {train} at {timetable[held].from().title}"
   }
 
   report = shift.reports().first_where(report => report.delay.leg == feeder)

@@ -12,7 +12,7 @@ pub view Masthead() {
       <p>"You're the dispatcher at Jasenec junction · {desk.shift.evening.title()}"</p>
     </hgroup>
     <dl>
-      <div><dt>"Time"</dt><dd class="clock">{clock_text(desk.shift.now())}</dd></div>
+      <div><dt>"Time"</dt><dd class="clock">{clock_text(desk.minute)}</dd></div>
       <div>
         <dt>"Minutes lost{@caveat}"</dt>
         <dd class="total-minutes">{@loss.minutes.with_commas()}</dd>
