@@ -48,12 +48,12 @@ fn stake_of(group: Group, members: [Party], hold: Plan, go: Plan) -> Stake {
     )
   }
 
-  discount = Loss { minutes: -lost_either_way }
+  discount = Loss { minutes: lost_either_way }
   Stake {
     group,
     people: members.sum(party => party.size),
-    hold: total_loss(members, hold).plus(discount),
-    go: total_loss(members, go).plus(discount),
+    hold: total_loss(members, hold).minus(discount),
+    go: total_loss(members, go).minus(discount),
   }
 }
 

@@ -16,10 +16,12 @@ pub fn Loss.plus(self, other: Loss) -> Loss {
   Loss { minutes: @minutes + other.minutes, stranded: @stranded + other.stranded }
 }
 
-// Getting people home comes first, and minutes only decide between plans that strand as many.
-pub fn Loss.is_better_than(self, other: Loss) -> Bool {
-  (@stranded, @minutes) < (other.stranded, other.minutes)
+pub fn Loss.minus(self, other: Loss) -> Loss {
+  Loss { minutes: @minutes - other.minutes, stranded: @stranded - other.stranded }
 }
+
+// Lower is better. Getting people home comes first, and minutes only break a tie.
+pub fn Loss.rank(self) -> (Int, Int) { (@stranded, @minutes) }
 
 // Whether any train at all still leaves the right way once the passengers are ready for it.
 spec fn has_way_on(plan: Plan, change: Connection) -> Bool {

@@ -55,5 +55,5 @@ test "an earlier train that's running late gets people home after the last has g
   expect party.fate(plan) == :arrives(reaching("Ex 580", :praha), 27)
 }
 
-expect Loss { minutes: 9000 }.is_better_than(Loss { stranded: 1 })
-expect not Loss { minutes: 5 }.is_better_than(Loss { minutes: 5 })
+expect Loss { minutes: 9000 }.rank() < Loss { stranded: 1 }.rank()
+expect Loss { minutes: 5 }.rank() < Loss { minutes: 6 }.rank()

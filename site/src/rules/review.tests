@@ -1,0 +1,54 @@
+import ./evening { EveningNumber, Report }
+import ./helpers { connection, late, reaching }
+import ./passengers { Party }
+import ./shift { replay }
+
+const from_express = connection("Ex 577", :jasenec, "Os 4811")
+const to_mountain = connection("Os 4811", :dubova, "Os 7111")
+
+// Holding Os 4811 for 15 minutes helps ten people, and strands seven unless Os 7111 waits 10 too.
+fn small_evening() -> Evening {
+  Evening {
+    number: 99,
+    reports: [Report { delay: late("Ex 577", 20), trouble: :deer }],
+    parties: [
+      Party { size: 100, last_leg: reaching("Ex 577", :jasenec) },
+      Party { size: 10, last_leg: reaching("Os 4811", :lipnicka), change: from_express },
+      Party { size: 7, last_leg: reaching("Os 7111", :hute), change: to_mountain },
+    ],
+  }
+}
+
+test "the search sees that one hold can call for another" {
+  evening = small_evening()
+  expect best_holds(evening) == [from_express, to_mountain]
+  expect loss_with(evening, best_holds(evening)) == Loss { minutes: 2000 + 150 + 70 }
+  expect always(:go, evening).loss() == Loss { minutes: 2000 + 600 }
+  expect unavoidable_minutes(evening) == 2000
+}
+
+test "an order's effect is measured against its opposite" {
+  hold = Order { connection: from_express, choice: :hold }
+  go = Order { connection: to_mountain, choice: :go }
+  shift = replay(small_evening(), [hold, go])
+  expect effect_of(hold, shift) == Loss { minutes: 150 - 600, stranded: 7 }
+  expect effect_of(go, shift) == Loss { minutes: -70, stranded: 7 }
+}
+
+test "a dispatcher who always holds strands nobody" (number: EveningNumber) {
+  expect always(:hold, Evening(number)).loss().stranded == 0
+}
+
+fn least_loss_of_all(shift: Shift) -> (Int, Int) {
+  next = shift.queue.first() else return shift.loss().rank()
+  var held = copy shift, gone = copy shift
+  _ = held.give(Order { connection: next, choice: :hold })
+  _ = gone.give(Order { connection: next, choice: :go })
+  min(least_loss_of_all(held), least_loss_of_all(gone))
+}
+
+test "the search does as well as trying every sequence of orders" {
+  set_time_limit(120s)
+  evening = Evening(each(1, 2, 4, 5))
+  expect loss_with(evening, best_holds(evening)).rank() == least_loss_of_all(Shift(evening))
+}
