@@ -33,6 +33,15 @@ main { padding: 1.25rem var(--gutter) 3rem }
   text-transform: uppercase;
 }
 
+.stamp {
+  padding: 0.1rem 0.5rem;
+  border-radius: 4px;
+  background: var(--tone-fill);
+  color: var(--tone-ink);
+  font-size: 0.8rem;
+  font-weight: 700;
+}
+
 .legend {
   display: flex;
   flex-wrap: wrap;

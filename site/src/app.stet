@@ -2,6 +2,7 @@ import ./desk
 import ./views/decision { Decision }
 import ./views/masthead { Masthead }
 import ./views/queue { Queue }
+import ./views/report { Report }
 import ./views/track_map { TrackMap }
 
 view Page() {
@@ -13,7 +14,7 @@ view Page() {
         <Decision dilemma={dilemma}/>
       </main>
     } else {
-      <main><h2>"The shift is over."</h2></main>
+      <Report/>
     }
   </div>
 }

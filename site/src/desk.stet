@@ -12,7 +12,7 @@ var orders: List<Order> = []
 var picked: Connection? = none
 var moving_clock: F64? = none
 
-live evening = Evening(1)
+pub live evening = Evening(1)
 pub live shift = replay(@evening, @orders)
 
 // The most urgent connection is open, unless the dispatcher has picked another from the queue.

@@ -62,7 +62,7 @@ fn Story.reports(self) -> List<Report> {
     :tuesday => [
       report(at(17, 56), 15, :signals),
       report(at(19, 59), 10, :freight),
-      report(at(20, 56), 19, :deer),
+      report(at(20, 56), 24, :deer),
     ]
     :friday => [
       report(at(16, 56), 14, :doors),

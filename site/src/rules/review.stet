@@ -9,17 +9,12 @@ import ./timetable { timetable }
 // How many half-made plans the search keeps at a time.
 const search_width = 32
 
-fn plan_for(evening: Evening, holds: [Connection]) -> Plan {
+pub fn plan_for(evening: Evening, holds: [Connection]) -> Plan {
   forecast(timetable, evening.reports.map(report => report.delay), holds)
 }
 
 pub fn loss_with(evening: Evening, holds: [Connection]) -> Loss {
   total_loss(evening.parties, plan_for(evening, holds))
-}
-
-// The minutes that are lost by people who simply ride a late express. No order wins those back.
-pub fn unavoidable_minutes(evening: Evening) -> Int {
-  total_loss(evening.parties.filter(party => party.change is none), plan_for(evening, [])).minutes
 }
 
 // The shift of a dispatcher who gives the same answer every time.
@@ -28,13 +23,6 @@ pub fn always(choice: Choice, take evening: Evening) -> Shift {
   while not shift.is_over() { _ = shift.give(Order { connection: shift.queue[0], choice }) }
 
   shift
-}
-
-// How much more the evening lost with this order than with its opposite, all others being the same.
-pub fn effect_of(order: Order, shift: Shift) -> Loss {
-  others = shift.holds().filter(hold => hold != order.connection)
-  opposite = if order.choice == :hold { others } else { others + [order.connection] }
-  shift.loss().minus(loss_with(shift.evening, opposite))
 }
 
 data Candidate { holds: List<Connection>, plan: Plan }

@@ -1,5 +1,6 @@
 import ./evening { EveningNumber, Report }
 import ./helpers { connection, late, reaching }
+import ./ledger { Ledger }
 import ./passengers { Party }
 import ./shift { replay }
 
@@ -24,15 +25,15 @@ test "the search sees that one hold can call for another" {
   expect best_holds(evening) == [from_express, to_mountain]
   expect loss_with(evening, best_holds(evening)) == Loss { minutes: 2000 + 150 + 70 }
   expect always(:go, evening).loss() == Loss { minutes: 2000 + 600 }
-  expect unavoidable_minutes(evening) == 2000
 }
 
-test "an order's effect is measured against its opposite" {
+test "each loss is charged to the order that caused it" {
   hold = Order { connection: from_express, choice: :hold }
   go = Order { connection: to_mountain, choice: :go }
-  shift = replay(small_evening(), [hold, go])
-  expect effect_of(hold, shift) == Loss { minutes: 150 - 600, stranded: 7 }
-  expect effect_of(go, shift) == Loss { minutes: -70, stranded: 7 }
+  ledger = Ledger(replay(small_evening(), [hold, go]))
+  expect ledger.charged_to(from_express) == Loss { minutes: 150 }
+  expect ledger.charged_to(to_mountain) == Loss { stranded: 7 }
+  expect ledger.express_minutes == 2000
 }
 
 test "a dispatcher who always holds strands nobody" (number: EveningNumber) {

@@ -180,10 +180,10 @@ fn pause_between(before: Leg, after: Leg) -> Int {
 }
 
 // The hold that made this leg late, found by following each wait back to the one before it.
-pub fn Plan.hold_behind(self, leg: LegId) -> LegId? {
+pub fn Plan.hold_behind(self, leg: LegId) -> Connection? {
   match @runs[leg].cause {
     :timetable => none
-    :held(_) => leg
+    :held(feeder) => Connection { feeder, onward: leg }
     :late_running(earlier) | :single_track(earlier) => @hold_behind(earlier)
   }
 }

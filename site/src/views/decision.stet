@@ -6,7 +6,7 @@ import ../rules/timetable { LegId, clock_text, is_last_of_day, timetable }
 import ./choice_card { ChoiceCard }
 import ./choice_graph { ChoiceGraph }
 import ./trace_table { TraceTable }
-import ./words { minutes, passengers, station_of, train_name }
+import ./words { minutes, passenger_count, station_of, train_name }
 import ../rules/shift { Shift }
 
 pub view Decision(dilemma: Dilemma) {
@@ -45,13 +45,14 @@ view Situation(dilemma: Dilemma) {
     <b>"{minutes(@feeder.late_arriving())} late"</b>
     " {why_late(desk.shift, dilemma.connection.feeder)}, and reaches"
     " {station_of(dilemma.connection).title} at {clock_text(@feeder.arrives)}. It has "
-    <b>{passengers(@people)}</b>
+    <b>{passenger_count(@people)}</b>
     " for {train_name(dilemma.connection.onward)}, who need {minutes(change_minutes)} to change."
   </p>
 }
 
 fn why_late(shift: Shift, feeder: LegId) -> Text {
-  if shift.plan.hold_behind(feeder) is some(held) {
+  if shift.plan.hold_behind(feeder) is some(hold) {
+    held = hold.onward
     train = if timetable[held].train == timetable[feeder].train { "it" } else { train_name(held) }
     return "because you held {train} at {timetable[held].from().title}"
   }

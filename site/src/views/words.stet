@@ -13,7 +13,7 @@ pub fn connection_name(connection: Connection) -> Text {
   "{train_name(connection.feeder)} → {train_name(connection.onward)}"
 }
 
-pub fn passengers(count: Int) -> Text { count.with_noun("passenger", "passengers") }
+pub fn passenger_count(count: Int) -> Text { count.with_noun("passenger", "passengers") }
 
 pub fn minutes(count: Int) -> Text { count.with_noun("minute", "minutes") }
 

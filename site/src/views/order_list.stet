@@ -1,0 +1,92 @@
+// Every order of the shift, with what came of it.
+import fields
+import extra/data_table
+import ../desk
+import ../rules/ledger { Ledger }
+import ../rules/passengers { next_departure }
+import ../rules/review { plan_for }
+import ../rules/running { Connection, Plan }
+import ../rules/shift { Choice }
+import ../rules/timetable { clock_text }
+import ./words { choice_name, connection_name, station_of, train_name }
+
+// More than there are connections, so that the list is never split into pages.
+const page_size = 100
+
+data Row {
+  connection: Text,
+  time: Text,
+  choice: Choice,
+  people: Int,
+  outcome: Text,
+  best: Text,
+  minutes: Int,
+  stranded: Int,
+}
+
+Row is fields.Fields
+
+pub view OrderList(ledger: Ledger, best_holds: List<Connection>) {
+  var query = data_table.Query { page_size }
+
+  live best_plan = plan_for(desk.evening, best_holds)
+  live rows = desk.shift.log.map(entry => {
+    connection = entry.order.connection
+    Row {
+      connection: "{connection_name(connection)} at {station_of(connection).title}",
+      time: clock_text(entry.time),
+      choice: entry.order.choice,
+      people: desk.evening.people_on(connection),
+      outcome: outcome(connection, desk.shift.plan),
+      best: advice(connection, best_holds, @best_plan),
+      minutes: ledger.charged_to(connection).minutes,
+      stranded: ledger.charged_to(connection).stranded,
+    }
+  })
+
+  live columns = [
+    data_table.column("connection", "Connection"),
+    data_table.column("time", "Given at"),
+    data_table.column("choice", "Order"),
+    data_table.column("people", "Changing"),
+    data_table.column("outcome", "What happened", sortable: false),
+    data_table.column("best", "Best plan", sortable: false),
+    data_table.column("minutes", "Minutes lost"),
+    data_table.column("stranded", "Stranded"),
+  ]
+  live table =
+    data_table.table(@rows, row => row.connection, @columns, @query, on.query: @query = value)
+
+  <section class="orders" aria-labelledby="orders-title">
+    <h3 id="orders-title" class="caption">"Your orders"</h3>
+    <data_table.Table table={@table} label="Orders" empty="No order was needed." class="framed">
+      view cell(row, field) {
+        match field {
+          "choice" => <span class="stamp {row.choice.name}">{choice_name(row.choice)}</span>
+          "best" => <span class.agrees={row.best == choice_name(row.choice)}>{row.best}</span>
+          "minutes" => "{row.minutes.with_commas()}"
+          "stranded" => <span class.alarming={row.stranded > 0}>"{row.stranded}"</span>
+          else => "{@table.cell_text(row, field)}"
+        }
+      }
+    </data_table.Table>
+    <small>
+      "A hold is charged with the delay that it spread, and a go with the people that it left behind."
+    </small>
+  </section>
+}
+
+fn advice(connection: Connection, best_holds: [Connection], best_plan: Plan) -> Text {
+  if best_holds.has(connection) { return choice_name(:hold) }
+  if best_plan.breaks(connection) { choice_name(:go) } else { "No order needed" }
+}
+
+fn outcome(connection: Connection, plan: Plan) -> Text {
+  run = plan.runs[connection.onward]
+  if plan.keeps(connection) {
+    return "Kept, leaving {run.late_leaving()} min late at {clock_text(run.departs)}"
+  }
+
+  next = next_departure(plan, connection) else return "Missed, with no later train"
+  "Missed, took {train_name(next)} at {clock_text(plan.runs[next].departs)}"
+}
