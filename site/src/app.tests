@@ -193,3 +193,33 @@ test "the best plan can be matched from the desk" {
   expect text_of(tab, ".verdict") == "Even with hindsight, no better plan was found. Výborně!"
   expect tab.count(css(".agrees")) == 10
 }
+
+test "the report's graph draws each line as it ran" {
+  tab = open_tab("/")
+  press_each(tab, mixed_shift)
+  tab.click("Mountain line")
+  (start, end) = (at(16, 30), at(23, 10))
+  expect times_drawn(tab, "[data-train='Os 7107'] .later", start, end, 1282.0)
+    == "18:51 19:00 19:01 19:12"
+  expect times_drawn(tab, "[data-train='Os 7107'] .earlier", start, end, 1282.0)
+    == "18:46 18:55 18:56 19:08"
+  expect tab.count(css(".trip")) == 8 and tab.count(css(".lost-time")) == 2
+}
+
+test "a finished shift can be replayed, paused and wound to any minute" {
+  tab = open_tab("/")
+  press_each(tab, mixed_shift)
+  tab.type("Time of the replay", "{at(18, 30)}")
+  expect text_of(tab, ".clock") == "18:30"
+  expect text_of(tab, ".marker[data-train='Os 4806']") == "4806 +9"
+  tab.click("Replay")
+  wait(750ms)
+  tab.click("Pause")
+  wait(3s)
+  expect text_of(tab, ".clock") == "18:40"
+  tab.click("Replay")
+  wait(20s)
+  expect text_of(tab, ".clock") == "23:05"
+  tab.click("Replay")
+  expect text_of(tab, ".clock") == "16:30"
+}

@@ -1,4 +1,5 @@
 // The top of the desk: the clock, and the evening's two running totals.
+import ../clock
 import ../desk
 import ../rules/timetable { clock_text }
 
@@ -12,7 +13,7 @@ pub view Masthead() {
       <p>"You're the dispatcher at Jasenec junction · {desk.shift.evening.title()}"</p>
     </hgroup>
     <dl>
-      <div><dt>"Time"</dt><dd class="clock">{clock_text(desk.minute)}</dd></div>
+      <div><dt>"Time"</dt><dd class="clock">{clock_text(clock.minute)}</dd></div>
       <div>
         <dt>"Minutes lost{@caveat}"</dt>
         <dd class="total-minutes">{@loss.minutes.with_commas()}</dd>

@@ -4,6 +4,7 @@ import ../rules/ledger { Ledger }
 import ../rules/passengers { Loss }
 import ../rules/review
 import ./comparison { Comparison }
+import ./evening_graph { EveningGraph }
 import ./order_list { OrderList }
 import ./words { passenger_count }
 
@@ -45,6 +46,7 @@ pub view Report() {
       <Comparison own={@loss} best={@best} express_minutes={@ledger.express_minutes}/>
     </div>
     <OrderList ledger={@ledger} best_holds={@best_holds}/>
+    <EveningGraph/>
   </main>
 }
 

@@ -1,4 +1,5 @@
 // The panel above the desk, which shows the tracks and where every train is.
+import ../clock
 import ../desk
 import ../rules/network { Line, Section, Station }
 import ../rules/timetable { Train, timetable }
@@ -31,7 +32,7 @@ table station_x(station: Station, line: Line) -> F64 {
 fn has_loop(station: Station) -> Bool { station is :mlynce | :breziny }
 
 pub view TrackMap() {
-  live seen = sightings(desk.shift.plan, desk.clock)
+  live seen = sightings(desk.shift.plan, clock.time)
 
   <div class="track-map" tabindex="0" role="group" aria-label="Track map">
     <svg
