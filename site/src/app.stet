@@ -1,5 +1,7 @@
+import icons { Icon }
 import ./desk
 import ./views/decision { Decision }
+import ./views/evening_picker { EveningPicker }
 import ./views/masthead { Masthead }
 import ./views/queue { Queue }
 import ./views/replay { Replay }
@@ -7,9 +9,18 @@ import ./views/report { Report }
 import ./views/track_map { TrackMap }
 
 view Page() {
+  var is_choosing = false
+
   <div class="page">
     <div class="panel dark">
-      <Masthead/>
+      <Masthead>
+        <button class="ghost" disabled={desk.shift.log.is_empty()} on.click={desk.undo()}>
+          <Icon name={icons.undo_2}/>"Undo"
+        </button>
+        <button class="ghost" on.click={@is_choosing = true}>
+          <Icon name={icons.calendar_days}/>"Evenings"
+        </button>
+      </Masthead>
       <TrackMap/>
       if desk.shift.is_over() { <Replay/> }
     </div>
@@ -21,5 +32,6 @@ view Page() {
     } else {
       <Report/>
     }
+    if @is_choosing { <EveningPicker on.close={@is_choosing = false}/> }
   </div>
 }

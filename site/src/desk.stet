@@ -1,7 +1,9 @@
 // The page's state: the shift that's being worked, and the connection that's open on the desk.
+import json { Json }
+import storage
 import ./clock
 import ./rules/dilemma { weigh }
-import ./rules/evening { Evening }
+import ./rules/evening { Evening, EveningNumber }
 import ./rules/running { Connection }
 import ./rules/shift { Order, replay }
 
@@ -9,11 +11,16 @@ import ./rules/shift { Order, replay }
 // double click can't answer both.
 const rest_after_order = 500ms
 
-var orders: List<Order> = []
+// Everything else is worked out from this, so a saved shift can't break the railway's rules.
+data Saved { evening: EveningNumber = 1, orders: List<Order> = [] }
+Saved is Json
+
+live saved = storage.slot("shift", Saved {}, on.outside_change: clock.reset())
 var picked: Connection? = none
 
-pub live evening = Evening(1)
-pub live shift = replay(@evening, @orders)
+live number = @saved.value.evening
+pub live evening = Evening(@number)
+pub live shift = replay(@evening, @saved.value.orders)
 
 // The most urgent connection is open, unless the dispatcher has picked another from the queue.
 pub live open_connection = if @picked is some(connection) and @shift.queue.has(connection) {
@@ -30,8 +37,23 @@ pub action give(order: Order) {
   skip if running
 
   from = clock.time
-  @orders = @shift.orders() + [order]
+  @saved.set(Saved { evening: @number, orders: @shift.orders() + [order] })
   @picked = none
   clock.catch_up(from)
   await sleep(rest_after_order)
+}
+
+// Takes back the latest order, and opens its connection again.
+pub fn undo() {
+  var orders = @shift.orders()
+  last = orders.pop() else return
+  @saved.set(Saved { evening: @number, orders })
+  @picked = last.connection
+  clock.reset()
+}
+
+pub fn start(evening_number: EveningNumber) {
+  @saved.set(Saved { evening: evening_number })
+  @picked = none
+  clock.reset()
 }

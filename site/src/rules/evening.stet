@@ -9,7 +9,9 @@ import ./timetable { LegId, Minute, at, timetable }
 // A delay is reported this many minutes before the express is due at the junction.
 const warning_minutes = 25
 
-pub type EveningNumber = Int where 1 <= it <= 9999, "Choose a number from 1 to 9999."
+pub const last_evening = 9999
+
+pub type EveningNumber = Int where 1 <= it <= last_evening, "Choose a number from 1 to 9999."
 
 pub table Trouble | text: Str {
   signals         | "a signal failure"

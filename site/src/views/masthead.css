@@ -8,3 +8,4 @@ dt { color: var(--muted-foreground); font-size: 0.7rem; letter-spacing: 0.06em; 
 dd { margin: 0; font-size: 1.4rem; font-weight: 700; line-height: 1.15; font-variant-numeric: tabular-nums }
 .clock { color: #ffd470 }
 .alarming dd { color: var(--destructive) }
+.tools { display: flex; gap: 0.1rem }

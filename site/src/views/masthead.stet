@@ -1,9 +1,9 @@
-// The top of the desk: the clock, and the evening's two running totals.
+// The top of the desk: the clock, the evening's two running totals, and the given buttons.
 import ../clock
 import ../desk
 import ../rules/timetable { clock_text }
 
-pub view Masthead() {
+pub view Masthead(children: view()) {
   live loss = desk.shift.loss()
   live caveat = if desk.shift.is_over() { "" } else { ", forecast" }
 
@@ -23,5 +23,6 @@ pub view Masthead() {
         <dd class="total-stranded">"{@loss.stranded}"</dd>
       </div>
     </dl>
+    <div class="tools">children()</div>
   </header>
 }

@@ -1,5 +1,6 @@
 // The end of the shift: what was lost, how that compares, and every order that was given.
 import ../desk
+import ../rules/evening { last_evening }
 import ../rules/ledger { Ledger }
 import ../rules/passengers { Loss }
 import ../rules/review
@@ -9,6 +10,7 @@ import ./order_list { OrderList }
 import ./words { passenger_count }
 
 pub view Report() {
+  live number = desk.evening.number
   live loss = desk.shift.loss()
   live best_holds = review.best_holds(desk.evening)
   live best = review.loss_with(desk.evening, @best_holds)
@@ -22,6 +24,17 @@ pub view Report() {
         <h2 id="headline" tabindex="-1">{headline(@loss)}</h2>
         <p class="verdict">{verdict(@loss, @best)}</p>
       </hgroup>
+      // These rest like Hold and Go, since a double click on the last order could land here.
+      <div class="row">
+        <button disabled={desk.give.running} on.click={desk.start(@number)}>"Work it again"</button>
+        <button
+          class="primary"
+          disabled={desk.give.running}
+          on.click={desk.start(@number % last_evening + 1)}
+        >
+          "Next evening"
+        </button>
+      </div>
     </header>
     <div class="summary">
       <dl class="framed">

@@ -1,0 +1,113 @@
+import test_tabs { css, open_blank_tab, open_tab, role, wait }
+import ./helpers { press_each, text_of }
+
+with test_tabs
+
+const first_question = "Does the 18:05 to Kamenný Brod wait?"
+
+test "Undo takes back a hold, with its knock-ons and its minutes" {
+  tab = open_tab("/")
+  expect tab.is_disabled("Undo")
+  press_each(tab, ["Hold", "Undo"])
+  expect text_of(tab, "#question") == first_question
+  expect tab.count(css(".ticket")) == 2 and text_of(tab, ".total-minutes") == "4,341"
+  expect tab.is_disabled("Undo")
+}
+
+test "Undo reopens a connection that was answered out of turn" {
+  tab = open_tab("/")
+  tab.click(css(".ticket strong", text: "Ex 573 → Os 5307"))
+  press_each(tab, ["Go", "Undo"])
+  expect text_of(tab, "#question") == "Does the 18:09 to Lázně Vřesná wait?"
+}
+
+test "Undo stops a clock that's still running on" {
+  tab = open_tab("/")
+  press_each(tab, ["Go"])
+  tab.click("Go")
+  wait(600ms)
+  tab.click("Undo")
+  wait(100ms)
+  expect text_of(tab, ".clock") == "18:07"
+}
+
+test "Undo leads from a paused replay back to the desk" {
+  tab = open_tab("/")
+  press_each(tab, ["Go"; 6])
+  tab.type("Time of the replay", "1100")
+  tab.click("Undo")
+  expect text_of(tab, ".clock") == "21:07" and tab.is_visible("Hold")
+}
+
+test "a shift survives a reload, and a second tab follows it" {
+  tab = open_tab("/")
+  press_each(tab, ["Hold"])
+  tab.reload()
+  expect tab.count(css(".ticket")) == 3
+  other = open_tab("/")
+  press_each(other, ["Go"])
+  expect text_of(tab, "#question") == "Does the 18:46 to Černá Skála wait?"
+}
+
+test "a damaged save gives a fresh shift" {
+  tab = open_blank_tab()
+  tab.store(
+    :local,
+    "shift",
+    each(
+      "not json",
+      `{"evening":0,"orders":[]}`,
+      `{"evening":1,"orders":[{"connection":{"feeder":3,"onward":99999},"choice":"hold"}]}`,
+    ),
+  )
+  tab.visit("/")
+  expect text_of(tab, "#question") == first_question and tab.is_disabled("Undo")
+}
+
+test "orders are still taken when the browser's storage is full" {
+  tab = open_tab("/")
+  tab.set_storage_full(true)
+  press_each(tab, ["Hold"])
+  expect tab.count(css(".ticket")) == 3
+}
+
+test "choosing an evening warns about a shift under way, and Cancel keeps it" {
+  tab = open_tab("/")
+  press_each(tab, ["Hold", "Evenings"])
+  expect tab.is_visible("Starting an evening clears the orders of the shift you're on.")
+  tab.click("Cancel")
+  expect tab.count(css(".ticket")) == 3
+  press_each(tab, ["Evenings", "Friday, going home"])
+  expect not tab.is_visible(role(:dialog))
+  expect text_of(tab, ".clock") == "17:03" and tab.is_disabled("Undo")
+}
+
+test "an evening is started by its number, if there is such an evening" {
+  tab = open_tab("/")
+  tab.click("Evenings")
+  field = "Or an evening's number, from 1 to 9999"
+  for wrong in ["", "0", "10000", "x"] {
+    tab.type(field, "5")
+    tab.type(field, wrong)
+    expect tab.is_disabled("Start")
+  }
+
+  tab.type(field, "9999")
+  tab.click("Start")
+  expect tab.has_text(css(".masthead"), "Evening no. 9999")
+  while tab.is_visible(css("#question")) { press_each(tab, ["Go"]) }
+
+  tab.click("Next evening")
+  expect text_of(tab, "#question") == first_question
+}
+
+test "a random evening has a number, and can be worked again" {
+  tab = open_tab("/")
+  press_each(tab, ["Evenings", "A random evening"])
+  expect tab.has_text(css(".masthead"), "Evening no. ")
+  opening = text_of(tab, ".situation")
+  while tab.is_visible(css("#question")) { press_each(tab, ["Hold"]) }
+
+  tab.click("Work it again")
+  expect text_of(tab, ".situation") == opening
+}
