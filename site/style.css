@@ -21,7 +21,16 @@ h2 { font-family: var(--font-heading) }
 .panel { padding-inline: var(--gutter); background: var(--panel); color: var(--foreground) }
 main { padding: 1.25rem var(--gutter) 3rem }
 
-.desk { display: grid; grid-template-columns: 17.5rem minmax(0, 1fr); gap: 1.25rem 2rem; align-items: start }
+.desk {
+  display: grid;
+  grid-template: "queue decision" auto "log decision" 1fr / 17.5rem minmax(0, 1fr);
+  gap: 1.5rem 2rem;
+  align-items: start;
+}
+
+.queue { grid-area: queue }
+.decision { grid-area: decision }
+.desk-log { grid-area: log }
 
 .framed { border: 1px solid var(--border); border-radius: var(--radius); background: var(--card) }
 
@@ -69,7 +78,7 @@ main { padding: 1.25rem var(--gutter) 3rem }
 }
 
 @media (max-width: 56rem) {
-  .desk { grid-template-columns: minmax(0, 1fr) }
+  .desk { grid-template: "queue" "decision" "log" / minmax(0, 1fr); gap: 1rem }
 }
 
 @media (prefers-reduced-motion: reduce) {

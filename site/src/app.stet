@@ -1,6 +1,7 @@
 import icons { Icon }
 import ./desk
 import ./views/decision { Decision }
+import ./views/desk_log { DeskLog }
 import ./views/evening_picker { EveningPicker }
 import ./views/masthead { Masthead }
 import ./views/queue { Queue }
@@ -26,8 +27,9 @@ view Page() {
     </div>
     if desk.dilemma is some(dilemma) {
       <main class="desk">
-        <aside><Queue/></aside>
+        <Queue/>
         <Decision dilemma={dilemma}/>
+        <DeskLog/>
       </main>
     } else {
       <Report/>

@@ -111,3 +111,15 @@ test "a random evening has a number, and can be worked again" {
   tab.click("Work it again")
   expect text_of(tab, ".situation") == opening
 }
+
+test "the log has the reports heard so far and the orders, with the latest first" {
+  tab = open_tab("/")
+  expect tab.texts(css(".desk-log li > span")) == ["Ex 573 is 15 min late: a signal failure."]
+  press_each(tab, ["Go", "Hold"])
+  expect tab.texts(css(".desk-log time")) == ["19:34", "18:07", "18:03", "17:31"]
+  expect tab.texts(css(".desk-log li > span"))[..3] == [
+    "Ex 578 is 10 min late: a slow freight train ahead.",
+    "Hold Os 5307 waits for Ex 573.",
+    "Go Os 4807 won't wait for Ex 573.",
+  ]
+}

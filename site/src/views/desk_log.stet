@@ -1,0 +1,52 @@
+// The reports that have come in and the orders that have gone out, with the latest first.
+import ../clock
+import ../desk
+import ../rules/shift { Choice, Shift }
+import ../rules/timetable { Minute, clock_text }
+import ./words { choice_name, train_name }
+
+// `choice` is none for a report.
+data Entry { time: Minute, choice: Choice?, key text: Text }
+
+pub view DeskLog() {
+  live entries = entries_of(desk.shift)
+
+  <section class="desk-log" aria-labelledby="log-title">
+    <h2 id="log-title" class="caption">"Desk log"</h2>
+    <ol>
+      // A report appears as the running clock passes its time.
+      for entry in @entries if entry.choice is not none or entry.time <= clock.minute {
+        <li>
+          <time>{clock_text(entry.time)}</time>
+          <span>
+            if entry.choice is some(choice) {
+              <span class="stamp {choice.name}">{choice_name(choice)}</span>
+              " "
+            }
+            {entry.text}
+          </span>
+        </li>
+      }
+    </ol>
+  </section>
+}
+
+fn entries_of(shift: Shift) -> List<Entry> {
+  reports = shift.reports().map(report => Entry {
+    time: report.time(),
+    choice: none,
+    text: "{train_name(report.delay.leg)} is {report.delay.minutes} min late: {report.trouble.text}.",
+  })
+
+  orders = shift.log.map(entry => {
+    connection = entry.order.connection
+    link = if entry.order.choice == :hold { "waits for" } else { "won't wait for" }
+    Entry {
+      time: entry.time,
+      choice: entry.order.choice,
+      text: "{train_name(connection.onward)} {link} {train_name(connection.feeder)}.",
+    }
+  })
+
+  (reports + orders).sorted_by(entry => entry.time).reversed()
+}
