@@ -1,8 +1,11 @@
 import icons { Icon }
+import widgets/shortcuts
+import ./commands
 import ./desk
 import ./views/decision { Decision }
 import ./views/desk_log { DeskLog }
 import ./views/evening_picker { EveningPicker }
+import ./views/help { Help }
 import ./views/masthead { Masthead }
 import ./views/queue { Queue }
 import ./views/replay { Replay }
@@ -10,18 +13,17 @@ import ./views/report { Report }
 import ./views/track_map { TrackMap }
 
 view Page() {
-  var is_choosing = false
+  var listener = shortcuts.Listener()
 
-  <div class="page">
+  fn press(key: KeyEvent) {
+    // A key that's held down mustn't answer one connection after another.
+    if key.repeat or commands.open_dialog is not none { return }
+    if @listener.press(key, commands.all) is some(action) { commands.run(action) }
+  }
+
+  <div class="page" on.keydown={press(event)}>
     <div class="panel dark">
-      <Masthead>
-        <button class="ghost" disabled={desk.shift.log.is_empty()} on.click={desk.undo()}>
-          <Icon name={icons.undo_2}/>"Undo"
-        </button>
-        <button class="ghost" on.click={@is_choosing = true}>
-          <Icon name={icons.calendar_days}/>"Evenings"
-        </button>
-      </Masthead>
+      <Masthead><Tools/></Masthead>
       <TrackMap/>
       if desk.shift.is_over() { <Replay/> }
     </div>
@@ -34,6 +36,19 @@ view Page() {
     } else {
       <Report/>
     }
-    if @is_choosing { <EveningPicker on.close={@is_choosing = false}/> }
+    if commands.open_dialog == :evenings { <EveningPicker on.close={commands.close_dialog()}/> }
+    if commands.open_dialog == :help { <Help on.close={commands.close_dialog()}/> }
   </div>
+}
+
+view Tools() {
+  <button class="ghost" disabled={desk.shift.log.is_empty()} on.click={commands.run(:undo)}>
+    <Icon name={icons.undo_2}/>"Undo"
+  </button>
+  <button class="ghost" on.click={commands.run(:evenings)}>
+    <Icon name={icons.calendar_days}/>"Evenings"
+  </button>
+  <button class="ghost" on.click={commands.run(:help)}>
+    <Icon name={icons.circle_question_mark}/>"Help"
+  </button>
 }

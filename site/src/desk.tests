@@ -123,3 +123,37 @@ test "the log has the reports heard so far and the orders, with the latest first
     "Go Os 4807 won't wait for Ex 573.",
   ]
 }
+
+test "a shift can be worked from the keyboard" {
+  tab = open_tab("/")
+  tab.press("n")
+  expect text_of(tab, "#question") == "Does the 18:09 to Lázně Vřesná wait?"
+  tab.press("n")
+  tab.press("h")
+  wait(1s)
+  expect tab.count(css(".ticket")) == 3
+  tab.press("u")
+  for _ in 0..6 {
+    tab.press("g")
+    wait(1s)
+  }
+
+  expect tab.is_focused(css("#headline"))
+  for key in ["h", "g", "n"] { tab.press(key) }
+
+  expect tab.texts(css(".orders .stamp")) == ["Go"; 6]
+}
+
+test "keys give no orders from behind a dialog" {
+  tab = open_tab("/")
+  tab.press(each("?", "e"))
+  expect tab.is_visible(role(:dialog))
+  tab.press("g")
+  tab.press("escape")
+  expect not tab.is_visible(role(:dialog)) and tab.is_disabled("Undo")
+}
+
+test "no sequence of clicks and keys breaks the page" {
+  set_time_limit(120s)
+  open_tab("/").run_random_steps(150)
+}

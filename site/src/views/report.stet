@@ -21,7 +21,7 @@ pub view Report() {
     <header>
       <hgroup>
         <p class="caption">"End of the shift"</p>
-        <h2 id="headline" tabindex="-1">{headline(@loss)}</h2>
+        <h2 id="headline" tabindex="-1" autofocus>{headline(@loss)}</h2>
         <p class="verdict">{verdict(@loss, @best)}</p>
       </hgroup>
       // These rest like Hold and Go, since a double click on the last order could land here.

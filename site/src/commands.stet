@@ -1,0 +1,41 @@
+// The keyboard's commands, and the dialogs that they and the top buttons open.
+import widgets/shortcuts { Command }
+import ./desk
+import ./rules/shift { Choice, Order }
+
+pub type Action = hold | go | next | undo | evenings | help
+pub type Dialog = evenings | help
+
+pub const all: List<Command<Action>> = [
+  Command { id: :hold, label: "Hold the train", keys: "h" },
+  Command { id: :go, label: "Let it go", keys: "g" },
+  Command { id: :next, label: "Open the next connection in the queue", keys: "n" },
+  Command { id: :undo, label: "Undo the last order", keys: "u" },
+  Command { id: :evenings, label: "Choose an evening", keys: "e" },
+  Command { id: :help, label: "Show this help", keys: "?" },
+]
+
+pub var open_dialog: Dialog? = none
+
+pub fn close_dialog() { @open_dialog = none }
+
+pub fn run(action: Action) {
+  match action {
+    :hold => answer(:hold)
+    :go => answer(:go)
+    :next => open_next()
+    :undo => desk.undo()
+    :evenings => @open_dialog = :evenings
+    :help => @open_dialog = :help
+  }
+}
+
+fn answer(choice: Choice) {
+  if desk.open_connection is some(connection) { desk.give(Order { connection, choice }) }
+}
+
+fn open_next() {
+  queue = desk.shift.queue
+  position = queue.find(desk.open_connection else return) else return
+  desk.pick(queue[(position + 1) % queue.size])
+}

@@ -1,0 +1,38 @@
+// The dialog that explains the job.
+import widgets/dialog
+import widgets/shortcuts
+import ../commands
+import ../rules/running { change_minutes }
+
+pub view Help(on.close) {
+  <dialog.Dialog class="help" aria-labelledby="help-title" on.close={on.close()}>
+    <h2 id="help-title" tabindex="-1" autofocus>"The dispatcher's job"</h2>
+    <p>
+      "Expresses (Ex) run late into Jasenec, where stopping trains (Os) set out along single-track "
+      "branches. Passengers need {change_minutes} minutes to change. Whenever they won't have them, "
+      "the clock stops and you decide."
+    </p>
+    <p>
+      <span class="stamp hold">"Hold"</span>
+      " keeps the connection, and makes everyone on the train late. The opposing train has to wait "
+      "for it at the passing loop, and its own next trip may start late. Any connections that those "
+      "would miss join your queue."
+    </p>
+    <p>
+      <span class="stamp go">"Go"</span>
+      " leaves the changing passengers to wait for the next train. After the last one of the day, "
+      "they're stranded."
+    </p>
+    <p>
+      "Strand nobody, and then lose as few passenger minutes as you can. Ten people who arrive six "
+      "minutes late lose 60. The figures assume that you hold nothing else, so it pays to look a "
+      "move ahead."
+    </p>
+    <p>
+      "On the map, late trains are amber and an occupied single track is red. On the train graph, "
+      "time runs to the right, and trains can only cross at a loop."
+    </p>
+    <shortcuts.Sheet commands={commands.all}/>
+    <footer><button class="primary" on.click={on.close()}>"Back to the desk"</button></footer>
+  </dialog.Dialog>
+}
