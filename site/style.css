@@ -6,7 +6,7 @@
   --radius: 8px;
   --font-size: 15px;
   --font-heading: "Iowan Old Style", "Palatino Linotype", Palatino, Georgia, serif;
-  --paper: light-dark(#f6f3ec, #14171c);
+  --paper: light-dark(#f6f3ec, #0a0c10);
   --panel: #0f1b2b;
   --gutter: max(1rem, 2vw, (100vw - 88rem) / 2);
 }

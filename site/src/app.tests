@@ -39,7 +39,7 @@ test "each choice shows who pays, and how much" {
   expect tab.texts(css(".choice .notes")) == [
     "Threatens the 18:46 to Černá Skála and the 19:01 to Praha. "
       + "Counted as missed, unless you hold again.",
-    "They wait at Jasenec for Os 4809, at 19:05.",
+    "Those changing wait at Jasenec for Os 4809, at 19:05.",
   ]
   expect text_of(tab, ".balance") == "On balance, holding costs 416 passenger minutes more."
 }
@@ -222,4 +222,25 @@ test "a finished shift can be replayed, paused and wound to any minute" {
   expect text_of(tab, ".clock") == "23:05"
   tab.click("Replay")
   expect text_of(tab, ".clock") == "16:30"
+}
+
+test "two trains that meet are drawn on the two sides of the loop" {
+  tab = open_tab("/")
+  press_each(tab, mixed_shift)
+  tab.type("Time of the replay", "{at(17, 27)}")
+  expect tab.attribute(css(".marker[data-train='Os 4805']"), "transform") == "translate(800.0 97)"
+  expect tab.attribute(css(".marker[data-train='Os 4804']"), "transform") == "translate(800.0 79)"
+}
+
+test "on a phone, nothing sticks out and each new question comes into view" {
+  set_time_limit(120s)
+  tab = open_tab("/")
+  tab.resize(360, 640)
+  while tab.is_visible(css("#question")) {
+    expect not tab.overflows_horizontally(css("html"))
+    expect 0.0 <= tab.bounding_box(css("#question")).y < 640.0
+    press_each(tab, ["Go"])
+  }
+
+  expect not tab.overflows_horizontally(css("html"))
 }

@@ -40,6 +40,7 @@ pub action give(order: Order) {
   @saved.set(Saved { evening: @number, orders: @shift.orders() + [order] })
   @picked = none
   clock.catch_up(from)
+  Window.scroll_into_view("question")
   await sleep(rest_after_order)
 }
 

@@ -85,7 +85,7 @@ test "choosing an evening warns about a shift under way, and Cancel keeps it" {
 test "an evening is started by its number, if there is such an evening" {
   tab = open_tab("/")
   tab.click("Evenings")
-  field = "Or an evening's number, from 1 to 9999"
+  field = "Or a number, 1 to 9999"
   for wrong in ["", "0", "10000", "x"] {
     tab.type(field, "5")
     tab.type(field, wrong)

@@ -36,7 +36,7 @@ pub data Evening { number: EveningNumber, parties: List<Party>, reports: List<Re
 pub table Story | number: EveningNumber | title: Str            | summary: Str {
   tuesday       | 1                     | "An ordinary Tuesday" | "Three late expresses, and time to think."
   friday        | 2                     | "Friday, going home"  | "Delays from both directions, and holds that come back round."
-  frost         | 3                     | "The first frost"     | "Long delays all night, with every last train at risk."
+  frost         | 3                     | "The first frost"     | "Long delays all night, and the last trains at risk."
 }
 
 pub fn story_of(number: EveningNumber) -> Story? {

@@ -25,6 +25,7 @@ button {
 
 button:hover { filter: brightness(1.08) }
 .leaves { color: var(--muted-foreground); text-align: end }
+.leaves span { white-space: nowrap }
 .leaves b { color: var(--foreground) }
 
 .figures { display: flex; justify-content: space-between; gap: 1rem }

@@ -25,11 +25,14 @@ pub view ChoiceCard(dilemma: Dilemma, choice: Choice) {
       <p class="leaves">
         "Leaves at "
         <b>{clock_text(@departure.departs)}</b>
-        if @departure.late_leaving() > 0 {
-          ", {@departure.late_leaving()} min late"
-        } else {
-          ", on time"
-        }
+        ", "
+        <span>
+          if @departure.late_leaving() > 0 {
+            "{@departure.late_leaving()} min late"
+          } else {
+            "on time"
+          }
+        </span>
       </p>
     </header>
     <dl class="figures">
@@ -83,7 +86,8 @@ view Cost(loss: Loss) {
 }
 
 view HoldNotes(dilemma: Dilemma) {
-  live threatened = dilemma.threatened()
+  // Two late trains may feed the same departure, which is only named once.
+  live threatened = Set.of(dilemma.threatened().map(describe)).into_list()
 
   for saved in dilemma.also_saved() key (saved.feeder, saved.onward) {
     <li><Icon name={icons.link}/><span>"Also keeps {connection_name(saved)}."</span></li>
@@ -94,7 +98,7 @@ view HoldNotes(dilemma: Dilemma) {
     <li>
       <Icon name={icons.corner_down_right}/>
       <span>
-        "Threatens {listed(@threatened.map(describe))}. "
+        "Threatens {listed(@threatened)}. "
         "Counted as missed, unless you hold again."
       </span>
     </li>
@@ -112,7 +116,7 @@ view GoNote(dilemma: Dilemma) {
     <li>
       <Icon name={icons.armchair}/>
       <span>
-        "They wait at {station_of(dilemma.connection).title} for {train_name(next)}, "
+        "Those changing wait at {station_of(dilemma.connection).title} for {train_name(next)}, "
         "at {clock_text(dilemma.go.runs[next].departs)}."
       </span>
     </li>

@@ -28,6 +28,13 @@ pub view DeskLog() {
         </li>
       }
     </ol>
+    if desk.shift.log.is_empty() {
+      <p class="welcome">
+        "The clock has stopped for your first order. See what each choice does down the line, and "
+        "press " <b>"Hold"</b> " or " <b>"Go"</b> ". Get everyone home tonight, and lose as few "
+        "passenger minutes as you can."
+      </p>
+    }
   </section>
 }
 

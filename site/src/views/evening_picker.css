@@ -16,4 +16,5 @@ b { grid-row: span 2; color: var(--primary-text); font-size: 1.4rem; text-align:
 small { color: var(--muted-foreground) }
 
 form { display: flex; flex-flow: row wrap; align-items: end; gap: 0.5rem }
-label { flex: 1 1 14rem }
+label { flex: 1 1 8rem }
+form button { align-self: end }

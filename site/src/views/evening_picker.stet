@@ -38,7 +38,7 @@ pub view EveningPicker(on.close) {
     </div>
     <form on.submit={start(@typed else return)}>
       <label>
-        "Or an evening's number, from 1 to {last_evening}"
+        "Or a number, 1 to {last_evening}"
         <input inputmode="numeric" value={edit @typed}/>
       </label>
       <button disabled={@typed is none}>"Start"</button>

@@ -30,7 +30,7 @@ pub view Help(on.close) {
     </p>
     <p>
       "On the map, late trains are amber and an occupied single track is red. On the train graph, "
-      "time runs to the right, and trains can only cross at a loop."
+      "time runs to the right, and branch trains only cross at a loop."
     </p>
     <shortcuts.Sheet commands={commands.all}/>
     <footer><button class="primary" on.click={on.close()}>"Back to the desk"</button></footer>

@@ -10,16 +10,16 @@ pub view Masthead(children: view()) {
   <header class="masthead">
     <hgroup>
       <h1>"Hold the Connection"</h1>
-      <p>"You're the dispatcher at Jasenec junction · {desk.shift.evening.title()}"</p>
+      <p>"Dispatcher at Jasenec junction · {desk.shift.evening.title()}"</p>
     </hgroup>
     <dl>
       <div><dt>"Time"</dt><dd class="clock">{clock_text(clock.minute)}</dd></div>
       <div>
-        <dt>"Minutes lost{@caveat}"</dt>
+        <dt>"Minutes lost" <span class="wide-only">{@caveat}</span></dt>
         <dd class="total-minutes">{@loss.minutes.with_commas()}</dd>
       </div>
       <div class.alarming={@loss.stranded > 0}>
-        <dt>"Stranded{@caveat}"</dt>
+        <dt>"Stranded" <span class="wide-only">{@caveat}</span></dt>
         <dd class="total-stranded">"{@loss.stranded}"</dd>
       </div>
     </dl>

@@ -3,3 +3,8 @@
 small, .agrees { color: var(--muted-foreground) }
 .agrees::after { content: " ✓"; color: var(--success) }
 .alarming { color: var(--destructive); font-weight: 700 }
+
+/* On a phone each order is a card, which is long enough without these. */
+@media (max-width: 40rem) {
+  .orders :global(td.detail) { display: none }
+}

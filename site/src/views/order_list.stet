@@ -46,9 +46,9 @@ pub view OrderList(ledger: Ledger, best_holds: List<Connection>) {
 
   live columns = [
     data_table.column("connection", "Connection"),
-    data_table.column("time", "Given at"),
+    data_table.column("time", "Given at", cell_class: "detail"),
     data_table.column("choice", "Order"),
-    data_table.column("people", "Changing"),
+    data_table.column("people", "Changing", cell_class: "detail"),
     data_table.column("outcome", "What happened", sortable: false),
     data_table.column("best", "Best plan", sortable: false),
     data_table.column("minutes", "Minutes lost"),

@@ -4,6 +4,8 @@ h2 { margin: 0; font-size: clamp(1.7rem, 3vw, 2.4rem); line-height: 1.15; outlin
 .caption { margin-bottom: 0.2rem }
 .verdict { margin: 0.3rem 0 0; color: var(--muted-foreground); font-size: 1.05rem }
 
+button:not(.primary) { border: 1px solid var(--input); background: var(--card) }
+
 .summary { display: grid; grid-template-columns: repeat(auto-fit, minmax(min(32rem, 100%), 1fr)); gap: 1rem }
 dl { display: grid; grid-template-columns: 1.3fr 1fr 1fr; align-content: center; margin: 0; padding: 1.1rem 0 }
 dl div { padding-inline: 1.25rem }

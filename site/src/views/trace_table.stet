@@ -43,7 +43,9 @@ view Time(time: Minute, published: Minute) {
   if time == published {
     <span class="punctual">"on time"</span>
   } else {
-    <span class="late">"{clock_text(time)} " <b>"+{time - published}"</b></span>
+    <span class="late">
+      <span class="wide-only">"{clock_text(time)} "</span><b>"+{time - published}"</b>
+    </span>
   }
 }
 

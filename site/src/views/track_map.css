@@ -1,5 +1,5 @@
 .track-map { overflow-x: auto; padding-block: 0.2rem 0.4rem; scrollbar-width: thin }
-svg { display: block; width: 100%; min-width: 58rem; height: auto }
+svg { display: block; width: 100%; height: auto }
 
 .interchange { fill: #1a2c44 }
 .track { fill: none; stroke: #52667f; stroke-width: 2.5 }

@@ -4,6 +4,12 @@ import ../desk
 import ../rules/network { Line, Section, Station }
 import ../rules/timetable { Train, timetable }
 import ../rules/whereabouts { Sighting, sightings }
+import ./words { station_of }
+
+const map_width = 1200.0
+
+// The map is never drawn narrower than this, or its names couldn't be read.
+const least_pixels = 980.0
 
 // How far each of two parallel tracks is from the line's middle.
 const track_offset = 9.0
@@ -34,9 +40,21 @@ fn has_loop(station: Station) -> Bool { station is :mlynce | :breziny }
 pub view TrackMap() {
   live seen = sightings(desk.shift.plan, clock.time)
 
-  <div class="track-map" tabindex="0" role="group" aria-label="Track map">
+  // On a narrow screen the map scrolls sideways, and follows the connection that's open.
+  task follow_question {
+    restart on desk.open_connection
+
+    station = desk.open_connection.map(station_of) else :jasenec
+    await next_draw()
+    (window_width, _) = Window.size()
+    left = station_x(station, :main) * least_pixels / map_width - F64(window_width) / 2.0
+    Window.scroll("track-map", left.to_int_clamped(0, 10_000), 0)
+  }
+
+  <div id="track-map" class="track-map" tabindex="0" role="group" aria-label="Track map">
     <svg
-      viewBox="0 0 1200 152"
+      viewBox="0 0 {map_width} 152"
+      style.min-width="{least_pixels}px"
       role="img"
       aria-label="The lines round Jasenec, and the trains on them"
     >
@@ -101,22 +119,15 @@ view Marker(seen: Sighting) {
   live from = station_x(seen.leg.from(), @train.line)
   live to = station_x(seen.leg.to(), @train.line)
   live x = @from + (@to - @from) * (seen.progress else 0.0)
-  live is_on_side_track =
-    @train.line == :main or (seen.progress is none and has_loop(seen.leg.from()))
-  live shift_y = if not @is_on_side_track {
-    0.0
-  } else if @to > @from {
-    track_offset
-  } else {
-    -track_offset
-  }
+  live side = if @to > @from { track_offset } else { -track_offset }
+  live y = line_y(@train.line) + @side * separation(@train.line, @x)
 
   <g
     class="marker"
     class.late={seen.minutes_late > 0}
     class.in-question={is_in_question(@train)}
     data-train={@train.name()}
-    transform="translate({@x.to_fixed(1)} {line_y(@train.line) + @shift_y})"
+    transform="translate({@x.to_fixed(1)} {@y.round_to(1)})"
   >
     <path
       d="M -32 -8 H 28 L 36 0 L 28 8 H -32 Z"
@@ -126,6 +137,15 @@ view Marker(seen: Sighting) {
       if seen.minutes_late > 0 { "{@train.number()} +{seen.minutes_late}" } else { {@train.name()} }
     </text>
   </g>
+}
+
+// How far a train at `x` is onto its own side, from 0 to 1. It swings out as it nears a loop, so
+// that two trains which meet there are never drawn on top of each other.
+fn separation(line: Line, x: F64) -> F64 {
+  if line == :main { return 1.0 }
+  meeting_place = line.stations(:down).first_where(has_loop) else return 0.0
+  distance = (x - station_x(meeting_place, line)).abs()
+  ((84.0 - distance) / 14.0).clamp(0.0, 1.0)
 }
 
 fn is_in_question(train: Train) -> Bool {
