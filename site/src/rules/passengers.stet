@@ -36,6 +36,11 @@ pub fn Party.fate(self, plan: Plan) -> Fate {
   // A party is stranded exactly when it has to change and the last service has gone.
   claim (result is :stranded) == (@change is some(change) and not has_way_on(plan, change))
 
+  // Nobody whose train waited for them is stranded, or moved to another train.
+  claim if @change is some(change) and plan.keeps(change) {
+    result is :arrives(leg, _) and leg == @last_leg
+  }
+
   // Lateness is measured against the published arrival of the train that they meant to take.
   claim if result is :arrives(leg, minutes_late) {
     minutes_late == max(0, plan.runs[leg].arrives - plan.runs[@last_leg].leg.arrives())

@@ -54,6 +54,8 @@ pub fn Shift.give(edit self, order: Order) -> Bool {
   claim result == (old @queue).has(order.connection)
   claim if not result { identical(self, old self) }
 
+  claim if result { @log == old @log + [LoggedOrder { order, time: old @now() }] }
+
   // A connection never gets a second order.
   claim not @queue.has(order.connection)
 
