@@ -7,10 +7,6 @@ import ./rules/evening { Evening, EveningNumber }
 import ./rules/running { Connection }
 import ./rules/shift { Order, replay }
 
-// An order brings up the next question under the same buttons, so they rest for long enough that a
-// double click can't answer both.
-const rest_after_order = 500ms
-
 // Everything else is worked out from this, so a saved shift can't break the railway's rules.
 data Saved { evening: EveningNumber = 1, orders: List<Order> = [] }
 Saved is Json
@@ -33,15 +29,22 @@ pub live dilemma = @open_connection.map(connection => weigh(@shift, connection))
 
 pub fn pick(connection: Connection) { @picked = connection }
 
-pub action give(order: Order) {
-  skip if running
+// A new question can appear right under the pointer, so the desk takes no order for long enough
+// that the second half of a double click can't answer it.
+pub action rest() {
+  restart if running
 
+  await sleep(500ms)
+}
+
+pub fn give(order: Order) {
+  if rest.running { return }
   from = clock.time
   @saved.set(Saved { evening: @number, orders: @shift.orders() + [order] })
   @picked = none
   clock.catch_up(from)
   Window.scroll_into_view("question")
-  await sleep(rest_after_order)
+  rest()
 }
 
 // Takes back the latest order, and opens its connection again.
@@ -57,4 +60,5 @@ pub fn start(evening_number: EveningNumber) {
   @saved.set(Saved { evening: evening_number })
   @picked = none
   clock.reset()
+  rest()
 }

@@ -157,3 +157,14 @@ test "no sequence of clicks and keys breaks the page" {
   set_time_limit(120s)
   open_tab("/").run_random_steps(150)
 }
+
+test "a double click on an evening doesn't answer its first question" {
+  tab = open_tab("/")
+  tab.click("Evenings")
+  tab.click("Friday, going home")
+  tab.press("g")
+  expect tab.is_disabled("Undo")
+  wait(1s)
+  tab.press("g")
+  expect not tab.is_disabled("Undo")
+}

@@ -16,7 +16,7 @@ pub view ChoiceCard(dilemma: Dilemma, choice: Choice) {
   <article class="choice {choice.name}" aria-label="If you press {choice_name(choice)}">
     <header>
       <button
-        aria-disabled={desk.give.running}
+        aria-disabled={desk.rest.running}
         on.click={desk.give(Order { connection: dilemma.connection, choice })}
       >
         <Icon name={if choice == :hold { icons.hand } else { icons.chevrons_right }}/>

@@ -26,10 +26,10 @@ pub view Report() {
       </hgroup>
       // These rest like Hold and Go, since a double click on the last order could land here.
       <div class="row">
-        <button disabled={desk.give.running} on.click={desk.start(@number)}>"Work it again"</button>
+        <button disabled={desk.rest.running} on.click={desk.start(@number)}>"Work it again"</button>
         <button
           class="primary"
-          disabled={desk.give.running}
+          disabled={desk.rest.running}
           on.click={desk.start(@number % last_evening + 1)}
         >
           "Next evening"
