@@ -1,5 +1,5 @@
 import test_tabs { css, open_tab, wait }
-import ./helpers { press_each, rows_of, text_of, times_drawn }
+import ./helpers { press_each, rows_of, text_of, times_drawn, width_of }
 import ./rules/timetable { at }
 
 with test_tabs
@@ -42,6 +42,10 @@ test "each choice shows who pays, and how much" {
     "Those changing wait at Jasenec for Os 4809, at 19:05.",
   ]
   expect text_of(tab, ".balance") == "On balance, holding costs 416 passenger minutes more."
+
+  // Both bars are on the scale of the heavier side, which is 2,156 minutes.
+  expect width_of(tab, ".choice.hold .bar .group-loses_connection") == 39
+  expect width_of(tab, ".choice.go .bar .group-changing") == 81
 }
 
 test "a hold puts the connections that it threatens in the queue" {
@@ -74,6 +78,12 @@ test "people who would lose the last train are counted apart from the minutes" {
   expect tab.texts(css(".choice.go .cost"))[0] == "5 stranded"
   expect text_of(tab, ".choice.go .notes") == "There's no later train from Jasenec tonight."
   expect text_of(tab, ".total-stranded") == "5"
+
+  // Holding would make the opposing train miss the last express, which has six people for it.
+  expect text_of(tab, ".choice.hold .stranded") == "6"
+  expect tab.has_text(css(".choice.hold .notes"), "Threatens the last train to Praha.")
+  expect text_of(tab, ".balance")
+    == "On balance, holding costs 1,038 passenger minutes more, and strands 1 more."
 }
 
 test "the trace follows both choices through the stops, the meeting and the next trip" {
@@ -173,6 +183,9 @@ test "the shift ends with a list of the orders, and what each one cost" {
   expect tab.texts(css(".report .figure")) == [total.with_commas(), "5", "8"]
   expect tab.texts(css(".report .note"))[0].starts_with("{on_expresses.with_commas()} of them")
   expect tab.texts(css(".report .note"))[2] == "3 to hold, 5 to go"
+
+  // The longest bar is for always holding, which loses 13,042 minutes.
+  expect width_of(tab, ".own .unavoidable") == 47 and width_of(tab, ".own .avoidable") == 43
 }
 
 test "the report's comparison shows what the same buttons would really give" {
@@ -243,4 +256,37 @@ test "on a phone, nothing sticks out and each new question comes into view" {
   }
 
   expect not tab.overflows_horizontally(css("html"))
+}
+
+// Os 4811 reaches Dubová 5 minutes late, so Os 7111 would leave 3 late and win one back.
+test "the balance never nets stranded people against minutes" {
+  tab = open_tab("/")
+  press_each(tab, ["Go", "Go", "Hold", "Go"])
+  expect text_of(tab, "#question") == "Does the last train to Černá Skála wait?"
+  expect tab.texts(css(".choice .stranded")) == ["0", "3"]
+  expect text_of(tab, ".balance")
+    == "On balance, holding costs 50 passenger minutes more, but strands 3 fewer."
+}
+
+test "a train that's held for one express is late under both choices for the next" {
+  tab = open_tab("/")
+  press_each(tab, ["Evenings", "Friday, going home"])
+  tab.click(css(".ticket strong", text: "Ex 572 → Os 4805"))
+  expect tab.has_text(css(".choice.hold .notes"), "Also keeps Ex 571 → Os 4805.")
+  tab.click(css(".ticket strong", text: "Ex 571 → Os 4805"))
+  press_each(tab, ["Hold"])
+
+  // The expresses come in at 17:10 and 17:18.
+  expect text_of(tab, ".ticket[aria-current] strong") == "Ex 572 → Os 4805"
+  expect tab.has_text(css(".ticket[aria-current]"), "· 8 min short")
+  expect rows_of(tab, ".trace", 4)[0] == "Os 4805 leaves Jasenec | 17:05 | 17:22 +17 | 17:14 +9"
+}
+
+test "the verdict says how many minutes better orders would have saved" {
+  tab = open_tab("/")
+
+  // This is the best plan but for the second order, which costs 483 minutes in place of 480.
+  press_each(tab, ["Hold", "Hold", "Hold", "Hold", "Hold", "Hold", "Hold", "Go", "Hold", "Hold"])
+  expect text_of(tab, ".verdict")
+    == "With hindsight, other orders would have saved 3 passenger minutes."
 }

@@ -28,3 +28,10 @@ pub fn times_drawn(tab: BrowserTab, selector: Str, start: Minute, end: Minute, r
 
   times.join(" ")
 }
+
+// The width of a bar, as a whole percentage.
+pub fn width_of(tab: BrowserTab, selector: Str) -> Int {
+  style = tab.attribute(css(selector), "style") else panic("it has no style")
+  number = style.cut('%').0.cut(':').1 else panic("it has no width")
+  (number.trim().to_float() else panic("that isn't a number")).round().to_int_clamped(0, 999)
+}
