@@ -1,6 +1,9 @@
 import test_tabs { BrowserTab, css, wait }
 import ./rules/timetable { Minute, clock_text }
 
+// One way through the first evening, with three holds and one last train missed.
+pub const mixed_shift = ["Hold", "Go", "Hold", "Go", "Go", "Hold", "Go", "Go"]
+
 // Presses each button in turn, and gives the clock time to run on after each.
 pub fn press_each(tab: BrowserTab, buttons: [Str]) {
   for button in buttons {

@@ -1,0 +1,75 @@
+import test_tabs { css, open_tab }
+import ../helpers { mixed_shift, press_each, rows_of, text_of, times_drawn, width_of }
+import ../rules/timetable { at }
+
+with test_tabs
+
+test "the shift ends with a list of the orders, and what each one cost" {
+  tab = open_tab("/")
+  press_each(tab, mixed_shift)
+  expect text_of(tab, "#headline") == "5 passengers didn't get home."
+
+  // The three holds' minutes are each stop's passengers times the lateness there.
+  first_hold = (253 + 716 + 347).with_commas()
+  second_hold = 12 * 5 + 23 * 4 + 10 * 1
+  third_hold = 14 * 4 + 18 * 3 + 8 * 1 + 31 * 2
+  expect rows_of(tab, ".orders", 8) == [
+    "Ex 573 → Os 4807 at Jasenec | 18:03 | Hold | 29 | Kept, leaving 10 min late at 18:15 | Hold | {first_hold} | 0",
+    "Ex 573 → Os 5307 at Jasenec | 18:07 | Go | 8 | Missed, took Os 5309 at 19:09 | Go | {8 * 60} | 0",
+    "Os 4807 → Os 7107 at Dubová | 18:44 | Hold | 10 | Kept, leaving 5 min late at 18:51 | Hold | {second_hold} | 0",
+    "Os 4806 → Ex 576 at Jasenec | 18:59 | Go | 4 | Missed, took Ex 578 at 20:10 | Hold | {4 * 67} | 0",
+    "Ex 578 → Os 4811 at Jasenec | 20:03 | Go | 21 | Missed, took Os 4813 at 21:05 | Hold | 1,260 | 0",
+    "Ex 578 → Os 5311 at Jasenec | 20:07 | Hold | 8 | Kept, leaving 4 min late at 20:13 | Hold | {third_hold} | 0",
+    "Ex 579 → Os 4813 at Jasenec | 21:03 | Go | 32 | Missed, took Os 4815 at 22:05 | Go | 1,920 | 0",
+    "Ex 579 → Os 5313 at Jasenec | 21:07 | Go | 5 | Missed, with no later train | Hold | 0 | 5",
+  ]
+
+  on_expresses = 19 * 15 + 153 * 12 + 17 * 10 + 104 * 7 + 15 * 24 + 128 * 21
+  total = on_expresses + 1316 + 480 + 162 + 268 + 1260 + 180 + 1920
+  expect tab.texts(css(".report .figure")) == [total.with_commas(), "5", "8"]
+  expect tab.texts(css(".report .note"))[0].starts_with("{on_expresses.with_commas()} of them")
+  expect tab.texts(css(".report .note"))[2] == "3 to hold, 5 to go"
+
+  // The longest bar is for always holding, which loses 13,042 minutes.
+  expect width_of(tab, ".own .unavoidable") == 47 and width_of(tab, ".own .avoidable") == 43
+}
+
+test "the report's comparison shows what the same buttons would really give" {
+  tab = open_tab("/")
+  (button, row) = each(("Hold", 2), ("Go", 3))
+  while tab.is_visible(css("#question")) { press_each(tab, [button]) }
+
+  minutes = tab.texts(css(".comparison .minutes"))
+  expect minutes[0] == minutes[row] and minutes[0] == "{text_of(tab, ".total-minutes")} min"
+  expect minutes[3] == "{(6067 + (29 + 8 + 21 + 8 + 32) * 60).with_commas()} min"
+  expect tab.texts(css(".comparison .stranded"))[1..] == ["0 stranded", "0 stranded", "5 stranded"]
+}
+
+test "the best plan can be matched from the desk" {
+  tab = open_tab("/")
+  press_each(tab, ["Hold", "Go", "Hold", "Hold", "Hold", "Hold", "Hold", "Go", "Hold", "Hold"])
+  expect text_of(tab, "#headline") == "Everyone got home."
+  expect text_of(tab, ".verdict") == "Even with hindsight, no better plan was found. Výborně!"
+  expect tab.count(css(".agrees")) == 10
+}
+
+test "the report's graph draws each line as it ran" {
+  tab = open_tab("/")
+  press_each(tab, mixed_shift)
+  tab.click("Mountain line")
+  (start, end) = (at(16, 30), at(23, 10))
+  expect times_drawn(tab, "[data-train='Os 7107'] .later", start, end, 1282.0)
+    == "18:51 19:00 19:01 19:12"
+  expect times_drawn(tab, "[data-train='Os 7107'] .earlier", start, end, 1282.0)
+    == "18:46 18:55 18:56 19:08"
+  expect tab.count(css(".trip")) == 8 and tab.count(css(".lost-time")) == 2
+}
+
+test "the verdict says how many minutes better orders would have saved" {
+  tab = open_tab("/")
+
+  // This is the best plan but for the second order, which costs 483 minutes in place of 480.
+  press_each(tab, ["Hold", "Hold", "Hold", "Hold", "Hold", "Hold", "Hold", "Go", "Hold", "Hold"])
+  expect text_of(tab, ".verdict")
+    == "With hindsight, other orders would have saved 3 passenger minutes."
+}

@@ -1,0 +1,60 @@
+import test_tabs { css, open_tab, wait }
+import ../helpers { mixed_shift, press_each, text_of }
+import ../rules/timetable { at }
+
+with test_tabs
+
+test "the map shows where each train is, and which single tracks are occupied" {
+  tab = open_tab("/")
+  press_each(tab, ["Hold", "Go"])
+  expect text_of(tab, ".clock") == "18:44"
+
+  // Os 4807 left Mlýnce at 18:37 and is due in Dubová at 18:47. They're at 800 and 920 on the map.
+  held = ".marker[data-train='Os 4807']"
+  expect text_of(tab, held) == "4807 +7"
+  expect tab.attribute(css(held), "transform") == "translate(884.0 88)"
+  expect tab.attribute(css(".marker[data-train='Os 7107']"), "transform") == "translate(920.0 130)"
+  expect tab.count(css(".marker.in-question")) == 2
+
+  // Both river trains and both spa trains are under way, and the mountain train is waiting.
+  expect tab.count(css(".track.occupied")) == 4
+}
+
+test "the clock runs on to the next decision, unless motion is reduced" {
+  tab = open_tab("/")
+  press_each(tab, ["Go"])
+  tab.click("Go")
+  wait(1s)
+  expect "18:07" < text_of(tab, ".clock") < "20:03"
+  wait(2s)
+  expect text_of(tab, ".clock") == "20:03"
+  tab.set_reduced_motion(true)
+  tab.click("Go")
+  expect text_of(tab, ".clock") == "20:07"
+}
+
+test "a finished shift can be replayed, paused and wound to any minute" {
+  tab = open_tab("/")
+  press_each(tab, mixed_shift)
+  tab.type("Time of the replay", "{at(18, 30)}")
+  expect text_of(tab, ".clock") == "18:30"
+  expect text_of(tab, ".marker[data-train='Os 4806']") == "4806 +9"
+  tab.click("Replay")
+  wait(750ms)
+  tab.click("Pause")
+  wait(3s)
+  expect text_of(tab, ".clock") == "18:40"
+  tab.click("Replay")
+  wait(20s)
+  expect text_of(tab, ".clock") == "23:05"
+  tab.click("Replay")
+  expect text_of(tab, ".clock") == "16:30"
+}
+
+test "two trains that meet are drawn on the two sides of the loop" {
+  tab = open_tab("/")
+  press_each(tab, mixed_shift)
+  tab.type("Time of the replay", "{at(17, 27)}")
+  expect tab.attribute(css(".marker[data-train='Os 4805']"), "transform") == "translate(800.0 97)"
+  expect tab.attribute(css(".marker[data-train='Os 4804']"), "transform") == "translate(800.0 79)"
+}
