@@ -1,5 +1,5 @@
 import test_tabs { css, open_tab, wait }
-import ./helpers { press_each, rows_of, text_of, times_drawn, width_of }
+import ./helpers { number_of, press_each, rows_of, text_of, times_drawn, width_of }
 import ./rules/timetable { at }
 
 with test_tabs
@@ -55,6 +55,7 @@ test "a hold puts the connections that it threatens in the queue" {
   expect text_of(tab, ".total-minutes") == (4341 + 416).with_commas()
   expect tab.texts(css(".ticket strong"))
     == ["Ex 573 → Os 5307", "Os 4807 → Os 7107", "Os 4806 → Ex 576"]
+  expect text_of(tab, "#queue-title") == "Threatened connections · 3"
   expect tab.texts(css(".ticket .badge")) == ["Knock-on", "Knock-on"]
 }
 
@@ -113,6 +114,11 @@ test "the train graph draws both choices for each train that they change" {
     == "18:02 18:15 18:16 18:27 18:37 18:47 18:48 18:58"
   expect tab.count(css(".lost-time")) == 3
   expect text_of(tab, ".feeder text") == "Ex 573 arrives 18:11"
+
+  // The plot begins at 104, and has 398 units for its 135 minutes.
+  expect number_of(tab, css(".feeder circle"), "cx") == 166
+  expect tab.texts(css(".train-graph .time")) == ["18:00", "18:30", "19:00", "19:30", "20:00"]
+  expect number_of(tab, css(".train-graph .time", text: "19:00"), "x") == 310
 
   // Jasenec is at the top, and the stations are 10, 20, 31 and 44 minutes down a plot of 272.
   points = tab.attribute(css("[data-train='Os 4807'] .later"), "points") else ""

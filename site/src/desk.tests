@@ -168,3 +168,11 @@ test "a double click on an evening doesn't answer its first question" {
   tab.press("g")
   expect not tab.is_disabled("Undo")
 }
+
+test "a key that's held down gives one order" {
+  tab = open_tab("/")
+  tab.key_down("g")
+  wait(1s)
+  tab.key_repeat("g")
+  expect tab.count(css(".desk-log .stamp")) == 1
+}

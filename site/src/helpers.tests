@@ -35,6 +35,14 @@ pub fn times_drawn(tab: BrowserTab, selector: Str, start: Minute, end: Minute, r
 // The width of a bar, as a whole percentage.
 pub fn width_of(tab: BrowserTab, selector: Str) -> Int {
   style = tab.attribute(css(selector), "style") else panic("it has no style")
-  number = style.cut('%').0.cut(':').1 else panic("it has no width")
-  (number.trim().to_float() else panic("that isn't a number")).round().to_int_clamped(0, 999)
+  rounded(style.cut('%').0.cut(':').1 else panic("it has no width"))
+}
+
+// An attribute of a drawing, to the nearest whole number.
+pub fn number_of(tab: BrowserTab, target: Str, attribute: Str) -> Int {
+  rounded(tab.attribute(target, attribute) else panic("it has no such attribute"))
+}
+
+fn rounded(number: Str) -> Int {
+  (number.trim().to_float() else panic("that isn't a number")).round().to_int_clamped(0, 9999)
 }

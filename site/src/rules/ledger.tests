@@ -1,5 +1,6 @@
-import ./evening { Evening, EveningNumber }
-import ./shift { Choice, Order }
+import ./evening { Evening, EveningNumber, Report }
+import ./helpers { connection, late, reaching }
+import ./shift { Choice, Order, replay }
 
 test "the orders' charges and the expresses' minutes add up to the whole loss" (
   number: EveningNumber,
@@ -18,4 +19,20 @@ test "the orders' charges and the expresses' minutes add up to the whole loss" (
   expect charges.all(charge => charge.minutes >= 0)
   expect charges.sum(charge => charge.minutes) + ledger.express_minutes == shift.loss().minutes
   expect charges.sum(charge => charge.stranded) == shift.loss().stranded
+}
+
+test "a hold on an express that's already late is only charged with what it adds" {
+  change = connection("Os 4810", :jasenec, "Ex 580")
+  evening = Evening {
+    number: 99,
+    reports: [
+      Report { delay: late("Os 4810", 25), trouble: :deer },
+      Report { delay: late("Ex 580", 10), trouble: :doors },
+    ],
+    parties: [Party { size: 100, last_leg: reaching("Ex 580", :praha) }],
+  }
+
+  // It would have left at 21:10 and reached Praha 7 minutes late. Held, it leaves at 21:18.
+  ledger = Ledger(replay(evening, [Order { connection: change, choice: :hold }]))
+  expect ledger.charged_to(change) == Loss { minutes: 800 } and ledger.express_minutes == 700
 }

@@ -1,5 +1,5 @@
 import test_tabs { css, open_tab }
-import ../helpers { mixed_shift, press_each, rows_of, text_of, times_drawn, width_of }
+import ../helpers { mixed_shift, number_of, press_each, rows_of, text_of, times_drawn, width_of }
 import ../rules/timetable { at }
 
 with test_tabs
@@ -63,6 +63,10 @@ test "the report's graph draws each line as it ran" {
   expect times_drawn(tab, "[data-train='Os 7107'] .earlier", start, end, 1282.0)
     == "18:46 18:55 18:56 19:08"
   expect tab.count(css(".trip")) == 8 and tab.count(css(".lost-time")) == 2
+
+  // The cursor follows the replay, and 19:50 is halfway from 104 to 1282.
+  tab.type("Time of the replay", "{at(19, 50)}")
+  expect number_of(tab, css(".now"), "x1") == 693
 }
 
 test "the verdict says how many minutes better orders would have saved" {
