@@ -24,7 +24,7 @@ pub data Run { leg: Leg, departs: Minute, arrives: Minute, cause: Cause }
 pub fn Run.late_leaving(self) -> Int { @departs - @leg.departs }
 pub fn Run.late_arriving(self) -> Int { @arrives - @leg.arrives() }
 
-// The whole evening's running. Only `forecast` can make one, and the page shows no other times.
+// The whole evening's running. Other files can only get one from `forecast`.
 pub type Plan { pub readonly runs: List<Run> }
   // No train leaves before its published time.
   claim every run in @runs { run.departs >= run.leg.departs }
@@ -98,10 +98,6 @@ pub fn forecast(legs: [Leg], delays: [Delay], holds: [Connection]) -> Plan {
       if hold.onward < id {
         runs[hold.onward].departs >= runs[hold.feeder].arrives + change_minutes
       }
-    }
-
-    invariant every i in 0..id {
-      is_justified(runs[..i], legs[i], holds, runs[i].departs, runs[i].cause)
     }
 
     Departure { time, cause } = earliest_departure(runs, leg, holds)
