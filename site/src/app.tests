@@ -77,7 +77,7 @@ test "people who would lose the last train are counted apart from the minutes" {
   expect text_of(tab, ".ticket .badge") == "Last train"
   expect text_of(tab, ".choice.go .stranded") == "5" and text_of(tab, ".choice.go .minutes") == "0"
   expect tab.texts(css(".choice.go .cost"))[0] == "5 stranded"
-  expect text_of(tab, ".choice.go .notes") == "There's no later train from Jasenec tonight."
+  expect text_of(tab, ".choice.go .notes") == "There's no later train to Lázně Vřesná tonight."
   expect text_of(tab, ".total-stranded") == "5"
 
   // Holding would make the opposing train miss the last express, which has six people for it.

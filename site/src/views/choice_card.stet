@@ -112,6 +112,8 @@ fn describe(connection: Connection) -> Text {
 }
 
 view GoNote(dilemma: Dilemma) {
+  live terminus = timetable[dilemma.connection.onward].train.terminus()
+
   if next_departure(dilemma.go, dilemma.connection) is some(next) {
     <li>
       <Icon name={icons.armchair}/>
@@ -123,7 +125,7 @@ view GoNote(dilemma: Dilemma) {
   } else {
     <li class="alarming">
       <Icon name={icons.moon}/>
-      <span>"There's no later train from {station_of(dilemma.connection).title} tonight."</span>
+      <span>"There's no later train to {@terminus.title} tonight."</span>
     </li>
   }
 }
