@@ -1,6 +1,6 @@
 // Works out when every train really runs, from the timetable, the delays and the holds.
 import json { Json }
-import ./timetable { Leg, LegId, Minute }
+import ./timetable { Leg, LegId, Minute, Train }
 
 // The least time that each of these takes, in minutes.
 pub const stop_minutes = 1
@@ -48,6 +48,18 @@ pub type Plan { pub readonly runs: List<Run> }
       }
     }
   }
+  // They have their 4 minutes to turn round between one trip and the next.
+  claim every later in 0..@runs.size {
+    every earlier in 0..later {
+      if is_other_trip(@runs[earlier].leg.train, @runs[later].leg.train) {
+        @runs[earlier].arrives + 4 <= @runs[later].departs
+      }
+    }
+  }
+
+spec fn is_other_trip(a: Train, b: Train) -> Bool {
+  a != b and a.line == b.line and a.unit == b.unit
+}
 
 fn share_track(a: Leg, b: Leg) -> Bool { a.section == b.section and a.section.is_single_track() }
 fn share_unit(a: Leg, b: Leg) -> Bool { a.train.shares_unit(b.train) }
@@ -81,6 +93,14 @@ pub fn forecast(legs: [Leg], delays: [Delay], holds: [Connection]) -> Plan {
   claim result.runs.size == legs.size
   claim every id in 0..legs.size { result.runs[id].leg == legs[id] }
 
+  // Every delay makes its train at least that much later than published.
+  claim every delay in delays {
+    if delay.leg < legs.size { result.runs[delay.leg].is_late_by(delay.minutes) }
+  }
+
+  // A train loses no other time on the way, and wins back all that it can.
+  claim every id in 0..legs.size { result.runs[id].arrives_after(minutes_lost_on(id, delays)) }
+
   // A train that's held does wait until the passengers have changed.
   claim every hold in holds {
     if hold.onward < legs.size { result.keeps(hold) }
@@ -107,6 +127,19 @@ pub fn forecast(legs: [Leg], delays: [Delay], holds: [Connection]) -> Plan {
   }
 
   Plan { runs }
+}
+
+pub spec fn Run.is_late_by(self, least: Int) -> Bool {
+  @arrives >= @leg.departs + @leg.section.minutes + least
+}
+
+spec fn minutes_lost_on(leg: Int, delays: [Delay]) -> Int {
+  delays.filter(delay => delay.leg == leg).sum(delay => delay.minutes)
+}
+
+// But for the lost minutes, it would be on time, or else have run as fast as the track allows.
+spec fn Run.arrives_after(self, lost: Int) -> Bool {
+  @arrives - lost == max(@leg.departs + @leg.section.minutes, @departs + @leg.section.fastest)
 }
 
 spec fn is_justified(
@@ -141,7 +174,7 @@ fn earliest_departure(earlier: [Run], leg: Leg, holds: [Connection]) -> Departur
   claim result.time >= leg.departs
   claim is_justified(earlier, leg, holds, result.time, result.cause)
   claim if earlier.find_last_where(run => share_unit(run.leg, leg)) is some(id) {
-    result.time > earlier[id].arrives
+    result.time >= earlier[id].arrives + pause_between(earlier[id].leg, leg)
   }
 
   claim if earlier.find_last_where(run => share_track(run.leg, leg)) is some(id) {

@@ -86,6 +86,13 @@ test "the forecast agrees with trains that are moved minute by minute" (
   expect forecast(timetable, delays, holds).runs.map(run => run.departs) == expected
 }
 
+test "two delays on one leg add up, in either order" {
+  delays = [late("Ex 571", 20), late("Ex 573", 3), late("Ex 571", 7)]
+  plan = forecast(timetable, delays, [])
+  expect plan.runs[reaching("Ex 571", :jasenec)].arrives == at(16, 56) + 27
+  expect plan == forecast(timetable, delays.reversed(), [])
+}
+
 fn change_from(feeder: LegId) -> Connection? {
   arrival = timetable[feeder]
   onward = try timetable.find_where(
