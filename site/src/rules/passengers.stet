@@ -23,13 +23,24 @@ pub fn Loss.minus(self, other: Loss) -> Loss {
 // Lower is better. Getting people home comes first, and minutes only break a tie.
 pub fn Loss.rank(self) -> (Int, Int) { (@stranded, @minutes) }
 
-// Whether any train at all still leaves the right way once the passengers are ready for it.
+// Whether this leg leaves the right way once the passengers are ready for it.
+spec fn can_board(plan: Plan, change: Connection, leg: Int) -> Bool {
+  change.onward < plan.runs.size
+    and plan.leaves_time(change.feeder, leg)
+    and plan.runs[leg].leg.goes_same_way(plan.runs[change.onward].leg)
+}
+
+// Whether any train at all will still take them.
 spec fn has_way_on(plan: Plan, change: Connection) -> Bool {
-  if change.onward >= plan.runs.size { return false }
-  any run in plan.runs {
-    run.leg.goes_same_way(plan.runs[change.onward].leg)
-      and run.departs >= plan.ready_after(change.feeder)
-  }
+  any leg in 0..plan.runs.size { can_board(plan, change, leg) }
+}
+
+// Whether it's the first train that will.
+spec fn is_first_way_on(plan: Plan, change: Connection, leg: Int) -> Bool {
+  can_board(plan, change, leg)
+    and (every other, run in plan.runs {
+      if can_board(plan, change, other) { plan.runs[leg].departs <= run.departs }
+    })
 }
 
 pub fn Party.fate(self, plan: Plan) -> Fate {
@@ -39,6 +50,17 @@ pub fn Party.fate(self, plan: Plan) -> Fate {
   // Nobody whose train waited for them is stranded, or moved to another train.
   claim if @change is some(change) and plan.keeps(change) {
     result is :arrives(leg, _) and leg == @last_leg
+  }
+
+  // Nor is anyone who has no change to make.
+  claim if @change is none { result is :arrives(leg, _) and leg == @last_leg }
+
+  // People who miss their train take the first one that they can, as far as they meant to go.
+  claim if @change is some(change) and plan.breaks(change) and result is :arrives(leg, _) {
+    plan.runs[leg].leg.section == plan.runs[@last_leg].leg.section
+      and (any boarded, run in plan.runs {
+        is_first_way_on(plan, change, boarded) and run.leg.train == plan.runs[leg].leg.train
+      })
   }
 
   // Lateness is measured against the published arrival of the train that they meant to take.
@@ -61,6 +83,7 @@ pub fn Party.fate(self, plan: Plan) -> Fate {
 // The first train that people can catch after they've missed this connection.
 pub fn next_departure(plan: Plan, missed: Connection) -> LegId? {
   claim (result is none) == not has_way_on(plan, missed)
+  claim if result is some(leg) { is_first_way_on(plan, missed, leg) }
 
   wanted = plan.runs[missed.onward].leg
   ready = plan.ready_after(missed.feeder)

@@ -61,8 +61,17 @@ spec fn is_other_trip(a: Train, b: Train) -> Bool {
   a != b and a.line == b.line and a.unit == b.unit
 }
 
-fn share_track(a: Leg, b: Leg) -> Bool { a.section == b.section and a.section.is_single_track() }
-fn share_unit(a: Leg, b: Leg) -> Bool { a.train.shares_unit(b.train) }
+fn share_track(a: Leg, b: Leg) -> Bool {
+  claim result == (a.section == b.section and a.section.line is :river | :spa | :mountain)
+
+  a.section == b.section and a.section.is_single_track()
+}
+
+fn share_unit(a: Leg, b: Leg) -> Bool {
+  claim result == (a.train == b.train or is_other_trip(a.train, b.train))
+
+  a.train.shares_unit(b.train)
+}
 
 // This is the harm that the single-track rule is there to prevent: there's no minute in which two
 // trains are heading for each other on a branch line.
@@ -75,15 +84,32 @@ pub proof fn no_head_on_meeting(plan: Plan, a: LegId, b: LegId, time: Int) {
   claim time < plan.runs[b].departs or time > plan.runs[b].arrives
 }
 
+// Whether people who come in on one leg have the 4 minutes that they need to board another.
+// The claims use this in place of the three functions below, so that a slip in those is caught.
+pub spec fn Plan.leaves_time(self, feeder: Int, onward: Int) -> Bool {
+  0 <= feeder < @runs.size
+    and 0 <= onward < @runs.size
+    and @runs[onward].departs - @runs[feeder].arrives >= 4
+}
+
 // When people who come in on this leg can be aboard another train.
-pub fn Plan.ready_after(self, feeder: LegId) -> Minute { @runs[feeder].arrives + change_minutes }
+pub fn Plan.ready_after(self, feeder: LegId) -> Minute {
+  claim every id, run in @runs { (run.departs >= result) == @leaves_time(feeder, id) }
+
+  @runs[feeder].arrives + change_minutes
+}
 
 pub fn Plan.keeps(self, connection: Connection) -> Bool {
+  claim result == @leaves_time(connection.feeder, connection.onward)
+
   @runs[connection.onward].departs >= @ready_after(connection.feeder)
 }
 
 // Whether the onward train will have left before the passengers can reach it.
 pub fn Plan.breaks(self, connection: Connection) -> Bool {
+  claim result
+    == (connection.onward < @runs.size and not @leaves_time(connection.feeder, connection.onward))
+
   connection.onward < @runs.size and not @keeps(connection)
 }
 
@@ -103,7 +129,7 @@ pub fn forecast(legs: [Leg], delays: [Delay], holds: [Connection]) -> Plan {
 
   // A train that's held does wait until the passengers have changed.
   claim every hold in holds {
-    if hold.onward < legs.size { result.keeps(hold) }
+    if hold.onward < legs.size { result.leaves_time(hold.feeder, hold.onward) }
   }
 
   // No train waits without a reason, or a minute longer than that reason needs.
@@ -205,6 +231,8 @@ fn earliest_departure(earlier: [Run], leg: Leg, holds: [Connection]) -> Departur
 }
 
 fn pause_between(before: Leg, after: Leg) -> Int {
+  claim result == (if before.train == after.train { 1 } else { 4 })
+
   if before.train == after.train { stop_minutes } else { turnaround_minutes }
 }
 

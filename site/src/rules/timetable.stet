@@ -121,5 +121,8 @@ pub fn is_last_of_day(id: LegId) -> Bool {
 }
 
 pub fn Leg.goes_same_way(self, other: Leg) -> Bool {
+  // To a passenger, that means leaving the same station for the same next stop.
+  claim result == (@from() == other.from() and @to() == other.to())
+
   @section == other.section and @train.direction == other.train.direction
 }
