@@ -25,21 +25,67 @@ pub type Shift {
   // The most urgent comes first.
   pub readonly queue: List<Connection>,
 }
-  // The plan is of the published timetable, and every hold that was ordered is obeyed.
-  claim @plan.runs.size == timetable.size
-  claim every id in 0..timetable.size { @plan.runs[id].leg == timetable[id] }
-  claim every hold in holds_in(@log) { not @plan.breaks(hold) }
-  // The queue has every connection that will be missed and that has no order yet, and no others.
-  claim @queue == connections.filter(connection => is_open(connection, @plan, @log))
   // The shift doesn't end while there's a delay still to be reported.
   claim @reports_heard <= @evening.reports.size
   claim if @queue.is_empty() { @reports_heard == @evening.reports.size }
+  // The plan comes from the published timetable, the delays heard and the holds ordered, alone.
+  claim @plan == forecast(timetable, delays_in(@evening.reports[..@reports_heard]), holds_in(@log))
+  claim @plan.runs.size == timetable.size
+  claim every id in 0..timetable.size { @plan.runs[id].leg == timetable[id] }
+  // No delay that has been heard is forgotten.
+  claim every report in @evening.reports[..@reports_heard] {
+    if report.delay.leg < timetable.size {
+      @plan.runs[report.delay.leg].is_late_by(report.delay.minutes)
+    }
+  }
+  // Every hold that was ordered is obeyed, and no train is held without that order.
+  claim every entry in @log {
+    if entry.order.choice == :hold { not is_missed(entry.order.connection, @plan) }
+  }
+  claim every id, run in @plan.runs {
+    if run.cause is :held(feeder) { is_ordered_to_wait(id, feeder, @log) }
+  }
+  // The queue has every connection that will be missed and that has no order yet, and no others.
+  claim @queue == connections.filter(connection => needs_order(connection, @plan, @log))
+  // Orders are only for advertised connections, and none has two.
+  claim every entry in @log { connections.has(entry.order.connection) }
+  claim every later in 0..@log.size {
+    every earlier in 0..later {
+      @log[earlier].order.connection != @log[later].order.connection
+    }
+  }
+
+pub spec fn is_missed(connection: Connection, plan: Plan) -> Bool {
+  connection.onward < plan.runs.size and not plan.leaves_time(connection.feeder, connection.onward)
+}
+
+pub spec fn has_order(connection: Connection, log: [LoggedOrder]) -> Bool {
+  any entry in log { entry.order.connection == connection }
+}
+
+spec fn needs_order(connection: Connection, plan: Plan, log: [LoggedOrder]) -> Bool {
+  is_missed(connection, plan) and not has_order(connection, log)
+}
+
+pub spec fn is_ordered_to_wait(onward: Int, feeder: Int, log: [LoggedOrder]) -> Bool {
+  any entry in log {
+    entry.order.choice == :hold
+      and entry.order.connection.onward == onward
+      and entry.order.connection.feeder == feeder
+  }
+}
 
 fn is_open(connection: Connection, plan: Plan, log: [LoggedOrder]) -> Bool {
+  claim result == needs_order(connection, plan, log)
+
   plan.breaks(connection) and not log.any(entry => entry.order.connection == connection)
 }
 
-pub fn Shift.new(take evening: Evening) -> Shift { run_until_order_is_due(evening, [], 0) }
+pub fn Shift.new(take evening: Evening) -> Shift {
+  claim result.evening == old evening and result.log.is_empty()
+
+  run_until_order_is_due(evening, [], 0)
+}
 
 // The shift after these orders. Any that doesn't answer a connection in the queue is left out.
 pub fn replay(take evening: Evening, orders: [Order]) -> Shift {
@@ -55,6 +101,8 @@ pub fn Shift.give(edit self, order: Order) -> Bool {
   claim if not result { identical(self, old self) }
 
   claim if result { @log == old @log + [LoggedOrder { order, time: old @now() }] }
+
+  claim @evening == old @evening and @reports_heard >= old @reports_heard
 
   // A connection never gets a second order.
   claim not @queue.has(order.connection)
@@ -72,7 +120,12 @@ fn run_until_order_is_due(
   heard: Size,
 ) -> Shift {
   require heard <= evening.reports.size
-  claim result.log == log
+  proved require every entry in log { connections.has(entry.order.connection) }
+  proved require every later in 0..log.size {
+    every earlier in 0..later { log[earlier].order.connection != log[later].order.connection }
+  }
+
+  claim result.log == log and result.evening == evening and result.reports_heard >= heard
 
   holds = holds_in(log)
   var reports_heard = heard
@@ -93,10 +146,21 @@ fn deadline(connection: Connection) -> Minute {
 }
 
 fn holds_in(log: [LoggedOrder]) -> List<Connection> {
+  claim every entry in log {
+    if entry.order.choice == :hold { result.has(entry.order.connection) }
+  }
+
+  claim every hold in result { is_ordered_to_wait(hold.onward, hold.feeder, log) }
+
   log.filter(entry => entry.order.choice == :hold).map(entry => entry.order.connection)
 }
 
-fn delays_in(reports: [Report]) -> List<Delay> { reports.map(report => report.delay) }
+fn delays_in(reports: [Report]) -> List<Delay> {
+  claim result.size == reports.size
+  claim every i, report in reports { result[i] == report.delay }
+
+  reports.map(report => report.delay)
+}
 
 pub fn Shift.is_over(self) -> Bool { @queue.is_empty() }
 
