@@ -51,6 +51,38 @@ const changes: List<(Connection, Int)> = find_changes()
 
 pub const connections: List<Connection> = changes.map(change => change.0)
 
+pub spec fn leaves_no_later(a: Connection, b: Connection) -> Bool {
+  a.onward < timetable.size
+    and b.onward < timetable.size
+    and timetable[a.onward].departs <= timetable[b.onward].departs
+}
+
+// The build works this out, since a proof can't run `find_changes`.
+const are_connections_in_order: Bool = are_in_order(connections)
+
+pub proof fn connections_are_in_order() {
+  claim every later in 0..connections.size {
+    every earlier in 0..=later { leaves_no_later(connections[earlier], connections[later]) }
+  }
+
+  prove are_connections_in_order
+}
+
+fn are_in_order(list: [Connection]) -> Bool {
+  claim if result {
+    every later in 0..list.size {
+      every earlier in 0..=later { leaves_no_later(list[earlier], list[later]) }
+    }
+  }
+
+  if list.any(connection => connection.onward >= timetable.size) { return false }
+  for i in 1..list.size {
+    if timetable[list[i - 1].onward].departs > timetable[list[i].onward].departs { return false }
+  }
+
+  true
+}
+
 fn find_changes() -> List<(Connection, Int)> {
   var found = List<(Connection, Int)>()
   for onward, leaving in timetable {

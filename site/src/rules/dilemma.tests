@@ -7,17 +7,15 @@ const to_last_mountain_train = connection("Os 4811", :dubova, "Os 7111")
 
 // The express is due at 19:56 and comes at 20:16, so a hold makes the 20:05 leave at 20:20.
 fn small_evening() -> Evening {
-  Evening {
-    number: 99,
-    reports: [Report { delay: late("Ex 577", 20), trouble: :deer }],
-    parties: [
-      Party { size: 100, last_leg: reaching("Ex 577", :brno) },
-      Party { size: 10, last_leg: reaching("Os 4811", :lipnicka), change: from_express },
-      Party { size: 3, last_leg: reaching("Os 4811", :mlynce) },
-      Party { size: 5, last_leg: reaching("Os 4810", :jasenec) },
-      Party { size: 7, last_leg: reaching("Os 7111", :hute), change: to_last_mountain_train },
-    ],
-  }
+  parties: List<Party> = [
+    Party { size: 100, last_leg: reaching("Ex 577", :brno) },
+    Party { size: 10, last_leg: reaching("Os 4811", :lipnicka), change: from_express },
+    Party { size: 3, last_leg: reaching("Os 4811", :mlynce) },
+    Party { size: 5, last_leg: reaching("Os 4810", :jasenec) },
+    Party { size: 7, last_leg: reaching("Os 7111", :hute), change: to_last_mountain_train },
+  ]
+
+  Evening.of(99, parties, [Report { delay: late("Ex 577", 20), trouble: :deer }])
 }
 
 test "each group's loss is worked out for both choices" {

@@ -29,8 +29,15 @@ pub data Report { delay: Delay, trouble: Trouble }
 
 pub fn Report.time(self) -> Minute { timetable[@delay.leg].arrives() - warning_minutes }
 
-// `reports` are in the order that they come in.
-pub data Evening { number: EveningNumber, parties: List<Party>, reports: List<Report> }
+pub type Evening {
+  pub readonly number: EveningNumber,
+  pub readonly parties: List<Party>,
+  pub readonly reports: List<Report>,
+}
+  // The reports are in the order that they come in.
+  claim every later in 0..@reports.size {
+    every earlier in 0..later { @reports[earlier].time() <= @reports[later].time() }
+  }
 
 // The first three evenings have delays that were chosen by hand. Any other draws its own.
 pub table Story | number: EveningNumber | title: Str            | summary: Str {
@@ -52,6 +59,14 @@ pub fn Evening.new(number: EveningNumber) -> Evening {
   var rng = random.new(number)
   parties = draw_parties(edit rng)
   reports = if story_of(number) is some(story) { story.reports() } else { draw_reports(edit rng) }
+  Evening.of(number, parties, reports)
+}
+
+// The reports can be given in any order.
+pub fn Evening.of(number: EveningNumber, take parties: List<Party>, reports: [Report]) -> Evening {
+  claim result.number == number and result.parties == old parties
+  claim is_permutation(result.reports, reports)
+
   Evening { number, parties, reports: reports.sorted_by(report => report.time()) }
 }
 

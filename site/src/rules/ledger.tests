@@ -23,14 +23,12 @@ test "the orders' charges and the expresses' minutes add up to the whole loss" (
 
 test "a hold on an express that's already late is only charged with what it adds" {
   change = connection("Os 4810", :jasenec, "Ex 580")
-  evening = Evening {
-    number: 99,
-    reports: [
-      Report { delay: late("Os 4810", 25), trouble: :deer },
-      Report { delay: late("Ex 580", 10), trouble: :doors },
-    ],
-    parties: [Party { size: 100, last_leg: reaching("Ex 580", :praha) }],
-  }
+  reports = [
+    Report { delay: late("Os 4810", 25), trouble: :deer },
+    Report { delay: late("Ex 580", 10), trouble: :doors },
+  ]
+  parties: List<Party> = [Party { size: 100, last_leg: reaching("Ex 580", :praha) }]
+  evening = Evening.of(99, parties, reports)
 
   // It would have left at 21:10 and reached Praha 7 minutes late. Held, it leaves at 21:18.
   ledger = Ledger(replay(evening, [Order { connection: change, choice: :hold }]))

@@ -9,15 +9,13 @@ const to_mountain = connection("Os 4811", :dubova, "Os 7111")
 
 // Holding Os 4811 for 15 minutes helps ten people, and strands seven unless Os 7111 waits 10 too.
 fn small_evening() -> Evening {
-  Evening {
-    number: 99,
-    reports: [Report { delay: late("Ex 577", 20), trouble: :deer }],
-    parties: [
-      Party { size: 100, last_leg: reaching("Ex 577", :jasenec) },
-      Party { size: 10, last_leg: reaching("Os 4811", :lipnicka), change: from_express },
-      Party { size: 7, last_leg: reaching("Os 7111", :hute), change: to_mountain },
-    ],
-  }
+  parties: List<Party> = [
+    Party { size: 100, last_leg: reaching("Ex 577", :jasenec) },
+    Party { size: 10, last_leg: reaching("Os 4811", :lipnicka), change: from_express },
+    Party { size: 7, last_leg: reaching("Os 7111", :hute), change: to_mountain },
+  ]
+
+  Evening.of(99, parties, [Report { delay: late("Ex 577", 20), trouble: :deer }])
 }
 
 test "the search sees that one hold can call for another" {

@@ -1,6 +1,6 @@
 // A shift at the desk: the clock, the queue of threatened connections and the orders given so far.
 import json { Json }
-import ./demand { connections }
+import ./demand { connections, connections_are_in_order, leaves_no_later }
 import ./evening { Evening, Report }
 import ./passengers { Loss, total_loss }
 import ./running { Connection, Delay, Plan, forecast }
@@ -22,12 +22,15 @@ pub type Shift {
   pub readonly reports_heard: Size,
   // How the evening runs if there are no more delays and no more holds.
   pub readonly plan: Plan,
-  // The most urgent comes first.
   pub readonly queue: List<Connection>,
 }
   // The shift doesn't end while there's a delay still to be reported.
   claim @reports_heard <= @evening.reports.size
   claim if @queue.is_empty() { @reports_heard == @evening.reports.size }
+  // The clock never passes a report that hasn't been heard.
+  claim if @queue.first() is some(next) {
+    every report in @evening.reports[@reports_heard..] { deadline(next) < report.time() }
+  }
   // The plan comes from the published timetable, the delays heard and the holds ordered, alone.
   claim @plan == forecast(timetable, delays_in(@evening.reports[..@reports_heard]), holds_in(@log))
   claim @plan.runs.size == timetable.size
@@ -47,6 +50,8 @@ pub type Shift {
   }
   // The queue has every connection that will be missed and that has no order yet, and no others.
   claim @queue == connections.filter(connection => needs_order(connection, @plan, @log))
+  // The most urgent comes first.
+  claim every open in @queue { leaves_no_later(@queue[0], open) }
   // Orders are only for advertised connections, and none has two.
   claim every entry in @log { connections.has(entry.order.connection) }
   claim every later in 0..@log.size {
@@ -73,6 +78,14 @@ pub spec fn is_ordered_to_wait(onward: Int, feeder: Int, log: [LoggedOrder]) -> 
       and entry.order.connection.onward == onward
       and entry.order.connection.feeder == feeder
   }
+}
+
+fn open_connections(plan: Plan, log: [LoggedOrder]) -> List<Connection> {
+  claim result == connections.filter(connection => needs_order(connection, plan, log))
+  claim every open in result { leaves_no_later(result[0], open) }
+
+  proof connections_are_in_order()
+  connections.filter(connection => is_open(connection, plan, log))
 }
 
 fn is_open(connection: Connection, plan: Plan, log: [LoggedOrder]) -> Bool {
@@ -131,7 +144,7 @@ fn run_until_order_is_due(
   var reports_heard = heard
   loop {
     plan = forecast(timetable, delays_in(evening.reports[..reports_heard]), holds)
-    queue = connections.filter(connection => is_open(connection, plan, log))
+    queue = open_connections(plan, log)
     if reports_heard == evening.reports.size
         or (queue.size > 0 and deadline(queue[0]) < evening.reports[reports_heard].time()) {
       return Shift { evening, log, reports_heard, plan, queue }
@@ -142,6 +155,9 @@ fn run_until_order_is_due(
 }
 
 fn deadline(connection: Connection) -> Minute {
+  // An order is asked for while the train is still in the station.
+  claim result < timetable[connection.onward].departs
+
   timetable[connection.onward].departs - notice_minutes
 }
 
@@ -166,6 +182,12 @@ pub fn Shift.is_over(self) -> Bool { @queue.is_empty() }
 
 // The time on the clock, which is when the last train arrives once the shift is over.
 pub fn Shift.now(self) -> Minute {
+  // No train leaves while it's waiting for an order.
+  claim every open in @queue { result < @plan.runs[open.onward].departs }
+
+  // Every delay that has been reported by now is in the plan.
+  claim every i, report in @evening.reports { i < @reports_heard or result < report.time() }
+
   if @queue.first() is some(next) { return deadline(next) }
   @plan.runs.map(run => run.arrives).max() else panic("the timetable has trains")
 }

@@ -1,5 +1,5 @@
 import ./evening { EveningNumber }
-import ./helpers { connection }
+import ./helpers { connection, late }
 import ./timetable { at }
 
 const first_connection = connection("Ex 573", :jasenec, "Os 4807")
@@ -36,6 +36,17 @@ test "holding for the later of two expresses keeps the other's connection too" {
   expect shift.queue.has(from_praha)
   expect shift.give(Order { connection: connection("Ex 572", :jasenec, "Os 4805"), choice: :hold })
   expect not shift.queue.has(from_praha) and shift.plan.keeps(from_praha)
+}
+
+test "reports are heard by their time, however they're listed" {
+  reports = [late("Ex 579", 24), late("Ex 573", 15)].map(delay => Report { delay, trouble: :deer })
+  shift = Shift(Evening.of(99, [], reports))
+  expect shift.reports() == [reports[1]] and shift.queue[0] == first_connection
+}
+
+test "a shift with no delays is over at once" {
+  shift = Shift(Evening.of(99, Evening(1).parties, []))
+  expect shift.is_over() and shift.loss() == Loss {} and shift.now() == at(23, 5)
 }
 
 test "orders in any sequence never turn the clock back, or change a departure that has happened" (
