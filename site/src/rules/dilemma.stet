@@ -1,9 +1,11 @@
 // Weighs holding a train against letting it go.
 import ./demand { connections }
-import ./passengers { Loss, Party, total_loss }
+import ./passengers { Loss, Party, minutes_lost_by, stranded_in, total_loss }
 import ./running { Connection, Plan }
-import ./shift { Choice, Shift }
+import ./shift { Choice, Shift, is_missed }
 import ./timetable { timetable }
+
+part proofs/dilemma
 
 // The ways in which an order can reach someone. Each passenger is in the first that fits.
 pub type Group = changing | loses_connection | gains_connection | aboard | other_trains
@@ -16,38 +18,163 @@ pub fn Stake.loss(self, choice: Choice) -> Loss {
 }
 
 // Both plans take it that no more delays are reported, and that no other train is held.
-pub data Dilemma { connection: Connection, hold: Plan, go: Plan, stakes: List<Stake> }
+pub type Dilemma {
+  pub readonly connection: Connection,
+  pub readonly hold: Plan,
+  pub readonly go: Plan,
+  pub readonly stakes: List<Stake>,
+}
+
+// Those who fare the same either way would only add the same amount to both sides.
+spec fn is_affected(party: Party, connection: Connection, hold: Plan, go: Plan) -> Bool {
+  party.change == connection
+    or stranded_in(party, hold) != stranded_in(party, go)
+    or minutes_lost_by(party, hold) != minutes_lost_by(party, go)
+}
+
+// What a card's line has to say about the people on it. People off a late train are shown with
+// their whole delay, and bystanders with what the choice adds. The stranded add no minutes.
+spec fn Stake.is_true_of(self, members: [Party], hold: Plan, go: Plan) -> Bool {
+  is_whole = @group is :changing | :gains_connection
+  @people == members.sum(party => party.size)
+    and @hold.stranded == members.sum(party => stranded_in(party, hold))
+    and @go.stranded == members.sum(party => stranded_in(party, go))
+    and if is_whole {
+      @hold.minutes == members.sum(party => minutes_lost_by(party, hold))
+        and @go.minutes == members.sum(party => minutes_lost_by(party, go))
+    } else {
+      @hold.minutes == members.sum(party => max(0, extra_minutes(party, hold, go)))
+        and @go.minutes == members.sum(party => max(0, extra_minutes(party, go, hold)))
+    }
+}
+
+spec fn extra_minutes(party: Party, chosen: Plan, other: Plan) -> Int {
+  minutes_lost_by(party, chosen) - minutes_lost_by(party, other)
+}
+
+spec fn are_distinct(stakes: [Stake]) -> Bool {
+  every later in 0..stakes.size {
+    every earlier in 0..later { stakes[earlier].group != stakes[later].group }
+  }
+}
+
+// Each of these people is on just one line, and every line is true.
+spec fn are_lines_for(
+  stakes: [Stake],
+  affected: [Party],
+  connection: Connection,
+  hold: Plan,
+  go: Plan,
+) -> Bool {
+  (every party in affected {
+    any stake in stakes { stake.group == group_of(party, connection, hold, go) }
+  })
+    and are_distinct(stakes)
+    and (every stake in stakes {
+      stake.is_true_of(
+        affected.filter(party => group_of(party, connection, hold, go) == stake.group),
+        hold,
+        go,
+      )
+    })
+}
+
+// A card counts the stranded among those who are changing, and anyone else whom the other choice
+// would get home.
+spec fn stranded_on_card(party: Party, connection: Connection, chosen: Plan, other: Plan) -> Int {
+  if party.change == connection or stranded_in(party, other) == 0 {
+    stranded_in(party, chosen)
+  } else {
+    0
+  }
+}
+
+spec fn Dilemma.counts_the_stranded_among(self, parties: [Party]) -> Bool {
+  @stakes.sum(stake => stake.hold.stranded)
+      == parties.sum(party => stranded_on_card(party, @connection, @hold, @go))
+    and @stakes.sum(stake => stake.go.stranded)
+      == parties.sum(party => stranded_on_card(party, @connection, @go, @hold))
+}
+
+// The cards differ by just what the order does to everyone who travels, in both counts.
+spec fn Dilemma.hides_nothing_about(self, parties: [Party]) -> Bool {
+  @stakes.sum(stake => stake.hold.stranded - stake.go.stranded)
+      == parties.sum(party => stranded_in(party, @hold) - stranded_in(party, @go))
+    and @stakes.sum(stake => stake.hold.minutes - stake.go.minutes)
+      == parties.sum(party => extra_minutes(party, @hold, @go))
+}
 
 pub fn weigh(shift: Shift, connection: Connection) -> Dilemma {
+  spec parties = shift.evening.parties
+  claim result.connection == connection and result.go == shift.plan
+  claim result.hold == shift.plan_with(shift.holds() + [connection])
+  claim are_lines_for(
+    result.stakes,
+    parties.filter(party => is_affected(party, connection, result.hold, result.go)),
+    connection,
+    result.hold,
+    result.go,
+  )
+  claim result.counts_the_stranded_among(parties)
+  claim result.hides_nothing_about(parties)
+
   hold = shift.plan_with(shift.holds() + [connection])
   go = shift.plan
+  affected = affected_among(shift.evening.parties, connection, hold, go)
+  stakes = stakes_of(affected, connection, hold, go)
+  proof cards_add_up(stakes, affected, connection, hold, go)
+  Dilemma { connection, hold, go, stakes }
+}
 
-  // Those who fare the same either way would only add the same amount to both sides.
-  affected = shift.evening.parties.filter(
-    party => party.change == connection
-      or party.loss(party.fate(hold)) != party.loss(party.fate(go))
+fn affected_among(parties: [Party], connection: Connection, hold: Plan, go: Plan) -> List<Party> {
+  claim result == parties.filter(party => is_affected(party, connection, hold, go))
+
+  parties.filter(
+    party => party.change == connection or party.loss_under(hold) != party.loss_under(go)
   )
+}
+
+fn stakes_of(affected: [Party], connection: Connection, hold: Plan, go: Plan) -> List<Stake> {
+  claim are_lines_for(result, affected, connection, hold, go)
 
   var stakes = List<Stake>()
-  for group in Group.all {
+  for done, group in Group.all {
+    invariant every stake in stakes { Int(stake.group) < done }
+    invariant are_distinct(stakes)
+    invariant every party in affected {
+      if Int(group_of(party, connection, hold, go)) < done {
+        any stake in stakes { stake.group == group_of(party, connection, hold, go) }
+      }
+    }
+
+    invariant every stake in stakes {
+      stake.is_true_of(
+        affected.filter(party => group_of(party, connection, hold, go) == stake.group),
+        hold,
+        go,
+      )
+    }
+
+    prove Int(group) == done
     members = affected.filter(party => group_of(party, connection, hold, go) == group)
     if not members.is_empty() { stakes.push(stake_of(group, members, hold, go)) }
   }
 
-  Dilemma { connection, hold, go, stakes }
+  stakes
 }
 
 // People off a late train are shown with their whole delay. Bystanders are only shown with what
 // this order adds, since they may be late already because of an earlier one.
 fn stake_of(group: Group, members: [Party], hold: Plan, go: Plan) -> Stake {
+  claim result.group == group and result.is_true_of(members, hold, go)
+
   lost_either_way = if group is :changing | :gains_connection {
     0
   } else {
-    members.sum(
-      party => min(party.loss(party.fate(hold)).minutes, party.loss(party.fate(go)).minutes)
-    )
+    members.sum(party => min(party.loss_under(hold).minutes, party.loss_under(go).minutes))
   }
 
+  proof extra_is_the_rest(members, hold, go)
   discount = Loss { minutes: lost_either_way }
   Stake {
     group,
@@ -58,6 +185,18 @@ fn stake_of(group: Group, members: [Party], hold: Plan, go: Plan) -> Stake {
 }
 
 fn group_of(party: Party, connection: Connection, hold: Plan, go: Plan) -> Group {
+  claim (result == :changing) == (party.change == connection)
+  claim (result == :gains_connection)
+    == (party.change is some(change)
+      and change != connection
+      and is_missed(change, go)
+      and not is_missed(change, hold))
+  claim (result == :loses_connection)
+    == (party.change is some(change)
+      and change != connection
+      and is_missed(change, hold)
+      and not is_missed(change, go))
+
   if party.change is some(change) {
     if change == connection { return :changing }
     if hold.breaks(change) and go.keeps(change) { return :loses_connection }
@@ -69,7 +208,12 @@ fn group_of(party: Party, connection: Connection, hold: Plan, go: Plan) -> Group
   if is_aboard { :aboard } else { :other_trains }
 }
 
+// A card's two figures are the sums of its lines.
 pub fn Dilemma.loss(self, choice: Choice) -> Loss {
+  spec lines = @stakes.map(stake => if choice == :hold { stake.hold } else { stake.go })
+  claim result.minutes == lines.sum(line => line.minutes)
+  claim result.stranded == lines.sum(line => line.stranded)
+
   Loss {
     minutes: @stakes.sum(stake => stake.loss(choice).minutes),
     stranded: @stakes.sum(stake => stake.loss(choice).stranded),

@@ -14,7 +14,7 @@ pub fn Ledger.new(shift: Shift) -> Ledger {
   without_holds = shift.plan_with([])
   var charges = Map<Connection, Loss>(), express_minutes = 0
   for party in shift.evening.parties {
-    loss = party.loss(party.fate(shift.plan))
+    loss = party.loss_under(shift.plan)
     var charged = Loss {}
     if charge(party, loss, shift.plan, without_holds) is some((connection, share)) {
       charges[connection] = share.plus(charges.get(connection) else Loss {})

@@ -97,7 +97,7 @@ pub fn next_departure(plan: Plan, missed: Connection) -> LegId? {
   first
 }
 
-pub fn Party.loss(self, fate: Fate) -> Loss {
+fn Party.loss(self, fate: Fate) -> Loss {
   // Nobody is counted both as stranded and as delayed.
   claim result.minutes == 0 or result.stranded == 0
 
@@ -107,12 +107,23 @@ pub fn Party.loss(self, fate: Fate) -> Loss {
   }
 }
 
-spec fn stranded_in(party: Party, plan: Plan) -> Int {
+pub spec fn stranded_in(party: Party, plan: Plan) -> Int {
   if party.change is some(change) and not has_way_on(plan, change) { party.size } else { 0 }
 }
 
-spec fn minutes_lost_by(party: Party, plan: Plan) -> Int {
+pub spec fn minutes_lost_by(party: Party, plan: Plan) -> Int {
   if party.fate(plan) is :arrives(_, minutes_late) { party.size * minutes_late } else { 0 }
+}
+
+// What the plan costs one party.
+pub fn Party.loss_under(self, plan: Plan) -> Loss {
+  claim result.stranded == stranded_in(self, plan)
+  claim result.minutes == minutes_lost_by(self, plan)
+
+  // Nobody is counted both as stranded and as delayed.
+  claim result.minutes >= 0 and (result.minutes == 0 or result.stranded == 0)
+
+  @loss(@fate(plan))
 }
 
 pub fn total_loss(parties: [Party], plan: Plan) -> Loss {
@@ -121,7 +132,7 @@ pub fn total_loss(parties: [Party], plan: Plan) -> Loss {
   claim result.minutes == parties.sum(party => minutes_lost_by(party, plan))
 
   var total = Loss {}
-  for party in parties { total = total.plus(party.loss(party.fate(plan))) }
+  for party in parties { total = total.plus(party.loss_under(plan)) }
 
   total
 }
