@@ -108,6 +108,7 @@ pub fn weigh(shift: Shift, connection: Connection) -> Dilemma {
   spec parties = shift.evening.parties
   claim result.connection == connection and result.go == shift.plan
   claim result.hold == shift.plan_with(shift.holds() + [connection])
+  claim not is_missed(connection, result.hold)
   claim are_lines_for(
     result.stakes,
     parties.filter(party => is_affected(party, connection, result.hold, result.go)),
@@ -227,11 +228,17 @@ pub fn Dilemma.wait(self) -> Int {
 
 // The connections that are safe now, and that the hold would put at risk.
 pub fn Dilemma.threatened(self) -> List<Connection> {
+  claim result == connections.filter(other => is_missed(other, @hold) and not is_missed(other, @go))
+
   connections.filter(other => @go.keeps(other) and @hold.breaks(other))
 }
 
 // The other connections that the hold would save.
 pub fn Dilemma.also_saved(self) -> List<Connection> {
+  claim result == connections.filter(
+    other => other != @connection and is_missed(other, @go) and not is_missed(other, @hold)
+  )
+
   connections.filter(other => other != @connection and @go.breaks(other) and @hold.keeps(other))
 }
 

@@ -2,7 +2,7 @@
 import json { Json }
 import ./demand { connections, connections_are_in_order, leaves_no_later }
 import ./evening { Evening, Report }
-import ./passengers { Loss, total_loss }
+import ./passengers { Loss, minutes_lost_by, stranded_in, total_loss }
 import ./running { Connection, Delay, Plan, forecast }
 import ./timetable { Minute, timetable }
 
@@ -117,11 +117,23 @@ pub fn Shift.give(edit self, order: Order) -> Bool {
 
   claim @evening == old @evening and @reports_heard >= old @reports_heard
 
+  // What the order's card showed is what happens, unless another delay is reported.
+  claim if result and @reports_heard == old @reports_heard {
+    @plan
+      == if order.choice == :hold {
+        (old self).plan_with((old self).holds() + [order.connection])
+      } else {
+        old @plan
+      }
+  }
+
   // A connection never gets a second order.
   claim not @queue.has(order.connection)
 
   if not @queue.has(order.connection) { return false }
   log = @log + [LoggedOrder { order, time: @now() }]
+  prove holds_in(log)
+    == if order.choice == :hold { holds_in(@log) + [order.connection] } else { holds_in(@log) }
   self = run_until_order_is_due(@evening, log, @reports_heard)
   true
 }
@@ -195,9 +207,17 @@ pub fn Shift.now(self) -> Minute {
 pub fn Shift.orders(self) -> List<Order> { @log.map(entry => entry.order) }
 pub fn Shift.holds(self) -> List<Connection> { holds_in(@log) }
 pub fn Shift.reports(self) -> [Report] { @evening.reports[..@reports_heard] }
-pub fn Shift.loss(self) -> Loss { total_loss(@evening.parties, @plan) }
+
+pub fn Shift.loss(self) -> Loss {
+  claim result.stranded == @evening.parties.sum(party => stranded_in(party, @plan))
+  claim result.minutes == @evening.parties.sum(party => minutes_lost_by(party, @plan))
+
+  total_loss(@evening.parties, @plan)
+}
 
 // How the evening would run with these holds in place of the dispatcher's, on what's known so far.
 pub fn Shift.plan_with(self, holds: [Connection]) -> Plan {
+  claim result == forecast(timetable, delays_in(@evening.reports[..@reports_heard]), holds)
+
   forecast(timetable, delays_in(@reports()), holds)
 }
