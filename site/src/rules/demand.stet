@@ -104,8 +104,15 @@ fn find_changes() -> List<(Connection, Int)> {
   found
 }
 
+// Whether the party makes no change, or one that the timetable promises.
+pub fn is_advertised(party: Party) -> Bool {
+  if party.change is some(change) { connections.has(change) } else { true }
+}
+
 // Everyone who travels in one evening.
 pub fn draw_parties(edit rng: Rng) -> List<Party> {
+  claim result.all(is_advertised)
+
   var parties = List<Party>()
   for id, leg in timetable {
     usual = getting_off(leg.to(), leg.train.line, leg.train.direction)
@@ -128,6 +135,8 @@ fn vary(usual: Int, leg: Leg, spread: Int, edit rng: Rng) -> Size {
 
 // Sends each of the people who make a change to one of the onward train's later stops.
 fn by_destination(people: Size, change: Connection, edit rng: Rng) -> List<Party> {
+  claim every party in result { party.change == change }
+
   stops: List<LegId> = timetable[change.onward].train.legs().filter(id => id >= change.onward)
   var parties = stops.map(last_leg => Party { size: 0, last_leg, change })
   for _ in 0..people { parties[rng.below(stops.size)].size += 1 }

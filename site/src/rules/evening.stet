@@ -1,6 +1,6 @@
 // One evening's passengers, and the delays that will be reported during it.
 import random { Rng }
-import ./demand { draw_parties }
+import ./demand { draw_parties, is_advertised }
 import ./network { Direction }
 import ./passengers { Party }
 import ./running { Connection, Delay }
@@ -34,6 +34,8 @@ pub type Evening {
   pub readonly parties: List<Party>,
   pub readonly reports: List<Report>,
 }
+  // Nobody relies on a connection that could be missed without reaching the queue.
+  claim @parties.all(is_advertised)
   // The reports are in the order that they come in.
   claim every later in 0..@reports.size {
     every earlier in 0..later { @reports[earlier].time() <= @reports[later].time() }
@@ -64,6 +66,7 @@ pub fn Evening.new(number: EveningNumber) -> Evening {
 
 // The reports can be given in any order.
 pub fn Evening.of(number: EveningNumber, take parties: List<Party>, reports: [Report]) -> Evening {
+  proved require parties.all(is_advertised)
   claim result.number == number and result.parties == old parties
   claim is_permutation(result.reports, reports)
 

@@ -1,6 +1,8 @@
 import ./evening { Evening, EveningNumber, Report }
 import ./helpers { connection, late, reaching }
+import ./running { forecast }
 import ./shift { Choice, Order, replay }
+import ./timetable { timetable }
 
 test "the orders' charges and the expresses' minutes add up to the whole loss" (
   number: EveningNumber,
@@ -19,6 +21,25 @@ test "the orders' charges and the expresses' minutes add up to the whole loss" (
   expect charges.all(charge => charge.minutes >= 0)
   expect charges.sum(charge => charge.minutes) + ledger.express_minutes == shift.loss().minutes
   expect charges.sum(charge => charge.stranded) == shift.loss().stranded
+}
+
+// The sums would still agree if a hold's minutes were put down to the expresses.
+test "no minute that an order cost is put down to the expresses" (
+  number: EveningNumber,
+  picks: List<(u8, Choice)>,
+) {
+  var shift = Shift(Evening(number))
+  while not shift.is_over() {
+    (pick, choice) = picks.get(shift.log.size) else (0, :hold)
+    _ = shift.give(Order { connection: shift.queue[Int(pick) % shift.queue.size], choice })
+  }
+
+  unheld = forecast(timetable, shift.evening.reports.map(report => report.delay), [])
+  on_own_train = shift.evening.parties.filter(
+    party => not (party.change is some(change) and shift.plan.breaks(change))
+  )
+  expect Ledger(shift).express_minutes
+    == on_own_train.sum(party => party.size * unheld.runs[party.last_leg].late_arriving())
 }
 
 test "a hold on an express that's already late is only charged with what it adds" {

@@ -238,6 +238,10 @@ fn pause_between(before: Leg, after: Leg) -> Int {
 
 // The hold that made this leg late, found by following each wait back to the one before it.
 pub fn Plan.hold_behind(self, leg: LegId) -> Connection? {
+  claim if result is some(hold) {
+    hold.onward < @runs.size and @runs[hold.onward].cause == :held(hold.feeder)
+  }
+
   match @runs[leg].cause {
     :timetable => none
     :held(feeder) => Connection { feeder, onward: leg }

@@ -80,6 +80,21 @@ pub spec fn is_ordered_to_wait(onward: Int, feeder: Int, log: [LoggedOrder]) -> 
   }
 }
 
+// This is the harm that the queue is there to prevent: a connection is missed, or a train is held,
+// and nobody was asked.
+pub proof fn nothing_is_left_open(shift: Shift, connection: Connection) {
+  claim if shift.is_over() and connections.has(connection) and is_missed(connection, shift.plan) {
+    has_order(connection, shift.log)
+  }
+
+  claim if connection.onward < timetable.size
+      and shift.plan.runs[connection.onward].cause == :held(connection.feeder) {
+    has_order(connection, shift.log)
+  }
+
+  filter_is(connections, other => needs_order(other, shift.plan, shift.log))
+}
+
 fn open_connections(plan: Plan, log: [LoggedOrder]) -> List<Connection> {
   claim result == connections.filter(connection => needs_order(connection, plan, log))
   claim every open in result { leaves_no_later(result[0], open) }
