@@ -57,3 +57,19 @@ test "the two sides differ by just what the order does to the whole evening" (
     }
   }
 }
+
+test "the connections that a hold is said to threaten are just the ones that join the queue" (
+  number: EveningNumber,
+  picks: List<(u8, Choice)>,
+) {
+  var shift = Shift(Evening(number))
+  while not shift.is_over() {
+    (pick, choice) = picks.get(shift.log.size) else (0, :hold)
+    before = copy shift
+    open = before.queue[Int(pick) % before.queue.size]
+    expect shift.give(Order { connection: open, choice })
+    if shift.reports_heard > before.reports_heard { continue }
+    joined = shift.queue.filter(other => not before.queue.has(other))
+    expect joined == if choice == :hold { weigh(before, open).threatened() } else { [] }
+  }
+}

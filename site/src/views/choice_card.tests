@@ -31,3 +31,30 @@ test "people off another late train are shown with their whole delay, on both ca
   expect tab.texts(css(".choice.go .cost"))[2] == "{(36 * 60).with_commas()} min"
   expect tab.texts(css(".choice .minutes")) == ["4,360", ((14 + 36) * 60).with_commas()]
 }
+
+// Ex 580 is told not to wait for Os 5310, but then waits for Os 4810, which saves both. Holding
+// Os 5311 would make Os 5310 too late again, and there'd be no second order to give.
+test "the Hold card doesn't offer another hold for a connection that has had its order" {
+  tab = open_tab("/")
+  tab.click("Evenings")
+  tab.type("Or a number, 1 to 9999", "5")
+  press_each(tab, ["Start"])
+  for (ticket, button) in [
+    ("Ex 576 → Os 5309", "Hold"),
+    ("Os 5308 → Ex 578", "Go"),
+    ("Os 5310 → Ex 580", "Go"),
+    ("Ex 576 → Os 4809", "Hold"),
+    ("Ex 577 → Os 5311", "Hold"),
+    ("Os 4809 → Os 7109", "Go"),
+    ("Os 4810 → Ex 580", "Hold"),
+  ] {
+    tab.click(css(".ticket strong", text: ticket))
+    press_each(tab, [button])
+  }
+
+  tab.click(css(".ticket strong", text: "Ex 578 → Os 5311"))
+  expect text_of(tab, ".choice.hold .notes")
+    == "Loses Os 5310 → Ex 580, where your order to go stands."
+  press_each(tab, ["Hold"])
+  expect not tab.texts(css(".ticket strong")).has("Os 5310 → Ex 580")
+}
