@@ -1,5 +1,5 @@
 import ./evening { Evening, EveningNumber, Report }
-import ./helpers { connection, late, reaching }
+import ./helpers { Pick, Turn, connection, late, reaching, turns_of }
 import ./shift { Order }
 
 const from_express = connection("Ex 577", :jasenec, "Os 4811")
@@ -60,16 +60,28 @@ test "the two sides differ by just what the order does to the whole evening" (
 
 test "the connections that a hold is said to threaten are just the ones that join the queue" (
   number: EveningNumber,
-  picks: List<(u8, Choice)>,
+  picks: List<Pick>,
 ) {
-  var shift = Shift(Evening(number))
-  while not shift.is_over() {
-    (pick, choice) = picks.get(shift.log.size) else (0, :hold)
-    before = copy shift
-    open = before.queue[Int(pick) % before.queue.size]
-    expect shift.give(Order { connection: open, choice })
-    if shift.reports_heard > before.reports_heard { continue }
-    joined = shift.queue.filter(other => not before.queue.has(other))
-    expect joined == if choice == :hold { weigh(before, open).threatened() } else { [] }
+  for Turn { before, order, after } in turns_of(number, picks) {
+    if after.reports_heard > before.reports_heard { continue }
+    joined = after.queue.filter(other => not before.queue.has(other))
+    expect joined
+      == if order.choice == :hold { weigh(before, order.connection).threatened() } else { [] }
   }
+}
+
+// They missed the 19:05, so they're on the 20:05 when it's held for 15 minutes.
+test "people who missed an earlier train are among those riding the held one" {
+  missed = connection("Ex 575", :jasenec, "Os 4809")
+  parties: List<Party> = [
+    Party { size: 4, last_leg: reaching("Os 4809", :lipnicka), change: missed },
+  ]
+  reports = [late("Ex 575", 20), late("Ex 577", 20)].map(delay => Report { delay, trouble: :deer })
+  var shift = Shift(Evening.of(99, parties, reports))
+  while shift.queue[0] != from_express {
+    _ = shift.give(Order { connection: shift.queue[0], choice: :go })
+  }
+
+  expect weigh(shift, from_express).stakes
+    == [Stake { group: :aboard, people: 4, hold: Loss { minutes: 4 * 15 }, go: Loss {} }]
 }

@@ -27,6 +27,23 @@ test "connections are with the next train, and not with one an hour later" {
   expect connections.has(connection("Os 4805", :dubova, "Os 7105"))
 }
 
+test "each full hour advertises the same eight connections" {
+  expect connections.filter(change => at(18, 5) <= timetable[change.onward].departs < at(19, 5))
+    == [
+      connection("Ex 573", :jasenec, "Os 4807"),
+      connection("Ex 574", :jasenec, "Os 4807"),
+      connection("Ex 573", :jasenec, "Os 5307"),
+      connection("Ex 574", :jasenec, "Os 5307"),
+      connection("Os 7106", :dubova, "Os 4807"),
+      connection("Os 4807", :dubova, "Os 7107"),
+      connection("Os 4806", :jasenec, "Ex 576"),
+      connection("Os 5306", :jasenec, "Ex 576"),
+    ]
+
+  // The first hour and the fifth each lack one mountain train, and the sixth has only the 22:05.
+  expect connections.size == 7 + 3 * 8 + 7 + 2
+}
+
 test "evenings differ, but a number always gives the same one" {
   expect Evening(77) == Evening(77)
   expect Evening(77).reports != Evening(78).reports

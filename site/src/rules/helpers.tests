@@ -1,5 +1,7 @@
+import ./evening { Evening, EveningNumber }
 import ./network { Station }
 import ./running { Connection, Delay }
+import ./shift { Choice, Order, Shift }
 import ./timetable { LegId, timetable }
 
 // The leg on which the named train leaves a station.
@@ -21,4 +23,32 @@ pub fn connection(feeder: Str, station: Station, onward: Str) -> Connection {
 // An express that reaches the junction late.
 pub fn late(express: Str, minutes: Size) -> Delay {
   Delay { leg: reaching(express, :jasenec), minutes }
+}
+
+// Which connection in the queue to answer, and how.
+pub data Pick { position: u8, choice: Choice }
+
+// An order, with the shift as it stood before it and after it.
+pub data Turn { before: Shift, order: Order, after: Shift }
+
+// Works a whole shift. Once the picks run out, it holds the most urgent train each time.
+pub fn turns_of(number: EveningNumber, picks: [Pick]) -> List<Turn> {
+  var shift = Shift(Evening(number)), turns = List<Turn>()
+  while not shift.is_over() {
+    pick = picks.get(turns.size) else Pick { position: 0, choice: :hold }
+    before = copy shift
+    order = Order {
+      connection: before.queue[Int(pick.position) % before.queue.size],
+      choice: pick.choice,
+    }
+
+    if not shift.give(order) { panic("an order for a connection in the queue was refused") }
+    turns.push(Turn { before, order, after: shift })
+  }
+
+  turns
+}
+
+pub fn finished_shift(number: EveningNumber, picks: [Pick]) -> Shift {
+  turns_of(number, picks).last()?.after else panic("every evening needs an order")
 }

@@ -1,5 +1,5 @@
 import ./evening { Evening, EveningNumber, Report }
-import ./helpers { connection, late, reaching }
+import ./helpers { Pick, connection, finished_shift, late, reaching }
 import ./running { forecast }
 import ./shift { Choice, Order, replay }
 import ./timetable { timetable }
@@ -26,14 +26,9 @@ test "the orders' charges and the expresses' minutes add up to the whole loss" (
 // The sums would still agree if a hold's minutes were put down to the expresses.
 test "no minute that an order cost is put down to the expresses" (
   number: EveningNumber,
-  picks: List<(u8, Choice)>,
+  picks: List<Pick>,
 ) {
-  var shift = Shift(Evening(number))
-  while not shift.is_over() {
-    (pick, choice) = picks.get(shift.log.size) else (0, :hold)
-    _ = shift.give(Order { connection: shift.queue[Int(pick) % shift.queue.size], choice })
-  }
-
+  shift = finished_shift(number, picks)
   unheld = forecast(timetable, shift.evening.reports.map(report => report.delay), [])
   on_own_train = shift.evening.parties.filter(
     party => not (party.change is some(change) and shift.plan.breaks(change))

@@ -1,5 +1,5 @@
 import ./evening { EveningNumber }
-import ./helpers { connection, late }
+import ./helpers { Pick, connection, late, turns_of }
 import ./timetable { at }
 
 const first_connection = connection("Ex 573", :jasenec, "Os 4807")
@@ -68,4 +68,11 @@ test "orders in any sequence never turn the clock back, or change a departure th
   }
 
   expect shift.log.size > 0
+}
+
+// A reload and Undo both rely on this, since only the orders are saved.
+test "replaying a shift's orders gives the same shift" (number: EveningNumber, picks: List<Pick>) {
+  for turn in turns_of(number, picks) {
+    expect replay(Evening(number), turn.after.orders()) == turn.after
+  }
 }

@@ -1,7 +1,6 @@
 import ./dilemma { weigh }
-import ./evening { Evening, EveningNumber }
-import ./helpers { leaving, reaching }
-import ./shift { Shift }
+import ./evening { EveningNumber }
+import ./helpers { Pick, leaving, reaching, turns_of }
 
 test "trains meet at Mlýnce and Březiny, and nowhere else" {
   expect meeting_after(reaching("Os 4805", :mlynce)) == leaving("Os 4804", :mlynce)
@@ -11,11 +10,35 @@ test "trains meet at Mlýnce and Březiny, and nowhere else" {
   }
 }
 
-test "every train that a hold makes later is in the trace" (number: EveningNumber) {
-  shift = Shift(Evening(number))
-  dilemma = weigh(shift, shift.queue[0])
-  traced = follow(dilemma).map(step => timetable[step.leg].train)
-  for id, run in dilemma.hold.runs {
-    if run.arrives > dilemma.go.runs[id].arrives { expect traced.has(run.leg.train) }
+test "every train that a hold makes later is in the trace" (
+  number: EveningNumber,
+  picks: List<Pick>,
+) {
+  for turn in turns_of(number, picks) {
+    dilemma = weigh(turn.before, turn.order.connection)
+    traced = follow(dilemma).map(step => timetable[step.leg].train)
+    for id, run in dilemma.hold.runs {
+      if run.arrives > dilemma.go.runs[id].arrives { expect traced.has(run.leg.train) }
+    }
+  }
+}
+
+test "the trace has every later stop, and each meeting that the hold puts back on either trip" (
+  number: EveningNumber,
+  picks: List<Pick>,
+) {
+  for turn in turns_of(number, picks) {
+    dilemma = weigh(turn.before, turn.order.connection)
+    (steps, held) = (follow(dilemma), timetable[dilemma.connection.onward])
+    expect steps.filter(step => step.kind == :stop).map(step => timetable[step.leg])
+      == timetable.filter(leg => leg.train == held.train and leg.departs >= held.departs)
+    for id, run in dilemma.hold.runs {
+      :single_track(awaited) = run.cause else continue
+      train = timetable[awaited].train
+      if run.departs > dilemma.go.runs[id].departs
+          and (train == held.train or train == held.train.next_trip()) {
+        expect steps.has(Step { kind: :meeting, leg: id })
+      }
+    }
   }
 }
