@@ -1,5 +1,12 @@
+import json
+import random
 import test_tabs { BrowserTab, css, wait }
-import ./rules/timetable { Minute, clock_text }
+import ./rules/demand { connections }
+import ./rules/evening { EveningNumber }
+import ./rules/helpers { Pick, Turn, turns_of }
+import ./rules/running { Connection }
+import ./rules/shift { Choice, Shift }
+import ./rules/timetable { Minute, clock_text, timetable }
 
 // One way through the first evening, with three holds and one last train missed.
 pub const mixed_shift = ["Hold", "Go", "Hold", "Go", "Go", "Hold", "Go", "Go"]
@@ -11,6 +18,30 @@ pub fn press_each(tab: BrowserTab, buttons: [Str]) {
     wait(3s)
   }
 }
+
+// An evening worked with a mix of orders, half of them given out of turn. Page tests take a dozen
+// of these, since a hundred generated ones would take over a minute.
+pub fn sample_turns(number: EveningNumber) -> List<Turn> {
+  var rng = random.new(number), picks = List<Pick>()
+  for _ in 0..connections.size {
+    position = if rng.below(2) == 0 { 0 } else { rng.below(256) }
+    picks.push(Pick { position: u8(position), choice: Choice.all[rng.below(2)] })
+  }
+
+  turns_of(number, picks)
+}
+
+// Puts a shift on the desk, as if another tab had saved it.
+pub fn load(tab: BrowserTab, shift: Shift) {
+  orders = json.encode(shift.orders())
+  tab.store(:local, "shift", "\{\"evening\":{shift.evening.number},\"orders\":{orders}}")
+}
+
+pub fn ticket_name(connection: Connection) -> Text {
+  "{timetable[connection.feeder].train.name()} → {timetable[connection.onward].train.name()}"
+}
+
+pub fn open_ticket(tab: BrowserTab, name: Str) { tab.click(css(".ticket strong", text: name)) }
 
 pub fn text_of(tab: BrowserTab, selector: Str) -> Text { tab.texts(css(selector)).join(" | ") }
 

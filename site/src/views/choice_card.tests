@@ -1,5 +1,7 @@
-import test_tabs { css, open_tab }
-import ../helpers { press_each, text_of }
+import test_tabs { BrowserTab, css, open_tab }
+import ../helpers { load, open_ticket, press_each, sample_turns, text_of, ticket_name }
+import ../rules/dilemma { weigh }
+import ../rules/running { Run }
 
 with test_tabs
 
@@ -25,7 +27,7 @@ test "the Go card names the time at which the next train really leaves" {
 test "people off another late train are shown with their whole delay, on both cards" {
   tab = open_tab("/")
   press_each(tab, ["Evenings", "Friday, going home"])
-  tab.click(css(".ticket strong", text: "Ex 572 → Os 4805"))
+  open_ticket(tab, "Ex 572 → Os 4805")
   expect tab.texts(css(".choice.hold .who"))[2] == "36 off another late train"
   expect tab.texts(css(".choice.hold .cost"))[2] == "{8 * 17 + 5 * 17 + 9 * 14 + 14 * 13} min"
   expect tab.texts(css(".choice.go .cost"))[2] == "{(36 * 60).with_commas()} min"
@@ -48,13 +50,61 @@ test "the Hold card doesn't offer another hold for a connection that has had its
     ("Os 4809 → Os 7109", "Go"),
     ("Os 4810 → Ex 580", "Hold"),
   ] {
-    tab.click(css(".ticket strong", text: ticket))
+    open_ticket(tab, ticket)
     press_each(tab, [button])
   }
 
-  tab.click(css(".ticket strong", text: "Ex 578 → Os 5311"))
+  open_ticket(tab, "Ex 578 → Os 5311")
   expect text_of(tab, ".choice.hold .notes")
     == "Loses Os 5310 → Ex 580, where your order to go stands."
   press_each(tab, ["Hold"])
   expect not tab.texts(css(".ticket strong")).has("Os 5310 → Ex 580")
+}
+
+// The claims on `weigh` vouch for the figures, so this checks that they reach the screen.
+test "both cards show what was weighed, at every turn of a shift" {
+  set_time_limit(120s)
+  tab = open_tab("/")
+  for turn in sample_turns(each(1..=12)) {
+    load(tab, turn.before)
+    open_ticket(tab, ticket_name(turn.order.connection))
+    dilemma = weigh(turn.before, turn.order.connection)
+    expect_card(tab, ".choice.hold", dilemma.stakes.map(stake => stake.hold))
+    expect_card(tab, ".choice.go", dilemma.stakes.map(stake => stake.go))
+    expect tab.texts(css(".choice.go .who")).map(who => who.cut(' ').0.to_int())
+      == dilemma.stakes.map(stake => some(stake.people))
+    expect tab.texts(css(".choice .leaves"))
+      == [dilemma.hold, dilemma.go].map(plan => leaving_text(plan.runs[dilemma.connection.onward]))
+    expect tab.is_visible("Threatens no other connection.")
+      == (dilemma.threatened() + dilemma.given_up()).is_empty()
+    note = text_of(tab, ".choice.go .notes")
+    if next_departure(turn.before.plan, dilemma.connection) is some(next) {
+      run = turn.before.plan.runs[next]
+      expect note.ends_with(" for {run.leg.train.name()}, at {clock_text(run.departs)}.")
+    } else {
+      expect note.starts_with("There's no later train")
+    }
+  }
+}
+
+fn expect_card(tab: BrowserTab, card: Str, lines: [Loss]) {
+  stranded = lines.sum(line => line.stranded)
+  expect text_of(tab, "{card} .stranded") == "{stranded}"
+  expect text_of(tab, "{card} .minutes") == lines.sum(line => line.minutes).with_commas()
+  expect tab.texts(css("{card} .cost")) == lines.map(cost_text)
+  expect tab.count(css("{card} .figures .alarming")) == min(stranded, 1)
+  expect tab.count(css("{card} .unharmed")) == lines.count(line => line == Loss {})
+}
+
+fn cost_text(loss: Loss) -> Text {
+  match (loss.stranded, loss.minutes) {
+    (0, minutes) => "{minutes.with_commas()} min"
+    (stranded, 0) => "{stranded} stranded"
+    (stranded, minutes) => "{stranded} stranded, {minutes.with_commas()} min"
+  }
+}
+
+fn leaving_text(run: Run) -> Text {
+  late = run.departs - run.leg.departs
+  "Leaves at {clock_text(run.departs)}, {if late == 0 { "on time" } else { "{late} min late" }}"
 }
