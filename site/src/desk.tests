@@ -14,6 +14,13 @@ test "Undo takes back a hold, with its knock-ons and its minutes" {
   expect tab.is_disabled("Undo")
 }
 
+test "Undo stays on the evening that's being worked" {
+  tab = open_tab("/")
+  press_each(tab, ["Evenings", "Friday, going home", "Hold", "Go", "Undo"])
+  expect tab.has_text(css(".masthead"), "Friday, going home")
+  expect tab.texts(css(".desk-log .stamp")) == ["Hold"]
+}
+
 test "Undo reopens a connection that was answered out of turn" {
   tab = open_tab("/")
   tab.click(css(".ticket strong", text: "Ex 573 → Os 5307"))
@@ -122,6 +129,23 @@ test "the log has the reports heard so far and the orders, with the latest first
     "Hold Os 5307 waits for Ex 573.",
     "Go Os 4807 won't wait for Ex 573.",
   ]
+}
+
+test "a report isn't in the log until the running clock has reached it" {
+  tab = open_tab("/")
+  press_each(tab, ["Go"])
+  tab.click("Go")
+  wait(500ms)
+  expect tab.texts(css(".desk-log time")) == ["18:07", "18:03", "17:31"]
+  wait(3s)
+  expect tab.texts(css(".desk-log time"))[0] == "19:34"
+}
+
+test "the totals are called a forecast until the shift is over" {
+  tab = open_tab("/")
+  expect tab.texts(css(".masthead dt")) == ["Time", "Minutes lost, forecast", "Stranded, forecast"]
+  press_each(tab, ["Go"; 6])
+  expect tab.texts(css(".masthead dt")) == ["Time", "Minutes lost", "Stranded"]
 }
 
 test "a shift can be worked from the keyboard" {

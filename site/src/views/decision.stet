@@ -1,6 +1,7 @@
 // The question that's open on the desk, and its two answers.
 import ../desk
 import ../rules/dilemma { Dilemma }
+import ../rules/passengers { Loss }
 import ../rules/running { change_minutes }
 import ../rules/timetable { LegId, clock_text, is_last_of_day, timetable }
 import ./choice_card { ChoiceCard }
@@ -27,7 +28,7 @@ pub view Decision(dilemma: Dilemma) {
       <ChoiceCard dilemma={dilemma} choice={:hold}/>
       <ChoiceCard dilemma={dilemma} choice={:go}/>
     </div>
-    <p class="balance">{balance(dilemma)}</p>
+    <p class="balance">{balance(dilemma.loss(:hold), dilemma.loss(:go))}</p>
     <div class="consequences">
       <TraceTable dilemma={dilemma}/>
       <ChoiceGraph dilemma={dilemma}/>
@@ -63,8 +64,7 @@ fn why_late(shift: Shift, feeder: LegId) -> Text {
 }
 
 // Sums up the difference that holding makes, without turning stranded people into minutes.
-fn balance(dilemma: Dilemma) -> Text {
-  (hold, go) = (dilemma.loss(:hold), dilemma.loss(:go))
+fn balance(hold: Loss, go: Loss) -> Text {
   extra_minutes = hold.minutes - go.minutes
   extra_stranded = hold.stranded - go.stranded
   amount = extra_minutes.abs().with_noun("passenger minute", "passenger minutes")

@@ -20,6 +20,13 @@ test "the map shows where each train is, and which single tracks are occupied" {
   expect tab.count(css(".track.occupied")) == 4
 }
 
+test "the map doesn't show a hold until it has been ordered" {
+  tab = open_tab("/")
+  expect text_of(tab, ".marker[data-train='Os 4807']") == "Os 4807"
+  press_each(tab, ["Hold"])
+  expect text_of(tab, ".marker[data-train='Os 4807']") == "4807 +10"
+}
+
 test "the clock runs on to the next decision, unless motion is reduced" {
   tab = open_tab("/")
   press_each(tab, ["Go"])
