@@ -1,5 +1,9 @@
-import test_tabs { css, open_tab }
-import ../helpers { mixed_shift, number_of, press_each, rows_of, text_of, times_drawn, width_of }
+import test_tabs { BrowserTab, css, open_tab }
+import ../helpers {
+  load, mixed_shift, number_of, press_each, rows_of, sample_turns, text_of, times_drawn, width_of,
+}
+import ../rules/evening { EveningNumber }
+import ../rules/shift { Shift }
 import ../rules/timetable { at }
 
 with test_tabs
@@ -77,3 +81,58 @@ test "the verdict says how many minutes better orders would have saved" {
   expect text_of(tab, ".verdict")
     == "With hindsight, other orders would have saved 3 passenger minutes."
 }
+
+fn sample_shift(number: EveningNumber) -> Shift {
+  sample_turns(number).last()?.after else panic("every evening needs an order")
+}
+
+fn column(tab: BrowserTab, position: Int) -> List<Text> {
+  tab.texts(css(".orders tbody td:nth-child({position})"))
+}
+
+test "each order's row says what came of it, and has its stranded apart from its minutes" {
+  set_time_limit(120s)
+  shift = sample_shift(each(1..=12))
+  tab = open_tab("/")
+  load(tab, shift)
+  (outcomes, minutes, stranded) = (column(tab, 5), column(tab, 7), column(tab, 8))
+  expect outcomes.size == shift.log.size
+  ledger = Ledger(shift)
+  for row, order in shift.orders() {
+    // A train that was let go may still be late enough, or be held for someone else.
+    expect outcomes[row].starts_with("Kept") == shift.plan.keeps(order.connection)
+    if outcomes[row] == "Missed, with no later train" {
+      expect stranded[row] == "{shift.evening.people_on(order.connection)}" and minutes[row] == "0"
+    } else {
+      expect stranded[row] == "0"
+      expect minutes[row] == ledger.charged_to(order.connection).minutes.with_commas()
+    }
+  }
+
+  total = stranded.sum(cell => cell.to_int() else panic("that isn't a number"))
+  expect tab.texts(css(".report .figure"))[1] == "{total}"
+  expect text_of(tab, ".total-stranded") == "{total}"
+  expect (text_of(tab, "#headline") == "Everyone got home.") == (total == 0)
+}
+
+test "the report sets the shift beside the best plan, in both counts" {
+  set_time_limit(120s)
+  shift = sample_shift(each(1..=6))
+  tab = open_tab("/")
+  load(tab, shift)
+  holds = review.best_holds(shift.evening)
+  losses = [shift.loss(), review.loss_with(shift.evening, holds)]
+  expect tab.texts(css(".comparison .minutes"))[..2]
+    == losses.map(loss => "{loss.minutes.with_commas()} min")
+  expect tab.texts(css(".comparison .stranded"))[..2]
+    == losses.map(loss => "{loss.stranded} stranded")
+  best_plan = review.plan_for(shift.evening, holds)
+  for row, advice in column(tab, 6) {
+    connection = shift.log[row].order.connection
+    expect (advice == "Hold") == holds.has(connection)
+    expect (advice == "Go") == best_plan.breaks(connection)
+  }
+}
+
+expect verdict(Loss { minutes: 5000 }, Loss { minutes: 3766 })
+  .ends_with("saved 1,234 passenger minutes.")
