@@ -144,8 +144,8 @@ fn stakes_of(affected: [Party], connection: Connection, hold: Plan, go: Plan) ->
 
   var stakes = List<Stake>()
   for done, group in Group.all {
+    // So far there's a true line for each of the first `done` groups that has anyone in it.
     invariant every stake in stakes { Int(stake.group) < done }
-    invariant are_distinct(stakes)
     invariant every party in affected {
       if Int(group_of(party, connection, hold, go)) < done {
         any stake in stakes { stake.group == group_of(party, connection, hold, go) }
@@ -160,7 +160,6 @@ fn stakes_of(affected: [Party], connection: Connection, hold: Plan, go: Plan) ->
       )
     }
 
-    prove Int(group) == done
     members = affected.filter(party => group_of(party, connection, hold, go) == group)
     if not members.is_empty() { stakes.push(stake_of(group, members, hold, go)) }
   }

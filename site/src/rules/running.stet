@@ -148,6 +148,9 @@ pub fn forecast(legs: [Leg], delays: [Delay], holds: [Connection]) -> Plan {
 
     Departure { time, cause } = earliest_departure(runs, leg, holds)
     lost = delays.sum(delay => if delay.leg == id { delay.minutes } else { 0 })
+
+    // The proof is much quicker with this step.
+    prove lost == minutes_lost_on(id, delays)
     arrives = max(leg.arrives(), time + leg.section.fastest) + lost
     runs.push(Run { leg, departs: time, arrives, cause })
   }

@@ -91,8 +91,6 @@ pub proof fn nothing_is_left_open(shift: Shift, connection: Connection) {
       and shift.plan.runs[connection.onward].cause == :held(connection.feeder) {
     has_order(connection, shift.log)
   }
-
-  filter_is(connections, other => needs_order(other, shift.plan, shift.log))
 }
 
 fn open_connections(plan: Plan, log: [LoggedOrder]) -> List<Connection> {

@@ -14,8 +14,6 @@ proof fn line_differs_by_extra(stake: Stake, members: [Party], hold: Plan, go: P
   require stake.is_true_of(members, hold, go)
   claim stake.hold.minutes - stake.go.minutes
     == members.sum(party => extra_minutes(party, hold, go))
-
-  extra_is_the_rest(members, hold, go)
 }
 
 // If each line is the sum for its own group, then together they're the sum for all of their groups.
