@@ -11,27 +11,47 @@ It needs no server, and keeps your shift in the browser. It's written in Stet, w
 
 Press Hold or Go, or the keys H and G. Open any connection in the queue to answer it early, and take an order back with Undo. **Evenings** has three written evenings, and draws any other from its number. **Help** has the rest.
 
+## An open question
+
+Should a connection that was let go ever come back to the queue? A hold for another train can save it by chance, and a later hold can lose it again. The brief says that newly threatened connections join the queue. Today an order is final, so this one doesn't, and the Hold card says that your order to go stands.
+
 ## The rules, and what's proved
 
-These are proved for any delays and any orders. The claims are in site/src/rules.
+These are proved for any delays, any passengers and any orders. The claims are in site/src/rules.
+
+**The trains**
 
 - **No train leaves before its published time,** or arrives before it.
 - **Opposing trains never share a single-track section.** One has left it at least a minute before the next enters.
-- **People who lose the last service are counted apart.** A passenger is stranded exactly when they have to change and no train still leaves their way. The evening's total has all of them in one count, and only the others in the minutes.
-- A held train waits until its passengers have changed. Every late departure is explained, to the minute, by a hold, by the single track, or by its own coaches coming in late.
-- The queue has every advertised connection that would be missed and has no order, and nothing else. No connection gets two orders, and the shift doesn't end while a delay is still to be reported.
+- A held train waits until its passengers have had 4 minutes to change, and coaches get 4 to turn round. Every late departure is explained, to the minute, by a hold, by the single track, or by its own coaches coming in late.
+- A delay makes its train at least that late. A train loses no other time between stations, and wins back all that it can.
 
-A proof is about calls that return, and doesn't rule out a panic. The claims also share a few one-line definitions with the code, such as when passengers are ready to change and what "their way" means. Those are only tested.
+**The passengers**
+
+- **People who lose the last service are counted apart.** A passenger is stranded exactly when they have to change and no train still leaves their way. Others who miss a connection take the first train that does. The evening's total has all of the stranded in one count, and only the others in the minutes.
+- **The cards count them apart too.** A card's stranded are those who are changing and can't get home, and anyone else whom the other choice would get home. Everyone whom the order affects is on just one line, whose figures are the sums for its people. The two cards differ by exactly what the order does to the whole evening, in both counts.
+- **So does the report.** The stranded are charged to the connection that they missed, and add no minutes to it. The orders' stranded add up to the evening's, and so do their minutes, with the expresses' own.
+
+**The shift**
+
+- Its plan comes from the timetable, the delays heard and the holds ordered, and from nothing else. Every delay is heard by the time of its report, and the shift doesn't end while one is still to come.
+- The queue has every advertised connection that would be missed and has no order, and nothing else. Nobody changes trains by any other connection. The first that's due to leave comes first, and the clock stops before any of them has left.
+- No connection gets two orders. An order gives the plan that its card was worked out from, unless another delay is reported.
+
+A proof is about calls that return, and doesn't rule out a panic. It takes the network and the timetable as they're written, and it stops at the figures: no claim says what a view draws.
 
 ## What's only tested
 
-- The timetable, the passenger counts, and which connections are advertised.
-- Exact arrival times. The forecast's departures are compared with a separate minute-by-minute model.
-- Which later train people take after a missed connection.
-- The figures on the Hold and Go cards, and each order's share in the report. Generated shifts check that they agree with the evening's totals, for minutes and for the stranded.
-- That the clock never goes back, and that no order changes a departure that has happened.
+- The timetable, the passenger counts, which connections are advertised, and when a delay is reported.
+- Whether a bystander goes on a card's line for the held train, or on the one for other trains.
+- Which hold is blamed for a late train, and that the expresses' own minutes include none that an order cost. It's proved that the blame goes to an order that was given.
+- That the connections which a Hold card says it threatens are just the ones that then join the queue.
+- The trace: that it has the later stops, the meetings and every train that the hold makes later.
+- That the clock never goes back, that no report is heard early, and that no order changes a departure that has happened.
 - The best plan. It comes from a search that could miss the very best, and that matches trying every sequence of orders on four evenings.
-- Everything that's drawn, along with saving, Undo and the keys. Page tests read back the figures, tables, map and graphs, and compare them with answers worked out by hand.
+- Everything that's drawn, along with saving, Undo and the keys. Page tests read back the figures, tables, map and graphs, and compare them with answers worked out by hand. On a dozen evenings they also compare the cards and the queue with the proved figures at every turn, and the report at the end.
+
+The forecast's departures are also compared with a separate minute-by-minute model.
 
 Run `stet prove --thorough` and `stet test --thorough --scripts` to check it all.
 
@@ -40,13 +60,13 @@ Run `stet prove --thorough` and `stet test --thorough --scripts` to check it all
 - A change takes 4 minutes, and turning a train round takes 4. A late train wins back a little on the longer sections.
 - Meetings stay at their published stations. The dispatcher can't move one.
 - Each passenger changes at most once. Minutes lost are measured where they get off.
-- The cards assume that nothing else is held, so a connection that a hold threatens counts as missed until you hold that too. Bystanders are shown with only what the order adds to their delay.
+- The cards assume that nothing else is held, so a connection that a hold threatens counts as missed until you hold that too. Bystanders are shown with only what the order adds to their delay. People at another connection who are stranded either way are in the evening's total, and on neither card.
 - Stranding is never turned into minutes. One plan beats another if it strands fewer people, and minutes only break a tie.
 - Expresses can be held too, when a late branch train has passengers for them.
 
 ## The code
 
-- site/src/rules has the railway, with no vars or views. Begin with running.stet, passengers.stet and shift.stet.
+- site/src/rules has the railway, with no vars or views. Begin with running.stet, passengers.stet and shift.stet. Its proofs/ folder has only lemmas.
 - desk.stet, clock.stet and commands.stet have the page's state. Only the evening's number and the orders are saved.
 - site/src/views draws it, with a style sheet beside each view.
 
