@@ -1,5 +1,5 @@
 import test_tabs { css, open_tab }
-import ../helpers { load, sample_turns, text_of, ticket_name }
+import ../helpers { load, open_ticket, press_each, sample_turns, text_of, ticket_name }
 
 with test_tabs
 
@@ -24,4 +24,31 @@ test "the desk shows the whole queue and both totals, at every turn of a shift" 
     expect text_of(tab, ".total-stranded") == "{shift.loss().stranded}"
     expect text_of(tab, ".total-minutes") == shift.loss().minutes.with_commas()
   }
+}
+
+// The last express is told not to wait for Os 4812, but then waits for Os 5312, which saves both.
+// Holding Os 4813 makes Os 4812 too late again, with 4 people on it who have no other way home.
+test "a connection that was let go, saved and then threatened again comes back to the queue" {
+  tab = open_tab("/")
+  tab.click("Evenings")
+  tab.type("Or a number, 1 to 9999", "2038")
+  press_each(tab, ["Start", "Go", "Go"])
+  for (ticket, button) in [
+    ("Ex 579 → Os 5313", "Hold"),
+    ("Ex 579 → Os 4813", "Hold"),
+    ("Os 4812 → Ex 582", "Go"),
+    ("Os 5312 → Ex 582", "Hold"),
+    ("Ex 580 → Os 5313", "Hold"),
+  ] {
+    open_ticket(tab, ticket)
+    press_each(tab, [button])
+  }
+
+  open_ticket(tab, "Ex 580 → Os 4813")
+  expect text_of(tab, ".choice.hold .stranded") == "4"
+  press_each(tab, ["Hold"])
+  expect tab.texts(css(".ticket strong")).has("Os 4812 → Ex 582")
+  while tab.is_visible(css("#question")) { press_each(tab, ["Hold"]) }
+
+  expect text_of(tab, "#headline") == "Everyone got home."
 }
