@@ -140,6 +140,11 @@ pub fn Shift.give(edit self, order: Order) -> Bool {
       }
   }
 
+  // Any connection that was safe, and now isn't, joins the queue.
+  claim every other in connections {
+    if is_missed(other, @plan) and not is_missed(other, old @plan) { @queue.has(other) }
+  }
+
   // A connection never gets a second order.
   claim not @queue.has(order.connection)
 
