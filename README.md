@@ -11,10 +11,6 @@ It needs no server, and keeps your shift in the browser. It's written in Stet, w
 
 Press Hold or Go, or the keys H and G. Open any connection in the queue to answer it early, and take an order back with Undo. **Evenings** has three written evenings, and draws any other from its number. **Help** has the rest.
 
-## An open question
-
-Should a connection that was let go ever come back to the queue? A hold for another train can save it by chance, and a later hold can lose it again. The brief says that newly threatened connections join the queue. Today an order is final, so this one doesn't, and the Hold card says that your order to go stands.
-
 ## The rules, and what's proved
 
 These are proved for any delays, any passengers and any orders. The claims are in site/src/rules.
@@ -35,8 +31,8 @@ These are proved for any delays, any passengers and any orders. The claims are i
 **The shift**
 
 - Its plan comes from the timetable, the delays heard and the holds ordered, and from nothing else. Every delay is heard by the time of its report, and the shift doesn't end while one is still to come.
-- The queue has every advertised connection that would be missed and has no order, and nothing else. Nobody changes trains by any other connection. The first that's due to leave comes first, and the clock stops before any of them has left.
-- No connection gets two orders. An order gives the plan that its card was worked out from, unless another delay is reported.
+- An advertised connection joins the queue whenever it's newly threatened, and stays until it's answered or saved. Nothing else joins it. Nobody changes trains by any other connection. The first that's due to leave comes first, and the clock stops before any of them has left.
+- A hold is final. An order gives the plan that its card was worked out from, unless another delay is reported.
 
 A proof is about calls that return, and doesn't rule out a panic. It takes the network and the timetable as they're written, and it stops at the figures: no claim says what a view draws.
 
@@ -59,6 +55,7 @@ Run `stet prove --thorough` and `stet test --thorough --scripts` to check it all
 
 - A change takes 4 minutes, and turning a train round takes 4. A late train wins back a little on the longer sections.
 - Meetings stay at their published stations. The dispatcher can't move one.
+- An order to go lapses if something else then saves the connection. If it's threatened again, you're asked again, and the report lists both orders.
 - Each passenger changes at most once. Minutes lost are measured where they get off.
 - The cards assume that nothing else is held, so a connection that a hold threatens counts as missed until you hold that too. Bystanders are shown with only what the order adds to their delay. People at another connection who are stranded either way are in the evening's total, and on neither card.
 - Stranding is never turned into minutes. One plan beats another if it strands fewer people, and minutes only break a tie.

@@ -2,7 +2,7 @@
 import ./demand { connections }
 import ./passengers { Loss, Party, minutes_lost_by, stranded_in, total_loss }
 import ./running { Connection, Plan }
-import ./shift { Choice, Shift, has_order, is_missed }
+import ./shift { Choice, Shift, is_missed }
 import ./timetable { timetable }
 
 part proofs/dilemma
@@ -23,8 +23,6 @@ pub type Dilemma {
   pub readonly hold: Plan,
   pub readonly go: Plan,
   pub readonly stakes: List<Stake>,
-  // The connections that have had their order already.
-  answered: List<Connection>,
 }
 
 // Those who fare the same either way would only add the same amount to both sides.
@@ -120,15 +118,13 @@ pub fn weigh(shift: Shift, connection: Connection) -> Dilemma {
   )
   claim result.counts_the_stranded_among(parties)
   claim result.hides_nothing_about(parties)
-  claim every other: Connection { result.answered.has(other) == has_order(other, shift.log) }
 
   hold = shift.plan_with(shift.holds() + [connection])
   go = shift.plan
   affected = affected_among(shift.evening.parties, connection, hold, go)
   stakes = stakes_of(affected, connection, hold, go)
   proof cards_add_up(stakes, affected, connection, hold, go)
-  answered = shift.log.map(entry => entry.order.connection)
-  Dilemma { connection, hold, go, stakes, answered }
+  Dilemma { connection, hold, go, stakes }
 }
 
 fn affected_among(parties: [Party], connection: Connection, hold: Plan, go: Plan) -> List<Party> {
@@ -231,28 +227,7 @@ pub fn Dilemma.wait(self) -> Int {
 
 // The connections that are safe now, and that the hold would put in the queue.
 pub fn Dilemma.threatened(self) -> List<Connection> {
-  claim every other: Connection {
-    result.has(other) == (@is_put_at_risk(other) and not @answered.has(other))
-  }
-
-  @at_risk().filter(other => not @answered.has(other))
-}
-
-// Those that it would lose for good. They were let go, and have only been kept since by chance.
-pub fn Dilemma.given_up(self) -> List<Connection> {
-  claim every other: Connection {
-    result.has(other) == (@is_put_at_risk(other) and @answered.has(other))
-  }
-
-  @at_risk().filter(other => @answered.has(other))
-}
-
-spec fn Dilemma.is_put_at_risk(self, other: Connection) -> Bool {
-  connections.has(other) and is_missed(other, @hold) and not is_missed(other, @go)
-}
-
-fn Dilemma.at_risk(self) -> List<Connection> {
-  claim every other: Connection { result.has(other) == @is_put_at_risk(other) }
+  claim result == connections.filter(other => is_missed(other, @hold) and not is_missed(other, @go))
 
   connections.filter(other => @go.keeps(other) and @hold.breaks(other))
 }

@@ -17,7 +17,7 @@ test "the orders' charges and the expresses' minutes add up to the whole loss" (
   }
 
   ledger = Ledger(shift)
-  charges = shift.orders().map(order => ledger.charged_to(order.connection))
+  charges = ledger.charges
   expect charges.all(charge => charge.minutes >= 0)
   expect charges.sum(charge => charge.minutes) + ledger.express_minutes == shift.loss().minutes
   expect charges.sum(charge => charge.stranded) == shift.loss().stranded
@@ -48,5 +48,5 @@ test "a hold on an express that's already late is only charged with what it adds
 
   // It would have left at 21:10 and reached Praha 7 minutes late. Held, it leaves at 21:18.
   ledger = Ledger(replay(evening, [Order { connection: change, choice: :hold }]))
-  expect ledger.charged_to(change) == Loss { minutes: 800 } and ledger.express_minutes == 700
+  expect ledger.charges == [Loss { minutes: 800 }] and ledger.express_minutes == 700
 }

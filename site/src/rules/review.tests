@@ -29,8 +29,7 @@ test "each loss is charged to the order that caused it" {
   hold = Order { connection: from_express, choice: :hold }
   go = Order { connection: to_mountain, choice: :go }
   ledger = Ledger(replay(small_evening(), [hold, go]))
-  expect ledger.charged_to(from_express) == Loss { minutes: 150 }
-  expect ledger.charged_to(to_mountain) == Loss { stranded: 7 }
+  expect ledger.charges == [Loss { minutes: 150 }, Loss { stranded: 7 }]
   expect ledger.express_minutes == 2000
 }
 

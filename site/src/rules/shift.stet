@@ -48,15 +48,19 @@ pub type Shift {
   claim every id, run in @plan.runs {
     if run.cause is :held(feeder) { is_ordered_to_wait(id, feeder, @log) }
   }
-  // The queue has every connection that will be missed and that has no order yet, and no others.
-  claim @queue == connections.filter(connection => needs_order(connection, @plan, @log))
+  // Everything in the queue will be missed, and nothing else will be without an order.
+  claim every open in @queue { connections.has(open) and is_missed(open, @plan) }
+  claim every connection in connections {
+    if is_missed(connection, @plan) { @queue.has(connection) or has_order(connection, @log) }
+  }
   // The most urgent comes first.
   claim every open in @queue { leaves_no_later(@queue[0], open) }
-  // Orders are only for advertised connections, and none has two.
+  // Orders are only for advertised connections, and a hold is never followed by another order.
   claim every entry in @log { connections.has(entry.order.connection) }
   claim every later in 0..@log.size {
     every earlier in 0..later {
       @log[earlier].order.connection != @log[later].order.connection
+        or @log[earlier].order.choice == :go
     }
   }
 
@@ -66,10 +70,6 @@ pub spec fn is_missed(connection: Connection, plan: Plan) -> Bool {
 
 pub spec fn has_order(connection: Connection, log: [LoggedOrder]) -> Bool {
   any entry in log { entry.order.connection == connection }
-}
-
-spec fn needs_order(connection: Connection, plan: Plan, log: [LoggedOrder]) -> Bool {
-  is_missed(connection, plan) and not has_order(connection, log)
 }
 
 pub spec fn is_ordered_to_wait(onward: Int, feeder: Int, log: [LoggedOrder]) -> Bool {
@@ -93,24 +93,20 @@ pub proof fn nothing_is_left_open(shift: Shift, connection: Connection) {
   }
 }
 
-fn open_connections(plan: Plan, log: [LoggedOrder]) -> List<Connection> {
-  claim result == connections.filter(connection => needs_order(connection, plan, log))
+fn open_connections(plan: Plan, answered: [Connection]) -> List<Connection> {
+  claim result == connections.filter(
+    connection => is_missed(connection, plan) and not answered.has(connection)
+  )
   claim every open in result { leaves_no_later(result[0], open) }
 
   proof connections_are_in_order()
-  connections.filter(connection => is_open(connection, plan, log))
-}
-
-fn is_open(connection: Connection, plan: Plan, log: [LoggedOrder]) -> Bool {
-  claim result == needs_order(connection, plan, log)
-
-  plan.breaks(connection) and not log.any(entry => entry.order.connection == connection)
+  connections.filter(connection => plan.breaks(connection) and not answered.has(connection))
 }
 
 pub fn Shift.new(take evening: Evening) -> Shift {
   claim result.evening == old evening and result.log.is_empty()
 
-  run_until_order_is_due(evening, [], 0)
+  run_until_order_is_due(evening, [], [], 0)
 }
 
 // The shift after these orders. Any that doesn't answer a connection in the queue is left out.
@@ -145,36 +141,55 @@ pub fn Shift.give(edit self, order: Order) -> Bool {
     if is_missed(other, @plan) and not is_missed(other, old @plan) { @queue.has(other) }
   }
 
-  // A connection never gets a second order.
-  claim not @queue.has(order.connection)
+  // Nothing else joins it, and only an order or being saved takes a connection off it.
+  claim every other in connections {
+    if result and is_missed(other, @plan) and is_missed(other, old @plan) {
+      @queue.has(other) == ((old @queue).has(other) and other != order.connection)
+    }
+  }
 
   if not @queue.has(order.connection) { return false }
   log = @log + [LoggedOrder { order, time: @now() }]
   prove holds_in(log)
     == if order.choice == :hold { holds_in(@log) + [order.connection] } else { holds_in(@log) }
-  self = run_until_order_is_due(@evening, log, @reports_heard)
+
+  // An order to go only stands while its connection is missed. One that has been saved since can be
+  // threatened afresh.
+  let_go = connections.filter(other => @plan.breaks(other) and not @queue.has(other))
+  self = run_until_order_is_due(@evening, log, let_go + [order.connection], @reports_heard)
   true
 }
 
 // Lets reports come in, one at a time, until a train needs an order before the next report.
+// The `answered` connections stay out of the queue.
 fn run_until_order_is_due(
   take evening: Evening,
   take log: List<LoggedOrder>,
+  answered: [Connection],
   heard: Size,
 ) -> Shift {
   require heard <= evening.reports.size
   proved require every entry in log { connections.has(entry.order.connection) }
   proved require every later in 0..log.size {
-    every earlier in 0..later { log[earlier].order.connection != log[later].order.connection }
+    every earlier in 0..later {
+      log[earlier].order.connection != log[later].order.connection
+        or log[earlier].order.choice == :go
+    }
   }
 
+  proved require every connection in answered { has_order(connection, log) }
+
   claim result.log == log and result.evening == evening and result.reports_heard >= heard
+  claim every connection in connections {
+    result.queue.has(connection)
+      == (is_missed(connection, result.plan) and not answered.has(connection))
+  }
 
   holds = holds_in(log)
   var reports_heard = heard
   loop {
     plan = forecast(timetable, delays_in(evening.reports[..reports_heard]), holds)
-    queue = open_connections(plan, log)
+    queue = open_connections(plan, answered)
     if reports_heard == evening.reports.size
         or (queue.size > 0 and deadline(queue[0]) < evening.reports[reports_heard].time()) {
       return Shift { evening, log, reports_heard, plan, queue }
@@ -225,6 +240,16 @@ pub fn Shift.now(self) -> Minute {
 pub fn Shift.orders(self) -> List<Order> { @log.map(entry => entry.order) }
 pub fn Shift.holds(self) -> List<Connection> { holds_in(@log) }
 pub fn Shift.reports(self) -> [Report] { @evening.reports[..@reports_heard] }
+
+// Where the log has the order that settled a connection. Any earlier one was to go, and has lapsed.
+pub fn Shift.last_order_for(self, connection: Connection) -> Size? {
+  claim (result is not none) == has_order(connection, @log)
+  claim if result is some(row) {
+    @log[row].order.connection == connection and not has_order(connection, @log[row + 1..])
+  }
+
+  @log.find_last_where(entry => entry.order.connection == connection)
+}
 
 pub fn Shift.loss(self) -> Loss {
   claim result.stranded == @evening.parties.sum(party => stranded_in(party, @plan))

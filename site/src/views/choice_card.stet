@@ -88,21 +88,13 @@ view Cost(loss: Loss) {
 view HoldNotes(dilemma: Dilemma) {
   // Two late trains may feed the same departure, which is only named once.
   live threatened = Set.of(dilemma.threatened().map(describe)).into_list()
-  live given_up = dilemma.given_up()
 
   for saved in dilemma.also_saved() key (saved.feeder, saved.onward) {
     <li><Icon name={icons.link}/><span>"Also keeps {connection_name(saved)}."</span></li>
   }
-  for lost in @given_up key (lost.feeder, lost.onward) {
-    <li>
-      <Icon name={icons.corner_down_right}/>
-      <span>"Loses {connection_name(lost)}, where your order to go stands."</span>
-    </li>
-  }
-  if @threatened.is_empty() and @given_up.is_empty() {
+  if @threatened.is_empty() {
     <li><Icon name={icons.check}/><span>"Threatens no other connection."</span></li>
-  }
-  if not @threatened.is_empty() {
+  } else {
     <li>
       <Icon name={icons.corner_down_right}/>
       <span>

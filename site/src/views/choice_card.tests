@@ -35,8 +35,8 @@ test "people off another late train are shown with their whole delay, on both ca
 }
 
 // Ex 580 is told not to wait for Os 5310, but then waits for Os 4810, which saves both. Holding
-// Os 5311 would make Os 5310 too late again, and there'd be no second order to give.
-test "the Hold card doesn't offer another hold for a connection that has had its order" {
+// Os 5311 would make Os 5310 too late again.
+test "the Hold card says that it threatens a connection that was let go, and has been saved since" {
   tab = open_tab("/")
   tab.click("Evenings")
   tab.type("Or a number, 1 to 9999", "5")
@@ -56,9 +56,9 @@ test "the Hold card doesn't offer another hold for a connection that has had its
 
   open_ticket(tab, "Ex 578 → Os 5311")
   expect text_of(tab, ".choice.hold .notes")
-    == "Loses Os 5310 → Ex 580, where your order to go stands."
+    == "Threatens the 21:01 to Praha. Counted as missed, unless you hold again."
   press_each(tab, ["Hold"])
-  expect not tab.texts(css(".ticket strong")).has("Os 5310 → Ex 580")
+  expect tab.texts(css(".ticket strong")).has("Os 5310 → Ex 580")
 }
 
 // The claims on `weigh` vouch for the figures, so this checks that they reach the screen.
@@ -75,8 +75,7 @@ test "both cards show what was weighed, at every turn of a shift" {
       == dilemma.stakes.map(stake => some(stake.people))
     expect tab.texts(css(".choice .leaves"))
       == [dilemma.hold, dilemma.go].map(plan => leaving_text(plan.runs[dilemma.connection.onward]))
-    expect tab.is_visible("Threatens no other connection.")
-      == (dilemma.threatened() + dilemma.given_up()).is_empty()
+    expect tab.is_visible("Threatens no other connection.") == dilemma.threatened().is_empty()
     note = text_of(tab, ".choice.go .notes")
     if next_departure(turn.before.plan, dilemma.connection) is some(next) {
       run = turn.before.plan.runs[next]

@@ -5,8 +5,8 @@ import ../rules/shift { Choice, Shift }
 import ../rules/timetable { Minute, clock_text }
 import ./words { choice_name, train_name }
 
-// `choice` is none for a report.
-data Entry { time: Minute, choice: Choice?, key text: Text }
+// `choice` is none for a report. The same order can be given twice, so its text won't do as a key.
+data Entry { key id: Text, time: Minute, choice: Choice?, text: Text }
 
 pub view DeskLog() {
   live entries = entries_of(desk.shift)
@@ -40,15 +40,18 @@ pub view DeskLog() {
 
 fn entries_of(shift: Shift) -> List<Entry> {
   reports = shift.reports().map(report => Entry {
+    id: "report {report.delay.leg}",
     time: report.time(),
     choice: none,
     text: "{train_name(report.delay.leg)} is {report.delay.minutes} min late: {report.trouble.text}.",
   })
 
-  orders = shift.log.map(entry => {
+  orders = List.filled_by(shift.log.size, row => {
+    entry = shift.log[row]
     connection = entry.order.connection
     link = if entry.order.choice == :hold { "waits for" } else { "won't wait for" }
     Entry {
+      id: "order {row}",
       time: entry.time,
       choice: entry.order.choice,
       text: "{train_name(connection.onward)} {link} {train_name(connection.feeder)}.",

@@ -6,14 +6,12 @@ import ../rules/ledger { Ledger }
 import ../rules/passengers { next_departure }
 import ../rules/review { plan_for }
 import ../rules/running { Connection, Plan }
-import ../rules/shift { Choice }
+import ../rules/shift { Choice, Shift }
 import ../rules/timetable { clock_text }
 import ./words { choice_name, connection_name, station_of, train_name }
 
-// More than there are connections, so that the list is never split into pages.
-const page_size = 100
-
 data Row {
+  position: Int,
   connection: Text,
   time: Text,
   choice: Choice,
@@ -27,20 +25,22 @@ data Row {
 Row is fields.Fields
 
 pub view OrderList(ledger: Ledger, best_holds: List<Connection>) {
-  var query = data_table.Query { page_size }
+  var query = data_table.Query {}
 
   live best_plan = plan_for(desk.evening, best_holds)
-  live rows = desk.shift.log.map(entry => {
+  live rows = List.filled_by(desk.shift.log.size, position => {
+    entry = desk.shift.log[position]
     connection = entry.order.connection
     Row {
+      position,
       connection: "{connection_name(connection)} at {station_of(connection).title}",
       time: clock_text(entry.time),
       choice: entry.order.choice,
       people: desk.evening.people_on(connection),
-      outcome: outcome(connection, desk.shift.plan),
+      outcome: outcome(position, desk.shift),
       best: advice(connection, best_holds, @best_plan),
-      minutes: ledger.charged_to(connection).minutes,
-      stranded: ledger.charged_to(connection).stranded,
+      minutes: ledger.charges[position].minutes,
+      stranded: ledger.charges[position].stranded,
     }
   })
 
@@ -54,8 +54,11 @@ pub view OrderList(ledger: Ledger, best_holds: List<Connection>) {
     data_table.column("minutes", "Minutes lost"),
     data_table.column("stranded", "Stranded"),
   ]
+
+  // The list is never split into pages.
+  live one_page = data_table.Query { ..@query, page_size: max(1, @rows.size) }
   live table =
-    data_table.table(@rows, row => row.connection, @columns, @query, on.query: @query = value)
+    data_table.table(@rows, row => "{row.position}", @columns, @one_page, on.query: @query = value)
 
   <section class="orders" aria-labelledby="orders-title">
     <h3 id="orders-title" class="caption">"Your orders"</h3>
@@ -81,7 +84,10 @@ fn advice(connection: Connection, best_holds: [Connection], best_plan: Plan) -> 
   if best_plan.breaks(connection) { choice_name(:go) } else { "No order needed" }
 }
 
-fn outcome(connection: Connection, plan: Plan) -> Text {
+fn outcome(position: Size, shift: Shift) -> Text {
+  connection = shift.log[position].order.connection
+  if shift.last_order_for(connection) != position { return "Saved, and then threatened again" }
+  plan = shift.plan
   run = plan.runs[connection.onward]
   if plan.keeps(connection) {
     return "Kept, leaving {run.late_leaving()} min late at {clock_text(run.departs)}"

@@ -1,5 +1,5 @@
-import test_tabs { css, open_tab }
-import ../helpers { load, open_ticket, press_each, sample_turns, text_of, ticket_name }
+import test_tabs { BrowserTab, css, open_tab }
+import ../helpers { load, open_ticket, press_each, rows_of, sample_turns, text_of, ticket_name }
 
 with test_tabs
 
@@ -28,8 +28,7 @@ test "the desk shows the whole queue and both totals, at every turn of a shift" 
 
 // The last express is told not to wait for Os 4812, but then waits for Os 5312, which saves both.
 // Holding Os 4813 makes Os 4812 too late again, with 4 people on it who have no other way home.
-test "a connection that was let go, saved and then threatened again comes back to the queue" {
-  tab = open_tab("/")
+fn threaten_again(tab: BrowserTab) {
   tab.click("Evenings")
   tab.type("Or a number, 1 to 9999", "2038")
   press_each(tab, ["Start", "Go", "Go"])
@@ -47,8 +46,29 @@ test "a connection that was let go, saved and then threatened again comes back t
   open_ticket(tab, "Ex 580 → Os 4813")
   expect text_of(tab, ".choice.hold .stranded") == "4"
   press_each(tab, ["Hold"])
+}
+
+test "a connection that was let go, saved and then threatened again comes back to the queue" {
+  tab = open_tab("/")
+  threaten_again(tab)
   expect tab.texts(css(".ticket strong")).has("Os 4812 → Ex 582")
   while tab.is_visible(css("#question")) { press_each(tab, ["Hold"]) }
 
   expect text_of(tab, "#headline") == "Everyone got home."
+}
+
+test "if it's let go again, both orders are listed and its people are stranded once" {
+  tab = open_tab("/")
+  threaten_again(tab)
+  press_each(tab, ["Go"])
+  tab.reload()
+  expect tab.texts(css(".desk-log li > span"))
+      .count(entry => entry == "Go Ex 582 won't wait for Os 4812.")
+    == 2
+  press_each(tab, ["Hold"])
+  expect text_of(tab, "#headline") == "4 passengers didn't get home."
+  expect rows_of(tab, ".orders", 8).filter(row => row.starts_with("Os 4812 → Ex 582")) == [
+    "Os 4812 → Ex 582 at Jasenec | 21:03 | Go | 4 | Saved, and then threatened again | Hold | 0 | 0",
+    "Os 4812 → Ex 582 at Jasenec | 21:59 | Go | 4 | Missed, with no later train | Hold | 0 | 4",
+  ]
 }

@@ -105,7 +105,7 @@ test "each order's row says what came of it, and has its stranded apart from its
       expect stranded[row] == "{shift.evening.people_on(order.connection)}" and minutes[row] == "0"
     } else {
       expect stranded[row] == "0"
-      expect minutes[row] == ledger.charged_to(order.connection).minutes.with_commas()
+      expect minutes[row] == ledger.charges[row].minutes.with_commas()
     }
   }
 
