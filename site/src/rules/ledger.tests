@@ -50,3 +50,28 @@ test "a hold on an express that's already late is only charged with what it adds
   ledger = Ledger(replay(evening, [Order { connection: change, choice: :hold }]))
   expect ledger.charges == [Loss { minutes: 800 }] and ledger.express_minutes == 700
 }
+
+// The 17:05 waits 9 minutes for the first express, and then 8 more for the second.
+test "two holds on one train are each charged with what they add" {
+  reports = [late("Ex 571", 14), late("Ex 572", 19)].map(delay => Report { delay, trouble: :deer })
+  parties: List<Party> = [Party { size: 100, last_leg: reaching("Os 4805", :lipnicka) }]
+  orders: List<Order> = [
+    Order { connection: connection("Ex 571", :jasenec, "Os 4805"), choice: :hold },
+    Order { connection: connection("Ex 572", :jasenec, "Os 4805"), choice: :hold },
+  ]
+  expect Ledger(replay(Evening.of(99, parties, reports), orders)).charges
+    == [Loss { minutes: 900 }, Loss { minutes: 800 }]
+}
+
+// The hold on the 18:05 makes the 19:05 leave 13 minutes late, and its own hold makes that 14.
+test "a hold isn't charged with the delay that an earlier one had spread to its train" {
+  reports = [late("Ex 573", 31), late("Ex 576", 16)].map(delay => Report { delay, trouble: :deer })
+  parties: List<Party> = [Party { size: 100, last_leg: reaching("Os 4809", :lipnicka) }]
+  orders: List<Order> = [
+    Order { connection: connection("Ex 573", :jasenec, "Os 4807"), choice: :hold },
+    Order { connection: connection("Ex 573", :jasenec, "Os 5307"), choice: :go },
+    Order { connection: connection("Ex 576", :jasenec, "Os 4809"), choice: :hold },
+  ]
+  expect Ledger(replay(Evening.of(99, parties, reports), orders)).charges
+    == [Loss { minutes: 1300 }, Loss {}, Loss { minutes: 100 }]
+}
