@@ -39,10 +39,28 @@ spec fn is_charge_for(charge: Loss, row: Int, parties: [Party], shift: Shift) ->
       == parties.sum(party => minutes_by(connection, party, shift.plan, shift.plan_with([])))
 }
 
+// The minutes that a party loses on the train that it meant to take, if it does take that.
+spec fn minutes_aboard(party: Party, shift: Shift, plan: Plan) -> Int {
+  if party.change is some(change) and is_missed(change, shift.plan) { return 0 }
+  run = plan.runs.get(party.last_leg) else return 0
+  party.size * (run.arrives - run.leg.arrives())
+}
+
+// What an order adds to those minutes, on top of the orders that were given before it.
+spec fn delay_added_by(row: Int, shift: Shift) -> Int {
+  shift.evening.parties.sum(party => minutes_aboard(party, shift, shift.plan_after(row + 1)))
+    - shift.evening.parties.sum(party => minutes_aboard(party, shift, shift.plan_after(row)))
+}
+
 pub fn Ledger.new(shift: Shift) -> Ledger {
   spec parties = shift.evening.parties
   claim result.charges.size == shift.log.size
   claim every row, charge in result.charges { is_charge_for(charge, row, parties, shift) }
+
+  // A hold is charged with just the delay that it added.
+  claim every row, entry in shift.log {
+    if entry.order.choice == :hold { result.charges[row].minutes == delay_added_by(row, shift) }
+  }
 
   // Nobody is lost from the report, or counted twice.
   claim if shift.is_over() {

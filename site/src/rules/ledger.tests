@@ -1,5 +1,6 @@
 import ./evening { Evening, EveningNumber, Report }
-import ./helpers { Pick, connection, finished_shift, late, reaching }
+import ./helpers { Pick, connection, finished_shift, late, reaching, turns_of }
+import ./review { loss_with }
 import ./running { forecast }
 import ./shift { Choice, Order, replay }
 import ./timetable { timetable }
@@ -74,4 +75,17 @@ test "a hold isn't charged with the delay that an earlier one had spread to its 
   ]
   expect Ledger(replay(Evening.of(99, parties, reports), orders)).charges
     == [Loss { minutes: 1300 }, Loss {}, Loss { minutes: 100 }]
+}
+
+// With nobody changing trains, an order can only cost what the evening's total goes up by.
+test "each order is charged with what it added to the evening's total" (
+  number: EveningNumber,
+  picks: List<Pick>,
+) {
+  turns = turns_of(number, picks)
+  drawn = Evening(number)
+  evening = Evening.of(number, drawn.parties.filter(party => party.change is none), drawn.reports)
+  expect Ledger(replay(evening, turns.map(turn => turn.order))).charges == turns.map(
+    turn => loss_with(evening, turn.after.holds()).minus(loss_with(evening, turn.before.holds()))
+  )
 }

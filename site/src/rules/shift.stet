@@ -258,6 +258,13 @@ pub fn Shift.loss(self) -> Loss {
   total_loss(@evening.parties, @plan)
 }
 
+// How the evening would run if only the first `count` orders had been given.
+pub fn Shift.plan_after(self, count: Size) -> Plan {
+  require count <= @log.size
+
+  @plan_with(holds_in(@log[..count]))
+}
+
 // How the evening would run with these holds in place of the dispatcher's, on what's known so far.
 pub fn Shift.plan_with(self, holds: [Connection]) -> Plan {
   claim result == forecast(timetable, delays_in(@evening.reports[..@reports_heard]), holds)
