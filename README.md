@@ -26,7 +26,7 @@ These are proved for any delays, any passengers and any orders. The claims are i
 
 - **People who lose the last service are counted apart.** A passenger is stranded exactly when they have to change and no train still leaves their way. Others who miss a connection take the first train that does. The evening's total has all of the stranded in one count, and only the others in the minutes.
 - **The cards count them apart too.** A card's stranded are those who are changing and can't get home, and anyone else whom the other choice would get home. Everyone whom the order affects is on just one line, whose figures are the sums for its people. The two cards differ by exactly what the order does to the whole evening, in both counts.
-- **So does the report.** The stranded are charged to the connection that they missed, and add no minutes to it. The orders' stranded add up to the evening's, and so do their minutes, with the expresses' own.
+- **So does the report.** The stranded are charged to the connection that they missed, and add no minutes to it. A hold is charged with just the delay that it adds to the orders before it, and the expresses' own minutes include none that an order cost. The orders' stranded add up to the evening's, and so do their minutes, with the expresses' own.
 
 **The shift**
 
@@ -40,7 +40,7 @@ A proof is about calls that return, and doesn't rule out a panic. It takes the n
 
 - The timetable, the passenger counts, which connections are advertised, and when a delay is reported.
 - Whether a bystander goes on a card's line for the held train, or on the one for other trains.
-- Which hold is blamed for a late train, and that the expresses' own minutes include none that an order cost. It's proved that the blame goes to an order that was given.
+- Which hold a question names as the reason that its train is late.
 - That the connections which a Hold card says it threatens are just the ones that then join the queue.
 - The trace: that it has the later stops, the meetings and every train that the hold makes later.
 - That the clock never goes back, that no report is heard early, and that no order changes a departure that has happened.
@@ -58,6 +58,7 @@ Run `stet prove --thorough` and `stet test --thorough --scripts` to check it all
 - An order to go lapses if something else then saves the connection. If it's threatened again, you're asked again, and the report lists both orders.
 - Each passenger changes at most once. Minutes lost are measured where they get off.
 - The cards assume that nothing else is held, so a connection that a hold threatens counts as missed until you hold that too. Bystanders are shown with only what the order adds to their delay. People at another connection who are stranded either way are in the evening's total, and on neither card.
+- In the report, people who miss a connection are charged to its order to go, with all that they lose, even if it was a hold that made them late.
 - Stranding is never turned into minutes. One plan beats another if it strands fewer people, and minutes only break a tie.
 - Expresses can be held too, when a late branch train has passengers for them.
 

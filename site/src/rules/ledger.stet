@@ -11,34 +11,6 @@ pub type Ledger {
   pub readonly express_minutes: Int,
 }
 
-// The stranded are charged to the connection that they missed, and to nothing else.
-spec fn stranded_by(connection: Connection, party: Party, plan: Plan) -> Int {
-  if party.change == connection { stranded_in(party, plan) } else { 0 }
-}
-
-// A stranded party has missed its connection and loses no minutes, so it adds nothing here.
-spec fn minutes_by(connection: Connection, party: Party, plan: Plan, without_holds: Plan) -> Int {
-  if party.change is some(change) and is_missed(change, plan) {
-    return if change == connection { minutes_lost_by(party, plan) } else { 0 }
-  }
-
-  leg = party.last_leg
-  if leg >= min(plan.runs.size, without_holds.runs.size) or plan.hold_behind(leg) != connection {
-    return 0
-  }
-
-  party.size * (plan.runs[leg].arrives - without_holds.runs[leg].arrives)
-}
-
-// An order that has lapsed is charged with nothing.
-spec fn is_charge_for(charge: Loss, row: Int, parties: [Party], shift: Shift) -> Bool {
-  connection = shift.log[row].order.connection
-  if shift.last_order_for(connection) != row { return charge == Loss {} }
-  charge.stranded == parties.sum(party => stranded_by(connection, party, shift.plan))
-    and charge.minutes
-      == parties.sum(party => minutes_by(connection, party, shift.plan, shift.plan_with([])))
-}
-
 // The minutes that a party loses on the train that it meant to take, if it does take that.
 spec fn minutes_aboard(party: Party, shift: Shift, plan: Plan) -> Int {
   if party.change is some(change) and is_missed(change, shift.plan) { return 0 }
@@ -52,6 +24,27 @@ spec fn delay_added_by(row: Int, shift: Shift) -> Int {
     - shift.evening.parties.sum(party => minutes_aboard(party, shift, shift.plan_after(row)))
 }
 
+// People who miss a connection are put down to its last order, and to no other.
+spec fn is_left_behind_by(row: Int, party: Party, shift: Shift) -> Bool {
+  party.change is some(change)
+    and is_missed(change, shift.plan)
+    and shift.last_order_for(change) == row
+}
+
+spec fn is_charge_for(charge: Loss, row: Int, parties: [Party], shift: Shift) -> Bool {
+  charge.stranded == parties.sum(party => if is_left_behind_by(row, party, shift) {
+    stranded_in(party, shift.plan)
+  } else {
+    0
+  })
+    and charge.minutes
+      == delay_added_by(row, shift) + parties.sum(party => if is_left_behind_by(row, party, shift) {
+        minutes_lost_by(party, shift.plan)
+      } else {
+        0
+      })
+}
+
 pub fn Ledger.new(shift: Shift) -> Ledger {
   spec parties = shift.evening.parties
   claim result.charges.size == shift.log.size
@@ -62,6 +55,10 @@ pub fn Ledger.new(shift: Shift) -> Ledger {
     if entry.order.choice == :hold { result.charges[row].minutes == delay_added_by(row, shift) }
   }
 
+  // The expresses' own minutes are those that would have been lost with no holds at all.
+  claim result.express_minutes
+    == parties.sum(party => minutes_aboard(party, shift, shift.plan_with([])))
+
   // Nobody is lost from the report, or counted twice.
   claim if shift.is_over() {
     result.charges.sum(charge => charge.stranded)
@@ -70,8 +67,23 @@ pub fn Ledger.new(shift: Shift) -> Ledger {
         == parties.sum(party => minutes_lost_by(party, shift.plan))
   }
 
-  without_holds = shift.plan_with([])
-  var charges = List.filled(shift.log.size, Loss {}), express_minutes = 0
+  express_minutes = delay_under(shift.plan_after(0), shift)
+  var charges = List<Loss>(), delay_so_far = express_minutes
+  for row in 0..shift.log.size {
+    invariant charges.size == row
+    invariant delay_so_far
+      == parties.sum(party => minutes_aboard(party, shift, shift.plan_after(row)))
+    invariant charges.sum(charge => charge.minutes) + express_minutes == delay_so_far
+    invariant every i, charge in charges {
+      charge.stranded == 0 and charge.minutes == delay_added_by(i, shift)
+    }
+
+    delay = delay_under(shift.plan_after(row + 1), shift)
+    charges.push(Loss { minutes: delay - delay_so_far })
+    delay_so_far = delay
+  }
+
+  prove delay_so_far == parties.sum(party => minutes_aboard(party, shift, shift.plan))
   for done, party in shift.evening.parties {
     invariant charges.size == shift.log.size
     invariant every row, charge in charges { is_charge_for(charge, row, parties[..done], shift) }
@@ -81,29 +93,31 @@ pub fn Ledger.new(shift: Shift) -> Ledger {
     }
 
     invariant if shift.is_over() {
-      charges.sum(charge => charge.minutes) + express_minutes
+      charges.sum(charge => charge.minutes) + express_minutes - delay_so_far
         == parties[..done].sum(party => minutes_lost_by(party, shift.plan))
+          - parties[..done].sum(party => minutes_aboard(party, shift, shift.plan))
     }
 
     loss = party.loss_under(shift.plan)
-    var charged = Loss {}
-    if blame(party, loss, shift.plan, without_holds) is some((connection, share)) {
-      proof nothing_is_left_open(shift, connection)
-      if shift.last_order_for(connection) is some(row) { charges[row] = charges[row].plus(share) }
-      charged = share
+    if missed_by(party, shift.plan) is some(change) {
+      proof nothing_is_left_open(shift, change)
+      if shift.last_order_for(change) is some(row) { charges[row] = charges[row].plus(loss) }
     }
-
-    express_minutes += loss.minutes - charged.minutes
   }
 
   Ledger { charges, express_minutes }
 }
 
-// People who miss a connection are charged to it. Anyone else is charged to the hold that made
-// their train late, for the minutes that it wouldn't have lost anyway.
-fn blame(party: Party, loss: Loss, plan: Plan, without_holds: Plan) -> (Connection, Loss)? {
-  if party.change is some(change) and plan.breaks(change) { return (change, loss) }
-  hold = try plan.hold_behind(party.last_leg)
-  added = plan.runs[party.last_leg].arrives - without_holds.runs[party.last_leg].arrives
-  (hold, Loss { minutes: party.size * added })
+// What a plan's late running costs those who, in the end, take the trains that they meant to.
+fn delay_under(plan: Plan, shift: Shift) -> Int {
+  claim result == shift.evening.parties.sum(party => minutes_aboard(party, shift, plan))
+
+  shift.evening.parties
+    .filter(party => missed_by(party, shift.plan) is none)
+    .sum(party => party.size * plan.runs[party.last_leg].late_arriving())
+}
+
+fn missed_by(party: Party, plan: Plan) -> Connection? {
+  change = try party.change
+  if plan.breaks(change) { change } else { none }
 }

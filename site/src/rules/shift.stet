@@ -261,6 +261,8 @@ pub fn Shift.loss(self) -> Loss {
 // How the evening would run if only the first `count` orders had been given.
 pub fn Shift.plan_after(self, count: Size) -> Plan {
   require count <= @log.size
+  claim if count == 0 { result == @plan_with([]) }
+  claim if count == @log.size { result == @plan }
 
   @plan_with(holds_in(@log[..count]))
 }

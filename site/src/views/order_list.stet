@@ -74,7 +74,8 @@ pub view OrderList(ledger: Ledger, best_holds: List<Connection>) {
       }
     </data_table.Table>
     <small>
-      "A hold is charged with the delay that it spread, and a go with the people that it left behind."
+      "A hold is charged with the delay that it added to your earlier orders, and a go with the "
+      "people that it left behind."
     </small>
   </section>
 }
