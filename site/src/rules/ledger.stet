@@ -32,17 +32,10 @@ spec fn is_left_behind_by(row: Int, party: Party, shift: Shift) -> Bool {
 }
 
 spec fn is_charge_for(charge: Loss, row: Int, parties: [Party], shift: Shift) -> Bool {
-  charge.stranded == parties.sum(party => if is_left_behind_by(row, party, shift) {
-    stranded_in(party, shift.plan)
-  } else {
-    0
-  })
+  left_behind = parties.filter(party => is_left_behind_by(row, party, shift))
+  charge.stranded == left_behind.sum(party => stranded_in(party, shift.plan))
     and charge.minutes
-      == delay_added_by(row, shift) + parties.sum(party => if is_left_behind_by(row, party, shift) {
-        minutes_lost_by(party, shift.plan)
-      } else {
-        0
-      })
+      == delay_added_by(row, shift) + left_behind.sum(party => minutes_lost_by(party, shift.plan))
 }
 
 pub fn Ledger.new(shift: Shift) -> Ledger {
@@ -67,6 +60,7 @@ pub fn Ledger.new(shift: Shift) -> Ledger {
         == parties.sum(party => minutes_lost_by(party, shift.plan))
   }
 
+  // First, each order gets the delay that it added, which is none for a go.
   express_minutes = delay_under(shift.plan_after(0), shift)
   var charges = List<Loss>(), delay_so_far = express_minutes
   for row in 0..shift.log.size {
@@ -84,6 +78,8 @@ pub fn Ledger.new(shift: Shift) -> Ledger {
   }
 
   prove delay_so_far == parties.sum(party => minutes_aboard(party, shift, shift.plan))
+
+  // Then those who miss a connection are added, with all that they lose.
   for done, party in shift.evening.parties {
     invariant charges.size == shift.log.size
     invariant every row, charge in charges { is_charge_for(charge, row, parties[..done], shift) }
