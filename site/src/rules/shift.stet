@@ -264,6 +264,15 @@ pub fn Shift.plan_after(self, count: Size) -> Plan {
   claim if count == 0 { result == @plan_with([]) }
   claim if count == @log.size { result == @plan }
 
+  // Those orders' holds are obeyed, and no later one is.
+  claim every entry in @log[..count] {
+    if entry.order.choice == :hold { not is_missed(entry.order.connection, result) }
+  }
+
+  claim every id, run in result.runs {
+    if run.cause is :held(feeder) { is_ordered_to_wait(id, feeder, @log[..count]) }
+  }
+
   @plan_with(holds_in(@log[..count]))
 }
 
