@@ -11,6 +11,11 @@ It needs no server, and keeps your shift in the browser. It's written in Stet, w
 
 Press Hold or Go, or the keys H and G. Open any connection in the queue to answer it early, and take an order back with Undo. **Evenings** has three written evenings, and draws any other from its number. **Help** has the rest.
 
+## Open questions
+
+- **Should a card count people who are stranded under both choices?** Today it counts only its own connection's. On evening 384, both expresses are late for the last train to Lázně Vřesná. The Hold card for the first says "0 stranded", though the train would still leave a minute too soon for 17 people off the second. They have their own place in the queue, and are in the total at the top. The card could count them, or name them in a note.
+- **Should a finished shift be kept?** Only one shift is saved. Starting an evening replaces it, Undo doesn't bring it back, and there's a warning only while it's unfinished. The page could keep the last shift of each evening.
+
 ## The rules, and what's proved
 
 These are proved for any delays, any passengers and any orders. The claims are in site/src/rules.
@@ -31,7 +36,7 @@ These are proved for any delays, any passengers and any orders. The claims are i
 **The shift**
 
 - Its plan comes from the timetable, the delays heard and the holds ordered, and from nothing else. Every delay is heard by the time of its report, and the shift doesn't end while one is still to come.
-- An advertised connection joins the queue whenever it's newly threatened, and stays until it's answered or saved. Nothing else joins it. Nobody changes trains by any other connection. The first that's due to leave comes first, and the clock stops before any of them has left.
+- **Every newly threatened connection joins the queue,** and stays until it's answered or saved. Nothing else joins it. That covers the advertised connections, and nobody plans on any other. The first that's due to leave comes first, and the clock stops before any of them has left.
 - A hold is final. An order gives the plan that its card was worked out from, unless another delay is reported.
 
 A proof is about calls that return, and doesn't rule out a panic. It takes the network and the timetable as they're written, and it stops at the figures: no claim says what a view draws.
@@ -40,9 +45,9 @@ A proof is about calls that return, and doesn't rule out a panic. It takes the n
 
 - The timetable, the passenger counts, which connections are advertised, and when a delay is reported.
 - Whether a bystander goes on a card's line for the held train, or on the one for other trains.
-- Which hold a question names as the reason that its train is late.
+- Which hold a question names as the reason that its train is late. If several have made it late, only the one that decides its time is named.
 - That the connections which a Hold card says it threatens are just the ones that then join the queue.
-- The trace: that it has the later stops, the meetings and every train that the hold makes later.
+- The trace: that it has the later stops, the meetings and every train that the hold makes arrive later anywhere. It can leave out one that's kept waiting and makes that up by its next stop.
 - That the clock never goes back, that no report is heard early, and that no order changes a departure that has happened.
 - The best plan. It comes from a search that could miss the very best, and that matches trying every sequence of orders on four evenings.
 - Everything that's drawn, along with saving, Undo and the keys. Page tests read back the figures, tables, map and graphs, and compare them with answers worked out by hand. On a dozen evenings they also compare the cards and the queue with the proved figures at every turn, and the report at the end.
