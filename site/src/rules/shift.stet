@@ -53,7 +53,8 @@ pub type Shift {
   claim every connection in connections {
     if is_missed(connection, @plan) { @queue.has(connection) or has_order(connection, @log) }
   }
-  // The most urgent comes first.
+  // Each is listed once, and the most urgent comes first.
+  claim @queue == connections.filter(connection => @queue.has(connection))
   claim every open in @queue { leaves_no_later(@queue[0], open) }
   // Orders are only for advertised connections, and a hold is never followed by another order.
   claim every entry in @log { connections.has(entry.order.connection) }
