@@ -19,6 +19,12 @@ pub fn press_each(tab: BrowserTab, buttons: [Str]) {
   }
 }
 
+pub fn start_evening(tab: BrowserTab, number: EveningNumber) {
+  tab.click("Evenings")
+  tab.type("Or a number, 1 to 9999", "{number}")
+  press_each(tab, ["Start"])
+}
+
 // An evening worked with a mix of orders, half of them given out of turn. Page tests take a dozen
 // of these, since a hundred generated ones would take over a minute.
 pub fn sample_turns(number: EveningNumber) -> List<Turn> {

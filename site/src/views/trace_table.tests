@@ -1,0 +1,35 @@
+import test_tabs { open_tab }
+import ../helpers { rows_of, start_evening }
+
+with test_tabs
+
+// Os 4809 waits a minute at Mlýnce for Os 4808, and is on time again by Dubová.
+test "a train that's kept waiting is in the trace, though it makes that up by its next stop" {
+  tab = open_tab("/")
+  start_evening(tab, 12)
+  expect rows_of(tab, ".trace", 4) == [
+    "Os 4805 leaves Jasenec | 17:05 | 17:26 +21 | on time",
+    "Lipnička | 17:15 | 17:36 +21 | on time",
+    "Mlýnce | 17:26 | 17:47 +21 | on time",
+    "Meets Os 4804, which leaves Mlýnce | 17:28 | 17:48 +20 | on time",
+    "Dubová | 17:40 | 17:58 +18 | on time",
+    "Kamenný Brod | 17:54 | 18:11 +17 | on time",
+    "Next trip: Os 4806 sets out | 18:02 | 18:15 +13 | on time",
+    "Meets Os 4807, which leaves Mlýnce | 18:29 | 18:39 +10 | on time",
+    "Jasenec | 18:49 | 19:00 +11 | on time",
+    "Os 4804 reaches Jasenec | 17:49 | 18:09 +20 | on time",
+    "Os 4807 reaches Kamenný Brod | 18:54 | 19:02 +8 | on time",
+    "Os 4809 leaves Mlýnce | 19:29 | 19:30 +1 | on time",
+    "Os 4808 reaches Jasenec | 19:49 | 19:51 +2 | on time",
+  ]
+}
+
+test "so is a train that sets out late, because its coaches came in late" {
+  tab = open_tab("/")
+  start_evening(tab, 33)
+  expect rows_of(tab, ".trace", 4)[9..] == [
+    "Os 4804 reaches Jasenec | 17:49 | 18:06 +17 | on time",
+    "Os 4807 reaches Kamenný Brod | 18:54 | 18:59 +5 | on time",
+    "Os 4808 leaves Kamenný Brod | 19:02 | 19:03 +1 | on time",
+  ]
+}
