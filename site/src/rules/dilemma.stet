@@ -24,6 +24,7 @@ pub type Dilemma {
   pub readonly go: Plan,
   pub readonly stakes: List<Stake>,
 }
+  claim @hold.runs.size == timetable.size and @go.runs.size == timetable.size
 
 // Those who fare the same either way would only add the same amount to both sides.
 spec fn is_affected(party: Party, connection: Connection, hold: Plan, go: Plan) -> Bool {

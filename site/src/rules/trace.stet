@@ -1,7 +1,7 @@
 // Follows a held train down the line, to find the places where the two choices part.
 import ./dilemma { Dilemma }
 import ./network { Station }
-import ./running { Plan }
+import ./running { Plan, Run }
 import ./timetable { LegId, Minute, Train, timetable }
 
 // Two trains meet if the timetable sends one into a section this soon after the other has left it.
@@ -38,8 +38,21 @@ pub fn meeting_after(id: LegId) -> LegId? {
   )
 }
 
+spec fn has_same_times(a: Run, b: Run) -> Bool { a.departs == b.departs and a.arrives == b.arrives }
+
+spec fn has_step_for(train: Train, steps: [Step]) -> Bool {
+  any step in steps {
+    step.leg < timetable.size and timetable[step.leg].train == train
+  }
+}
+
 // The rest of the train's trip, its next trip, and every other train that the hold makes later.
 pub fn follow(dilemma: Dilemma) -> List<Step> {
+  // Every train whose times the hold changes is in the trace.
+  claim every id, leg in timetable {
+    has_same_times(dilemma.hold.runs[id], dilemma.go.runs[id]) or has_step_for(leg.train, result)
+  }
+
   first = dilemma.connection.onward
   train = timetable[first].train
   var steps: List<Step> = [Step { kind: :departure, leg: first }]

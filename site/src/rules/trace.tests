@@ -18,7 +18,8 @@ test "every train that a hold makes later is in the trace" (
     dilemma = weigh(turn.before, turn.order.connection)
     traced = follow(dilemma).map(step => timetable[step.leg].train)
     for id, run in dilemma.hold.runs {
-      if run.arrives > dilemma.go.runs[id].arrives { expect traced.has(run.leg.train) }
+      go = dilemma.go.runs[id]
+      if run.departs > go.departs or run.arrives > go.arrives { expect traced.has(run.leg.train) }
     }
   }
 }
