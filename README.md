@@ -26,6 +26,7 @@ These are proved for any delays, any passengers and any orders. The claims are i
 - **Opposing trains never share a single-track section.** One has left it at least a minute before the next enters.
 - A held train waits until its passengers have had 4 minutes to change, and coaches get 4 to turn round. Every late departure is explained, to the minute, by a hold, by the single track, or by its own coaches coming in late.
 - A delay makes its train at least that late. A train loses no other time between stations, and wins back all that it can.
+- **Every train whose times a hold changes is in the trace,** even one that only leaves a station later, and makes that up by its next stop.
 
 **The passengers**
 
@@ -47,7 +48,7 @@ A proof is about calls that return, and doesn't rule out a panic. It takes the n
 - Whether a bystander goes on a card's line for the held train, or on the one for other trains.
 - Which hold a question names as the reason that its train is late. If several have made it late, only the one that decides its time is named.
 - That the connections which a Hold card says it threatens are just the ones that then join the queue.
-- The trace: that it has the later stops, the meetings and every train that the hold makes arrive later anywhere. It can leave out one that's kept waiting and makes that up by its next stop.
+- Which rows the trace gives a train. It has the held train's later stops, its meetings and its next trip. Any other train is shown at the last station that the hold makes it reach later. One that only leaves later, and has no other row, is shown at its first such departure.
 - That the clock never goes back, that no report is heard early, and that no order changes a departure that has happened.
 - The best plan. It comes from a search that could miss the very best, and that matches trying every sequence of orders on four evenings.
 - Everything that's drawn, along with saving, Undo and the keys. Page tests read back the figures, tables, map and graphs, and compare them with answers worked out by hand. On a dozen evenings they also compare the cards and the queue with the proved figures at every turn, and the report at the end.

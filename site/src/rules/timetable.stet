@@ -101,6 +101,8 @@ fn Service.unit(self, hour: Int) -> Int {
 }
 
 pub fn Train.legs(self) -> List<LegId> {
+  claim every id in result { id < timetable.size and timetable[id].train == self }
+
   var ids = List<LegId>()
   for id, leg in timetable {
     if leg.train == self { ids.push(id) }

@@ -7,12 +7,21 @@ import ./timetable { LegId, Minute, Train, timetable }
 // Two trains meet if the timetable sends one into a section this soon after the other has left it.
 const meeting_minutes = 5
 
-// A `meeting` stands for the opposing train's departure, and `other_train` for an arrival.
-pub type StepKind = departure | stop | meeting | next_trip | next_trip_end | other_train
+// A `meeting` stands for the opposing train's departure.
+pub type StepKind =
+  | departure
+  | stop
+  | meeting
+  | next_trip
+  | next_trip_end
+  | other_arrival
+  | other_departure
 
 pub data Step { kind: StepKind, leg: LegId }
 
-fn Step.is_departure(self) -> Bool { @kind is :departure | :meeting | :next_trip }
+fn Step.is_departure(self) -> Bool {
+  @kind is :departure | :meeting | :next_trip | :other_departure
+}
 
 pub fn Step.station(self) -> Station {
   if @is_departure() { timetable[@leg].from() } else { timetable[@leg].to() }
@@ -68,14 +77,16 @@ pub fn follow(dilemma: Dilemma) -> List<Step> {
     followed.push(next)
   }
 
-  steps + other_train_steps(dilemma, followed)
+  steps + other_train_steps(dilemma, followed, steps)
 }
 
 // A trip that sets out on time under both choices needs no more than its first step.
 fn next_trip_steps(train: Train, dilemma: Dilemma) -> List<Step> {
+  claim has_step_for(train, result)
+
   legs = train.legs()
   var steps: List<Step> = [Step { kind: :next_trip, leg: legs[0] }]
-  if legs.all(leg => not is_affected(leg, dilemma)) { return steps }
+  if legs.all(leg => not arrives_later(leg, dilemma)) { return steps }
   for leg in legs {
     if meeting_after(leg) is some(opposing) { steps.push(Step { kind: :meeting, leg: opposing }) }
   }
@@ -83,16 +94,44 @@ fn next_trip_steps(train: Train, dilemma: Dilemma) -> List<Step> {
   steps + [Step { kind: :next_trip_end, leg: legs[legs.size - 1] }]
 }
 
-// Each other train is shown at the last station where the hold still makes it later.
-fn other_train_steps(dilemma: Dilemma, followed: [Train]) -> List<Step> {
-  var last_affected = Map<Train, LegId>()
-  for id, leg in timetable {
-    if is_affected(id, dilemma) and not followed.has(leg.train) { last_affected[leg.train] = id }
+// Each other train is shown at the last station that the hold makes it reach later. One that's only
+// kept waiting is shown where that first happens, unless it's already among the `earlier` steps.
+fn other_train_steps(dilemma: Dilemma, followed: [Train], earlier: [Step]) -> List<Step> {
+  claim every id, leg in timetable {
+    has_same_times(dilemma.hold.runs[id], dilemma.go.runs[id])
+      or followed.has(leg.train)
+      or has_step_for(leg.train, earlier)
+      or has_step_for(leg.train, result)
   }
 
-  last_affected.values().sorted().map(leg => Step { kind: :other_train, leg })
+  shown = earlier.map(step => timetable[step.leg].train)
+  var steps = Map<Train, Step>()
+  for id, leg in timetable {
+    invariant every train, step in steps {
+      step.leg < timetable.size and timetable[step.leg].train == train
+    }
+
+    invariant every done in 0..id {
+      has_same_times(dilemma.hold.runs[done], dilemma.go.runs[done])
+        or followed.has(timetable[done].train)
+        or shown.has(timetable[done].train)
+        or steps.has(timetable[done].train)
+    }
+
+    if arrives_later(id, dilemma) and not followed.has(leg.train) {
+      steps[leg.train] = Step { kind: :other_arrival, leg: id }
+    } else if leaves_later(id, dilemma) and not shown.has(leg.train) and not steps.has(leg.train) {
+      steps[leg.train] = Step { kind: :other_departure, leg: id }
+    }
+  }
+
+  steps.values().sorted_by(step => step.leg)
 }
 
-fn is_affected(leg: LegId, dilemma: Dilemma) -> Bool {
+fn arrives_later(leg: LegId, dilemma: Dilemma) -> Bool {
   dilemma.hold.runs[leg].arrives != dilemma.go.runs[leg].arrives
+}
+
+fn leaves_later(leg: LegId, dilemma: Dilemma) -> Bool {
+  dilemma.hold.runs[leg].departs != dilemma.go.runs[leg].departs
 }

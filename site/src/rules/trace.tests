@@ -43,3 +43,20 @@ test "the trace has every later stop, and each meeting that the hold puts back o
     }
   }
 }
+
+test "a train with no other row gets one, for the first departure that the hold makes later" (
+  number: EveningNumber,
+  picks: List<Pick>,
+) {
+  for turn in turns_of(number, picks) {
+    dilemma = weigh(turn.before, turn.order.connection)
+    steps = follow(dilemma)
+    for step in steps.filter(step => step.kind == :other_departure) {
+      train = timetable[step.leg].train
+      expect steps.count(other => timetable[other.leg].train == train) == 1
+      expect train.legs().all(id => dilemma.hold.runs[id].arrives == dilemma.go.runs[id].arrives)
+      expect step.leg == train.legs()
+        .first_where(id => dilemma.hold.runs[id].departs > dilemma.go.runs[id].departs)
+    }
+  }
+}

@@ -28,5 +28,5 @@
 .step-next_trip_end::before, :global(tr:last-child) .event::before { bottom: 50% }
 .step-meeting { font-style: italic }
 .step-meeting::after { border-radius: 1px; rotate: 45deg }
-.step-other_train::before { display: none }
-.step-other_train::after { border-color: var(--input); background: var(--input) }
+.step-other_arrival::before, .step-other_departure::before { display: none }
+.step-other_arrival::after, .step-other_departure::after { border-color: var(--input); background: var(--input) }

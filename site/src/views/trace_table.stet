@@ -62,11 +62,11 @@ fn row_for(step: Step, dilemma: Dilemma) -> Row {
 fn describe(step: Step) -> Text {
   (train, station) = (train_name(step.leg), step.station().title)
   match step.kind {
-    :departure => "{train} leaves {station}"
+    :departure | :other_departure => "{train} leaves {station}"
     :stop => station
     :meeting => "Meets {train}, which leaves {station}"
     :next_trip => "Next trip: {train} sets out"
     :next_trip_end => station
-    :other_train => "{train} reaches {station}"
+    :other_arrival => "{train} reaches {station}"
   }
 }
