@@ -1,5 +1,8 @@
-import test_tabs { open_tab }
-import ../helpers { rows_of, start_evening }
+import test_tabs { css, open_tab }
+import ../helpers {
+  load, open_ticket, press_each, rows_of, sample_turns, start_evening, ticket_name,
+}
+import ../rules/dilemma { weigh }
 
 with test_tabs
 
@@ -32,4 +35,37 @@ test "so is a train that sets out late, because its coaches came in late" {
     "Os 4807 reaches Kamenný Brod | 18:54 | 18:59 +5 | on time",
     "Os 4808 leaves Kamenný Brod | 19:02 | 19:03 +1 | on time",
   ]
+}
+
+test "a long trace is shown to its last row" {
+  tab = open_tab("/")
+  start_evening(tab, 48)
+  for (ticket, button) in [
+    ("Ex 572 → Os 5305", "Go"),
+    ("Ex 572 → Os 4805", "Hold"),
+    ("Os 4804 → Ex 574", "Hold"),
+    ("Ex 571 → Os 5305", "Go"),
+    ("Os 4805 → Os 7105", "Hold"),
+    ("Os 4806 → Ex 576", "Hold"),
+  ] {
+    open_ticket(tab, ticket)
+    press_each(tab, [button])
+  }
+
+  open_ticket(tab, "Ex 571 → Os 4805")
+  rows = rows_of(tab, ".trace", 4)
+  expect rows.size == 19
+  expect rows[18] == "Os 4808 reaches Jasenec | 19:49 | 19:52 +3 | 19:50 +1"
+}
+
+// Of all the sample shifts, these three have the longest traces.
+test "every step of the trace has its row, at every turn of a shift" {
+  set_time_limit(120s)
+  tab = open_tab("/")
+  for turn in sample_turns(each(1249, 2160, 3879)) {
+    load(tab, turn.before)
+    open_ticket(tab, ticket_name(turn.order.connection))
+    expect tab.texts(css(".trace .event"))
+      == follow(weigh(turn.before, turn.order.connection)).map(describe)
+  }
 }
