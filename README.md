@@ -49,6 +49,7 @@ A proof is about calls that return, and doesn't rule out a panic. It takes the n
 - Which hold a question names as the reason that its train is late. If several have made it late, only the one that decides its time is named.
 - That the connections which a Hold card says it threatens are just the ones that then join the queue.
 - Which rows the trace gives a train. It has the held train's later stops, its meetings and its next trip. Any other train is shown at the last station that the hold makes it reach later. One that only leaves later, and has no other row, is shown at its first such departure.
+- That every row of the trace is shown, however many there are. The longest that a test reads back has 19.
 - That the clock never goes back, that no report is heard early, and that no order changes a departure that has happened.
 - The best plan. It comes from a search that could miss the very best, and that matches trying every sequence of orders on four evenings.
 - Everything that's drawn, along with saving, Undo and the keys. Page tests read back the figures, tables, map and graphs, and compare them with answers worked out by hand. On a dozen evenings they also compare the cards and the queue with the proved figures at every turn, and the report at the end.

@@ -17,7 +17,10 @@ pub view TraceTable(dilemma: Dilemma) {
     data_table.column("hold", "Hold", sortable: false, cell_class: "hold"),
     data_table.column("go", "Go", sortable: false, cell_class: "go"),
   ]
-  live table = data_table.table(@rows, row => "{row.event} {row.published}", @columns)
+
+  // One page holds every row. With `is_paged: false`, only those in view would be drawn.
+  live query = data_table.Query { page_size: @rows.size }
+  live table = data_table.table(@rows, row => "{row.event} {row.published}", @columns, @query)
 
   <section class="trace" aria-labelledby="trace-title">
     <h3 id="trace-title" class="caption">"Down the line"</h3>
