@@ -11,11 +11,6 @@ It needs no server, and keeps your shift in the browser. It's written in Stet, w
 
 Press Hold or Go, or the keys H and G. Open any connection in the queue to answer it early, and take an order back with Undo. **Evenings** has three written evenings, and draws any other from its number. **Help** has the rest.
 
-## Open questions
-
-- **Should a card count people who are stranded under both choices?** Today it counts only its own connection's. On evening 384, both expresses are late for the last train to Lázně Vřesná. The Hold card for the first says "0 stranded", though the train would still leave a minute too soon for 17 people off the second. They have their own place in the queue, and are in the total at the top. The card could count them, or name them in a note.
-- **Should a finished shift be kept?** Only one shift is saved. Starting an evening replaces it, Undo doesn't bring it back, and there's a warning only while it's unfinished. The page could keep the last shift of each evening.
-
 ## The rules, and what's proved
 
 These are proved for any delays, any passengers and any orders. The claims are in site/src/rules.
@@ -64,10 +59,13 @@ Run `stet prove --thorough` and `stet test --thorough --scripts` to check it all
 - Meetings stay at their published stations. The dispatcher can't move one.
 - An order to go lapses if something else then saves the connection. If it's threatened again, you're asked again, and the report lists both orders.
 - Each passenger changes at most once. Minutes lost are measured where they get off.
-- The cards assume that nothing else is held, so a connection that a hold threatens counts as missed until you hold that too. Bystanders are shown with only what the order adds to their delay. People at another connection who are stranded either way are in the evening's total, and on neither card.
+- The cards assume that nothing else is held, so a connection that a hold threatens counts as missed until you hold that too. Bystanders are shown with only what the order adds to their delay.
+- **The cards count everyone whom this departure strands.** People changing to it off another train, who'd be stranded under both choices, are in both cards' stranded, whether their connection is in the queue or was let go. They have a line of their own, and add no minutes. People stranded either way at any other departure are in the evening's total, and on neither card.
+- Whenever another connection to this departure would still be missed under Hold, last train or not, the Hold card says so: "Still 1 min short for 17 off Ex 580." The minutes are how much longer the train would have to wait for them.
 - In the report, people who miss a connection are charged to its order to go, with all that they lose, even if it was a hold that made them late.
 - Stranding is never turned into minutes. One plan beats another if it strands fewer people, and minutes only break a tie.
 - Expresses can be held too, when a late branch train has passengers for them.
+- **Only one shift is kept.** Starting an evening replaces it, and Undo doesn't bring it back. Once the shift has an order, the Evenings dialog warns that its orders will be cleared, or its report if it's finished. "Work it again" and "Next evening" start at once.
 
 ## The code
 
