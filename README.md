@@ -26,7 +26,7 @@ These are proved for any delays, any passengers and any orders. The claims are i
 **The passengers**
 
 - **People who lose the last service are counted apart.** A passenger is stranded exactly when they have to change and no train still leaves their way. Others who miss a connection take the first train that does. The evening's total has all of the stranded in one count, and only the others in the minutes.
-- **The cards count them apart too.** A card's stranded are those who are changing and can't get home, and anyone else whom the other choice would get home. Everyone whom the order affects is on just one line, whose figures are the sums for its people. The two cards differ by exactly what the order does to the whole evening, in both counts.
+- **The cards count them apart too.** A card's stranded are everyone changing to that departure, off any train, who can't get home under that choice, and anyone else whom the other choice would get home. None of them is in its minutes. Everyone whom the order affects is on just one line, whose figures are the sums for its people. The two cards differ by exactly what the order does to the whole evening, in both counts.
 - **So does the report.** The stranded are charged to the connection that they missed, and add no minutes to it. A hold is charged with just the delay that it adds to the orders before it, and the expresses' own minutes include none that an order cost. The orders' stranded add up to the evening's, and so do their minutes, with the expresses' own.
 
 **The shift**

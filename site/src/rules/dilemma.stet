@@ -1,6 +1,8 @@
 // Weighs holding a train against letting it go.
 import ./demand { connections }
-import ./passengers { Loss, Party, minutes_lost_by, stranded_in, total_loss }
+import ./passengers {
+  Loss, Party, is_stranded, minutes_lost_by, next_departure, stranded_in, total_loss,
+}
 import ./running { Connection, Plan }
 import ./shift { Choice, Shift, is_missed }
 import ./timetable { timetable }
@@ -8,7 +10,14 @@ import ./timetable { timetable }
 part proofs/dilemma
 
 // The ways in which an order can reach someone. Each passenger is in the first that fits.
-pub type Group = changing | loses_connection | gains_connection | aboard | other_trains
+// The `left_behind` are changing to the same departure off another train, and stranded either way.
+pub type Group =
+  | changing
+  | loses_connection
+  | gains_connection
+  | left_behind
+  | aboard
+  | other_trains
 
 // What one group of passengers loses under each choice.
 pub data Stake { group: Group, people: Int, hold: Loss, go: Loss }
@@ -26,9 +35,20 @@ pub type Dilemma {
 }
   claim @hold.runs.size == timetable.size and @go.runs.size == timetable.size
 
-// Those who fare the same either way would only add the same amount to both sides.
+// Whether they're changing to the departure in question, off any train.
+spec fn is_changing_to(party: Party, connection: Connection) -> Bool {
+  party.change is some(change) and change.onward == connection.onward
+}
+
+spec fn is_stranded_either_way(party: Party, hold: Plan, go: Plan) -> Bool {
+  is_stranded(party, hold) and is_stranded(party, go)
+}
+
+// Those who fare the same either way would only add the same amount to both sides, so they're left
+// out, unless this departure strands them.
 spec fn is_affected(party: Party, connection: Connection, hold: Plan, go: Plan) -> Bool {
   party.change == connection
+    or (is_changing_to(party, connection) and is_stranded_either_way(party, hold, go))
     or stranded_in(party, hold) != stranded_in(party, go)
     or minutes_lost_by(party, hold) != minutes_lost_by(party, go)
 }
@@ -36,7 +56,7 @@ spec fn is_affected(party: Party, connection: Connection, hold: Plan, go: Plan) 
 // What a card's line has to say about the people on it. People off a late train are shown with
 // their whole delay, and bystanders with what the choice adds. The stranded add no minutes.
 spec fn Stake.is_true_of(self, members: [Party], hold: Plan, go: Plan) -> Bool {
-  is_whole = @group is :changing | :gains_connection
+  is_whole = @group is :changing | :gains_connection | :left_behind
   @people == members.sum(party => party.size)
     and @hold.stranded == members.sum(party => stranded_in(party, hold))
     and @go.stranded == members.sum(party => stranded_in(party, go))
@@ -47,6 +67,10 @@ spec fn Stake.is_true_of(self, members: [Party], hold: Plan, go: Plan) -> Bool {
       @hold.minutes == members.sum(party => max(0, extra_minutes(party, hold, go)))
         and @go.minutes == members.sum(party => max(0, extra_minutes(party, go, hold)))
     }
+}
+
+spec fn Stake.is_all_stranded(self) -> Bool {
+  @hold.stranded == @people and @go.stranded == @people and @hold.minutes == 0 and @go.minutes == 0
 }
 
 spec fn extra_minutes(party: Party, chosen: Plan, other: Plan) -> Int {
@@ -80,10 +104,10 @@ spec fn are_lines_for(
     })
 }
 
-// A card counts the stranded among those who are changing, and anyone else whom the other choice
-// would get home.
+// A card counts the stranded among all who are changing to this departure, and anyone else whom
+// the other choice would get home.
 spec fn stranded_on_card(party: Party, connection: Connection, chosen: Plan, other: Plan) -> Int {
-  if party.change == connection or stranded_in(party, other) == 0 {
+  if is_changing_to(party, connection) or stranded_in(party, other) == 0 {
     stranded_in(party, chosen)
   } else {
     0
@@ -120,11 +144,28 @@ pub fn weigh(shift: Shift, connection: Connection) -> Dilemma {
   claim result.counts_the_stranded_among(parties)
   claim result.hides_nothing_about(parties)
 
+  // All of those who are left behind are stranded on both cards, and add no minutes to either.
+  claim every stake in result.stakes {
+    if stake.group == :left_behind { stake.is_all_stranded() }
+  }
+
   hold = shift.plan_with(shift.holds() + [connection])
   go = shift.plan
   affected = affected_among(shift.evening.parties, connection, hold, go)
   stakes = stakes_of(affected, connection, hold, go)
   proof cards_add_up(stakes, affected, connection, hold, go)
+
+  // The stranded whom a card has to count are just those among the affected.
+  prove every party in parties {
+    if is_affected(party, connection, hold, go) {
+      stranded_on_card(party, connection, hold, go) == stranded_in(party, hold)
+        and stranded_on_card(party, connection, go, hold) == stranded_in(party, go)
+    } else {
+      stranded_on_card(party, connection, hold, go) == 0
+        and stranded_on_card(party, connection, go, hold) == 0
+    }
+  }
+
   Dilemma { connection, hold, go, stakes }
 }
 
@@ -132,12 +173,25 @@ fn affected_among(parties: [Party], connection: Connection, hold: Plan, go: Plan
   claim result == parties.filter(party => is_affected(party, connection, hold, go))
 
   parties.filter(
-    party => party.change == connection or party.loss_under(hold) != party.loss_under(go)
+    party => party.change == connection
+      or party.loss_under(hold) != party.loss_under(go)
+      or (party.change is some(change) and is_left_behind(change, connection, hold, go))
   )
+}
+
+// Whether it's another connection to the same departure, whose people can't get home either way.
+fn is_left_behind(other: Connection, connection: Connection, hold: Plan, go: Plan) -> Bool {
+  other != connection
+    and other.onward == connection.onward
+    and next_departure(hold, other) is none
+    and next_departure(go, other) is none
 }
 
 fn stakes_of(affected: [Party], connection: Connection, hold: Plan, go: Plan) -> List<Stake> {
   claim are_lines_for(result, affected, connection, hold, go)
+  claim every stake in result {
+    if stake.group == :left_behind { stake.is_all_stranded() }
+  }
 
   var stakes = List<Stake>()
   for done, group in Group.all {
@@ -168,8 +222,11 @@ fn stakes_of(affected: [Party], connection: Connection, hold: Plan, go: Plan) ->
 // this order adds, since they may be late already because of an earlier one.
 fn stake_of(group: Group, members: [Party], hold: Plan, go: Plan) -> Stake {
   claim result.group == group and result.is_true_of(members, hold, go)
+  claim if group == :left_behind and members.all(party => is_stranded_either_way(party, hold, go)) {
+    result.is_all_stranded()
+  }
 
-  lost_either_way = if group is :changing | :gains_connection {
+  lost_either_way = if group is :changing | :gains_connection | :left_behind {
     0
   } else {
     members.sum(party => min(party.loss_under(hold).minutes, party.loss_under(go).minutes))
@@ -197,11 +254,16 @@ fn group_of(party: Party, connection: Connection, hold: Plan, go: Plan) -> Group
       and change != connection
       and is_missed(change, hold)
       and not is_missed(change, go))
+  claim (result == :left_behind)
+    == (party.change != connection
+      and is_changing_to(party, connection)
+      and is_stranded_either_way(party, hold, go))
 
   if party.change is some(change) {
     if change == connection { return :changing }
     if hold.breaks(change) and go.keeps(change) { return :loses_connection }
     if go.breaks(change) and hold.keeps(change) { return :gains_connection }
+    if is_left_behind(change, connection, hold, go) { return :left_behind }
   }
 
   held_train = timetable[connection.onward].train
@@ -240,6 +302,11 @@ pub fn Dilemma.also_saved(self) -> List<Connection> {
   )
 
   connections.filter(other => other != @connection and @go.breaks(other) and @hold.keeps(other))
+}
+
+// The other connections to this departure whose people are stranded under both choices.
+pub fn Dilemma.left_behind(self) -> List<Connection> {
+  connections.filter(other => is_left_behind(other, @connection, @hold, @go))
 }
 
 pub fn Dilemma.plan(self, choice: Choice) -> read Plan {

@@ -107,6 +107,10 @@ fn Party.loss(self, fate: Fate) -> Loss {
   }
 }
 
+pub spec fn is_stranded(party: Party, plan: Plan) -> Bool {
+  party.change is some(change) and not has_way_on(plan, change)
+}
+
 pub spec fn stranded_in(party: Party, plan: Plan) -> Int {
   if party.change is some(change) and not has_way_on(plan, change) { party.size } else { 0 }
 }
@@ -130,6 +134,7 @@ pub fn total_loss(parties: [Party], plan: Plan) -> Loss {
   // Everyone who loses the last service is in one count, and only the others are in the minutes.
   claim result.stranded == parties.sum(party => stranded_in(party, plan))
   claim result.minutes == parties.sum(party => minutes_lost_by(party, plan))
+  claim if parties.all(party => is_stranded(party, plan)) { result.minutes == 0 }
 
   var total = Loss {}
   for party in parties { total = total.plus(party.loss_under(plan)) }

@@ -56,7 +56,7 @@ pub view ChoiceCard(dilemma: Dilemma, choice: Choice) {
       for stake in dilemma.stakes key stake.group {
         <li class.unharmed={stake.loss(choice) == Loss {}}>
           <i class="group-{stake.group.name}"></i>
-          <span class="who">{who(stake, dilemma.connection)}</span>
+          <span class="who">{who(stake, dilemma)}</span>
           <Cost loss={stake.loss(choice)}/>
         </li>
       }
@@ -67,11 +67,16 @@ pub view ChoiceCard(dilemma: Dilemma, choice: Choice) {
   </article>
 }
 
-fn who(stake: Stake, connection: Connection) -> Text {
+fn who(stake: Stake, dilemma: Dilemma) -> Text {
+  connection = dilemma.connection
   match stake.group {
     :changing => "{stake.people} changing from {train_name(connection.feeder)}"
     :loses_connection => "{stake.people} with a connection farther on"
     :gains_connection => "{stake.people} off another late train"
+    :left_behind => {
+      feeders = dilemma.left_behind().map(other => train_name(other.feeder))
+      "{stake.people} off {listed(feeders)}"
+    }
     :aboard => "{stake.people} more riding {train_name(connection.onward)}"
     :other_trains => "{stake.people} on other trains"
   }

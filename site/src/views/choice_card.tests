@@ -1,5 +1,7 @@
 import test_tabs { BrowserTab, css, open_tab }
-import ../helpers { load, open_ticket, press_each, sample_turns, text_of, ticket_name }
+import ../helpers {
+  load, open_ticket, press_each, sample_turns, start_evening, text_of, ticket_name,
+}
 import ../rules/dilemma { weigh }
 import ../rules/running { Run }
 
@@ -38,9 +40,7 @@ test "people off another late train are shown with their whole delay, on both ca
 // Os 5311 would make Os 5310 too late again.
 test "the Hold card says that it threatens a connection that was let go, and has been saved since" {
   tab = open_tab("/")
-  tab.click("Evenings")
-  tab.type("Or a number, 1 to 9999", "5")
-  press_each(tab, ["Start"])
+  start_evening(tab, 5)
   for (ticket, button) in [
     ("Ex 576 → Os 5309", "Hold"),
     ("Os 5308 → Ex 578", "Go"),
@@ -59,6 +59,66 @@ test "the Hold card says that it threatens a connection that was let go, and has
     == "Threatens the 21:01 to Praha. Counted as missed, unless you hold again."
   press_each(tab, ["Hold"])
   expect tab.texts(css(".ticket strong")).has("Os 5310 → Ex 580")
+}
+
+// Both expresses are late for the last train to Lázně Vřesná, and Ex 580 comes in a minute later.
+test "both cards count those off another train whom this departure strands either way" {
+  tab = open_tab("/")
+  start_evening(tab, 384)
+  press_each(tab, ["Go", "Go"])
+  expect open_name(tab) == "Ex 579 → Os 5313"
+  expect tab.texts(css(".choice .minutes")) == ["134", "0"]
+  expect tab.texts(css(".choice .stranded")) == ["17", "34"]
+  expect costs_for(tab, "17 off Ex 580") == ["17 stranded", "17 stranded"]
+  expect text_of(tab, ".balance")
+    == "On balance, holding costs 134 passenger minutes more, but strands 17 fewer."
+
+  open_ticket(tab, "Ex 580 → Os 5313")
+  expect tab.texts(css(".choice .minutes")) == ["264", "0"]
+  expect tab.texts(css(".choice .stranded")) == ["0", "34"]
+  expect costs_for(tab, "17 off another late train")[1] == "17 stranded"
+}
+
+test "they're still counted once their own connection has been let go" {
+  tab = open_tab("/")
+  start_evening(tab, 384)
+  press_each(tab, ["Go", "Go"])
+  open_ticket(tab, "Ex 580 → Os 5313")
+  press_each(tab, ["Go"])
+  expect open_name(tab) == "Ex 579 → Os 5313"
+  expect tab.texts(css(".choice .stranded")) == ["17", "34"]
+  expect costs_for(tab, "17 off Ex 580") == ["17 stranded", "17 stranded"]
+}
+
+// The 34 who missed Os 5313 are only in the total at the top.
+test "people who are stranded either way at another departure are on neither card" {
+  tab = open_tab("/")
+  start_evening(tab, 384)
+  press_each(tab, ["Go"; 4])
+  expect open_name(tab) == "Ex 581 → Os 4815"
+  expect tab.texts(css(".choice .stranded")) == ["13", "23"]
+  expect text_of(tab, ".total-stranded") == "{34 + 23}"
+}
+
+test "those left behind are on a line apart from those whom the hold strands farther on" {
+  tab = open_tab("/")
+  start_evening(tab, 46)
+  press_each(tab, ["Go"; 6])
+  expect open_name(tab) == "Ex 579 → Os 5313"
+  expect tab.texts(css(".choice .minutes")) == ["1,231", "0"]
+  expect tab.texts(css(".choice .stranded")) == ["25", "32"]
+  expect costs_for(tab, "7 with a connection farther on") == ["7 stranded", "0 min"]
+  expect costs_for(tab, "18 off Ex 580") == ["18 stranded", "18 stranded"]
+}
+
+fn open_name(tab: BrowserTab) -> Text { text_of(tab, ".ticket[aria-current] strong") }
+
+// What the line with this name says on the Hold card, and then on the Go card.
+fn costs_for(tab: BrowserTab, who: Str) -> List<Text> {
+  [".choice.hold", ".choice.go"].map(card => {
+    line = tab.texts(css("{card} .who")).find(who) else panic("the card has no such line")
+    tab.texts(css("{card} .cost"))[line]
+  })
 }
 
 // The claims on `weigh` vouch for the figures, so this checks that they reach the screen.
