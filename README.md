@@ -28,6 +28,7 @@ These are proved for any delays, any passengers and any orders. The claims are i
 - **People who lose the last service are counted apart.** A passenger is stranded exactly when they have to change and no train still leaves their way. Others who miss a connection take the first train that does. The evening's total has all of the stranded in one count, and only the others in the minutes.
 - **The cards count them apart too.** A card's stranded are everyone changing to that departure, off any train, who can't get home under that choice, and anyone else whom the other choice would get home. None of them is in its minutes. Everyone whom the order affects is on just one line, whose figures are the sums for its people. The two cards differ by exactly what the order does to the whole evening, in both counts.
 - **So does the report.** The stranded are charged to the connection that they missed, and add no minutes to it. A hold is charged with just the delay that it adds to the orders before it, and the expresses' own minutes include none that an order cost. The orders' stranded add up to the evening's, and so do their minutes, with the expresses' own.
+- The connections that a Hold card calls still short are just those to that departure which the hold wouldn't save, and the minutes are what each lacks.
 
 **The shift**
 
@@ -41,6 +42,7 @@ A proof is about calls that return, and doesn't rule out a panic. It takes the n
 
 - The timetable, the passenger counts, which connections are advertised, and when a delay is reported.
 - Whether a bystander goes on a card's line for the held train, or on the one for other trains.
+- How many people a "Still short" note names, and which train the line for those stranded either way names.
 - Which hold a question names as the reason that its train is late. If several have made it late, only the one that decides its time is named.
 - That the connections which a Hold card says it threatens are just the ones that then join the queue.
 - Which rows the trace gives a train. It has the held train's later stops, its meetings and its next trip. Any other train is shown at the last station that the hold makes it reach later. One that only leaves later, and has no other row, is shown at its first such departure.

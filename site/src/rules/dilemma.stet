@@ -304,6 +304,14 @@ pub fn Dilemma.also_saved(self) -> List<Connection> {
   connections.filter(other => other != @connection and @go.breaks(other) and @hold.keeps(other))
 }
 
+// The connections to this departure that the hold wouldn't save.
+pub fn Dilemma.still_missed(self) -> List<Connection> {
+  claim result
+    == connections.filter(other => other.onward == @connection.onward and is_missed(other, @hold))
+
+  connections.filter(other => other.onward == @connection.onward and @hold.breaks(other))
+}
+
 // The other connections to this departure whose people are stranded under both choices.
 pub fn Dilemma.left_behind(self) -> List<Connection> {
   connections.filter(other => is_left_behind(other, @connection, @hold, @go))

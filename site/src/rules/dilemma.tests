@@ -85,3 +85,15 @@ test "people who missed an earlier train are among those riding the held one" {
   expect weigh(shift, from_express).stakes
     == [Stake { group: :aboard, people: 4, hold: Loss { minutes: 4 * 15 }, go: Loss {} }]
 }
+
+test "a hold for those who are still short would keep the train just that much longer" (
+  number: EveningNumber,
+  picks: List<Pick>,
+) {
+  for Turn { before, order, .. } in turns_of(number, picks) {
+    dilemma = weigh(before, order.connection)
+    for missed in dilemma.still_missed() {
+      expect weigh(before, missed).wait() == dilemma.wait() + dilemma.hold.minutes_short(missed)
+    }
+  }
+}

@@ -113,6 +113,13 @@ pub fn Plan.breaks(self, connection: Connection) -> Bool {
   connection.onward < @runs.size and not @keeps(connection)
 }
 
+// How much longer the onward train would have to wait for the passengers.
+pub fn Plan.minutes_short(self, connection: Connection) -> Int {
+  claim @runs[connection.onward].departs + result == @runs[connection.feeder].arrives + 4
+
+  @ready_after(connection.feeder) - @runs[connection.onward].departs
+}
+
 // Trains use each section in their published order, so a meeting stays at its published station.
 // A leg then only ever waits for legs that are listed before it, and one pass settles them all.
 pub fn forecast(legs: [Leg], delays: [Delay], holds: [Connection]) -> Plan {

@@ -97,6 +97,15 @@ view HoldNotes(dilemma: Dilemma) {
   for saved in dilemma.also_saved() key (saved.feeder, saved.onward) {
     <li><Icon name={icons.link}/><span>"Also keeps {connection_name(saved)}."</span></li>
   }
+  for missed in dilemma.still_missed() key (missed.feeder, missed.onward) {
+    <li class="still-short">
+      <Icon name={icons.hourglass}/>
+      <span>
+        "Still {dilemma.hold.minutes_short(missed)} min short "
+        "for {desk.shift.evening.people_on(missed)} off {train_name(missed.feeder)}."
+      </span>
+    </li>
+  }
   if @threatened.is_empty() {
     <li><Icon name={icons.check}/><span>"Threatens no other connection."</span></li>
   } else {

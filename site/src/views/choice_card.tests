@@ -70,6 +70,7 @@ test "both cards count those off another train whom this departure strands eithe
   expect tab.texts(css(".choice .minutes")) == ["134", "0"]
   expect tab.texts(css(".choice .stranded")) == ["17", "34"]
   expect costs_for(tab, "17 off Ex 580") == ["17 stranded", "17 stranded"]
+  expect still_short(tab) == ["Still 1 min short for 17 off Ex 580."]
   expect text_of(tab, ".balance")
     == "On balance, holding costs 134 passenger minutes more, but strands 17 fewer."
 
@@ -77,6 +78,7 @@ test "both cards count those off another train whom this departure strands eithe
   expect tab.texts(css(".choice .minutes")) == ["264", "0"]
   expect tab.texts(css(".choice .stranded")) == ["0", "34"]
   expect costs_for(tab, "17 off another late train")[1] == "17 stranded"
+  expect still_short(tab).is_empty()
 }
 
 test "they're still counted once their own connection has been let go" {
@@ -88,6 +90,7 @@ test "they're still counted once their own connection has been let go" {
   expect open_name(tab) == "Ex 579 → Os 5313"
   expect tab.texts(css(".choice .stranded")) == ["17", "34"]
   expect costs_for(tab, "17 off Ex 580") == ["17 stranded", "17 stranded"]
+  expect still_short(tab) == ["Still 1 min short for 17 off Ex 580."]
 }
 
 // The 34 who missed Os 5313 are only in the total at the top.
@@ -97,6 +100,7 @@ test "people who are stranded either way at another departure are on neither car
   press_each(tab, ["Go"; 4])
   expect open_name(tab) == "Ex 581 → Os 4815"
   expect tab.texts(css(".choice .stranded")) == ["13", "23"]
+  expect still_short(tab) == ["Still 9 min short for 13 off Ex 582."]
   expect text_of(tab, ".total-stranded") == "{34 + 23}"
 }
 
@@ -109,7 +113,30 @@ test "those left behind are on a line apart from those whom the hold strands far
   expect tab.texts(css(".choice .stranded")) == ["25", "32"]
   expect costs_for(tab, "7 with a connection farther on") == ["7 stranded", "0 min"]
   expect costs_for(tab, "18 off Ex 580") == ["18 stranded", "18 stranded"]
+  expect still_short(tab) == ["Still 3 min short for 18 off Ex 580."]
 }
+
+test "the Hold card says who it would still leave behind, though there's a later train" {
+  tab = open_tab("/")
+  start_evening(tab, 2)
+  expect tab.texts(css(".choice .minutes")) == ["1,313", "2,160"]
+  expect tab.texts(css(".choice .stranded")) == ["0", "0"]
+  expect still_short(tab) == ["Still 8 min short for 14 off Ex 572."]
+}
+
+test "it says so too of a connection that was let go, and has a later train" {
+  tab = open_tab("/")
+  start_evening(tab, 4)
+  press_each(tab, ["Go", "Go"])
+  expect open_name(tab) == "Ex 575 → Os 4809"
+  press_each(tab, ["Go"])
+  expect open_name(tab) == "Ex 576 → Os 4809"
+  expect tab.texts(css(".choice .minutes")) == ["2,441", "1,020"]
+  expect tab.texts(css(".choice .stranded")) == ["0", "0"]
+  expect still_short(tab) == ["Still 5 min short for 39 off Ex 575."]
+}
+
+fn still_short(tab: BrowserTab) -> List<Text> { tab.texts(css(".choice.hold .still-short")) }
 
 fn open_name(tab: BrowserTab) -> Text { text_of(tab, ".ticket[aria-current] strong") }
 
@@ -136,6 +163,7 @@ test "both cards show what was weighed, at every turn of a shift" {
     expect tab.texts(css(".choice .leaves"))
       == [dilemma.hold, dilemma.go].map(plan => leaving_text(plan.runs[dilemma.connection.onward]))
     expect tab.is_visible("Threatens no other connection.") == dilemma.threatened().is_empty()
+    expect still_short(tab).size == dilemma.still_missed().size
     note = text_of(tab, ".choice.go .notes")
     if next_departure(turn.before.plan, dilemma.connection) is some(next) {
       run = turn.before.plan.runs[next]

@@ -17,9 +17,6 @@ pub view Queue() {
 }
 
 view Ticket(connection: Connection) {
-  live shortfall =
-    desk.shift.plan.ready_after(connection.feeder) - desk.shift.plan.runs[connection.onward].departs
-
   <button
     class="plain ticket"
     aria-current={if desk.open_connection == connection { "true" }}
@@ -29,7 +26,7 @@ view Ticket(connection: Connection) {
     <strong>{connection_name(connection)}</strong>
     <small>
       "{station_of(connection).title} · {desk.shift.evening.people_on(connection)} changing"
-      " · {@shortfall} min short"
+      " · {desk.shift.plan.minutes_short(connection)} min short"
     </small>
     <span class="flags">
       if is_last_of_day(connection.onward) {
