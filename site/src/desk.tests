@@ -1,5 +1,5 @@
 import test_tabs { css, open_blank_tab, open_tab, role, wait }
-import ./helpers { press_each, text_of }
+import ./helpers { mixed_shift, press_each, text_of }
 
 with test_tabs
 
@@ -87,6 +87,23 @@ test "choosing an evening warns about a shift under way, and Cancel keeps it" {
   press_each(tab, ["Evenings", "Friday, going home"])
   expect not tab.is_visible(role(:dialog))
   expect text_of(tab, ".clock") == "17:03" and tab.is_disabled("Undo")
+}
+
+test "choosing an evening warns about a finished shift, and Cancel keeps its report" {
+  tab = open_tab("/")
+  press_each(tab, mixed_shift)
+  report = text_of(tab, "main")
+  tab.click("Evenings")
+  expect tab.texts(css("dialog .warning"))
+    == ["Starting an evening clears the report of the shift you've finished."]
+  tab.click("Cancel")
+  expect tab.is_visible(css("#headline")) and text_of(tab, "main") == report
+}
+
+test "there's no warning before any order is given" {
+  tab = open_tab("/")
+  tab.click("Evenings")
+  expect tab.is_visible(role(:dialog)) and tab.count(css("dialog .warning")) == 0
 }
 
 test "an evening is started by its number, if there is such an evening" {

@@ -19,8 +19,14 @@ pub view EveningPicker(on.close) {
 
   <dialog.Dialog aria-labelledby="picker-title" on.close={on.close()}>
     <h2 id="picker-title">"Choose an evening"</h2>
-    if not desk.shift.is_over() and not desk.shift.log.is_empty() {
-      <p class="alert warning">"Starting an evening clears the orders of the shift you're on."</p>
+    if not desk.shift.log.is_empty() {
+      <p class="alert warning">
+        if desk.shift.is_over() {
+          "Starting an evening clears the report of the shift you've finished."
+        } else {
+          "Starting an evening clears the orders of the shift you're on."
+        }
+      </p>
     }
     <div class="stories">
       for story in Story.all {
