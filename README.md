@@ -11,6 +11,16 @@ It needs no server, and keeps your shift in the browser. It's written in Stet, w
 
 Press Hold or Go, or the keys H and G. Open any connection in the queue to answer it early, and take an order back with Undo. **Evenings** has three written evenings, and draws any other from its number. **Help** has the rest.
 
+## Chains of holds
+
+A hold can threaten connections that further holds would save. They're listed under the balance, in the queue's order, each with a tick box.
+
+- **A connection is listed** exactly when it's safe now, and would be missed under the hold together with the ticked rows above it. Its minutes short are reckoned the same way. So a tick can add or remove rows below it, and a row that goes loses its tick. One that's in the queue is never listed, and nor is one whose order to go still stands.
+- **A tick gives no order.** The cards, the balance, the trace and the train graph set the hold and its ticked holds, taken together, against Go. "This departure" is still the one in question. Opening another connection, giving an order, starting an evening or reloading clears the ticks, and so does a change to the shift in another tab.
+- **The best chain** is on a line above the list, and "Tick the best", or B, sets just its ticks. Of all ways of ticking, on the delays heard so far, it strands fewest in the whole evening, then loses fewest minutes, then has fewest ticks. If two are still tied, it's the one that ticks the first row where they differ.
+- **Hold gives the whole chain** at the time on the clock, before any further delay is heard: first the hold in question, and then down the list. Each has its own line in the desk log and row in the report. Go ignores the ticks.
+- **One Undo takes back the whole chain,** even after a reload, and reopens its question with its ticks set.
+
 ## The rules, and what's proved
 
 These are proved for any delays, any passengers and any orders. The claims are in site/src/rules.
@@ -59,14 +69,15 @@ Run `stet prove --thorough` and `stet test --thorough --scripts` to check it all
 
 - A change takes 4 minutes, and turning a train round takes 4. A late train wins back a little on the longer sections.
 - Meetings stay at their published stations. The dispatcher can't move one.
-- An order to go lapses if something else then saves the connection. If it's threatened again, you're asked again, and the report lists both orders.
+- An order to go lapses if something else then saves the connection. If it's threatened again, you're asked again, and the report lists both orders. A chain counts as one step, so the order stands if one of its holds would save the connection and a later one loses it again.
 - Each passenger changes at most once. Minutes lost are measured where they get off.
-- The cards assume that nothing else is held, so a connection that a hold threatens counts as missed until you hold that too. Bystanders are shown with only what the order adds to their delay.
+- The cards assume that nothing else is held, so a connection that a hold threatens counts as missed until you tick it or hold it. Bystanders are shown with only what the order adds to their delay.
 - **The cards count everyone whom this departure strands.** People changing to it off another train, who'd be stranded under both choices, are in both cards' stranded, whether their connection is in the queue or was let go. They have a line of their own, and add no minutes. People stranded either way at any other departure are in the evening's total, and on neither card.
 - Whenever another connection to this departure would still be missed under Hold, last train or not, the Hold card says so: "Still 1 min short for 17 off Ex 580." The minutes are how much longer the train would have to wait for them.
 - In the report, people who miss a connection are charged to its order to go, with all that they lose, even if it was a hold that made them late.
 - Stranding is never turned into minutes. One plan beats another if it strands fewer people, and minutes only break a tie.
 - Expresses can be held too, when a late branch train has passengers for them.
+- On a narrow screen, the map scrolls to the station in question at each question, and when the screen's width changes. In between, it stays where you put it.
 - **Only one shift is kept.** Starting an evening replaces it, and Undo doesn't bring it back. Once the shift has an order, the Evenings dialog warns that its orders will be cleared, or its report if it's finished. "Work it again" and "Next evening" start at once.
 
 ## The code
