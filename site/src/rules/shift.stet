@@ -283,3 +283,8 @@ pub fn Shift.plan_with(self, holds: [Connection]) -> Plan {
 
   forecast(timetable, delays_in(@reports()), holds)
 }
+
+// How the evening would run if this connection and these further ones were held as well.
+pub fn Shift.plan_holding(self, question: Connection, further: [Connection]) -> Plan {
+  @plan_with(@holds() + [question] + further)
+}
