@@ -1,10 +1,11 @@
 // Weighs holding a train against letting it go.
+import ./chain { Chain, Row }
 import ./demand { connections }
 import ./passengers {
   Loss, Party, is_stranded, minutes_lost_by, next_departure, stranded_in, total_loss,
 }
 import ./running { Connection, Plan }
-import ./shift { Choice, Shift, is_missed }
+import ./shift { Choice, Order, Shift, is_missed }
 import ./timetable { timetable }
 
 part proofs/dilemma
@@ -26,9 +27,12 @@ pub fn Stake.loss(self, choice: Choice) -> Loss {
   if choice == :hold { @hold } else { @go }
 }
 
-// Both plans take it that no more delays are reported, and that no other train is held.
+// `hold` has the hold in question together with the `ticked` ones. Both plans take it that no more
+// delays are reported, and that no other train is held.
 pub type Dilemma {
   pub readonly connection: Connection,
+  pub readonly rows: List<Row>,
+  pub readonly ticked: List<Connection>,
   pub readonly hold: Plan,
   pub readonly go: Plan,
   pub readonly stakes: List<Stake>,
@@ -129,10 +133,12 @@ spec fn Dilemma.hides_nothing_about(self, parties: [Party]) -> Bool {
       == parties.sum(party => extra_minutes(party, @hold, @go))
 }
 
-pub fn weigh(shift: Shift, connection: Connection) -> Dilemma {
+pub fn weigh(shift: Shift, connection: Connection, ticks: [Connection] = []) -> Dilemma {
+  spec weighed = Chain(shift, connection, ticks)
   spec parties = shift.evening.parties
   claim result.connection == connection and result.go == shift.plan
-  claim result.hold == shift.plan_with(shift.holds() + [connection])
+  claim result.rows == weighed.rows and result.ticked == weighed.ticked
+  claim result.hold == shift.plan_with(shift.holds() + [connection] + result.ticked)
   claim not is_missed(connection, result.hold)
   claim are_lines_for(
     result.stakes,
@@ -149,7 +155,8 @@ pub fn weigh(shift: Shift, connection: Connection) -> Dilemma {
     if stake.group == :left_behind { stake.is_all_stranded() }
   }
 
-  hold = shift.plan_with(shift.holds() + [connection])
+  chain = Chain(shift, connection, ticks)
+  hold = chain.plan
   go = shift.plan
   affected = affected_among(shift.evening.parties, connection, hold, go)
   stakes = stakes_of(affected, connection, hold, go)
@@ -166,7 +173,7 @@ pub fn weigh(shift: Shift, connection: Connection) -> Dilemma {
     }
   }
 
-  Dilemma { connection, hold, go, stakes }
+  Dilemma { connection, rows: chain.rows, ticked: chain.ticked, hold, go, stakes }
 }
 
 fn affected_among(parties: [Party], connection: Connection, hold: Plan, go: Plan) -> List<Party> {
@@ -281,6 +288,11 @@ pub fn Dilemma.loss(self, choice: Choice) -> Loss {
     minutes: @stakes.sum(stake => stake.loss(choice).minutes),
     stranded: @stakes.sum(stake => stake.loss(choice).stranded),
   }
+}
+
+// The order that a card's button gives.
+pub fn Dilemma.order(self, choice: Choice) -> Order {
+  Order { connection: @connection, choice, further: @ticked }
 }
 
 // How much later the train leaves if it's held.

@@ -1,6 +1,5 @@
 import ./evening { Evening, EveningNumber, Report }
 import ./helpers { Pick, Turn, connection, late, reaching, turns_of }
-import ./shift { Order }
 
 const from_express = connection("Ex 577", :jasenec, "Os 4811")
 const to_last_mountain_train = connection("Os 4811", :dubova, "Os 7111")
@@ -30,6 +29,18 @@ test "each group's loss is worked out for both choices" {
   expect dilemma.loss(:hold) == Loss { minutes: 265, stranded: 7 }
   expect dilemma.loss(:go) == Loss { minutes: 600 }
   expect dilemma.threatened() == [to_last_mountain_train, connection("Os 4810", :jasenec, "Ex 580")]
+}
+
+// Os 4811 reaches Dubová at 20:52, so the last mountain train leaves 10 minutes late.
+test "a ticked hold gets its people home, and they're counted with the delay that it costs them" {
+  dilemma = weigh(Shift(small_evening()), from_express, ticks: [to_last_mountain_train])
+  expect dilemma.wait() == 15
+  expect dilemma.loss(:hold) == Loss { minutes: 265 + 7 * 10 }
+  expect dilemma.loss(:go) == Loss { minutes: 600 }
+
+  // Its coaches then get back to Dubová at 21:42, a minute after Os 4813 has left.
+  expect dilemma.threatened()
+    == [connection("Os 4810", :jasenec, "Ex 580"), connection("Os 7112", :dubova, "Os 4813")]
 }
 
 test "a hold for the later express also saves the earlier one's connection" {
@@ -66,7 +77,11 @@ test "the connections that a hold is said to threaten are just the ones that joi
     if after.reports_heard > before.reports_heard { continue }
     joined = after.queue.filter(other => not before.queue.has(other))
     expect joined
-      == if order.choice == :hold { weigh(before, order.connection).threatened() } else { [] }
+      == if order.choice == :hold {
+        weigh(before, order.connection, ticks: order.further).threatened()
+      } else {
+        []
+      }
   }
 }
 
@@ -91,7 +106,7 @@ test "a hold for those who are still short would keep the train just that much l
   picks: List<Pick>,
 ) {
   for Turn { before, order, .. } in turns_of(number, picks) {
-    dilemma = weigh(before, order.connection)
+    dilemma = weigh(before, order.connection, ticks: order.further)
     for missed in dilemma.still_missed() {
       expect weigh(before, missed).wait() == dilemma.wait() + dilemma.hold.minutes_short(missed)
     }

@@ -1,3 +1,4 @@
+import ./chain { Chain }
 import ./evening { Evening, EveningNumber }
 import ./network { Station }
 import ./running { Connection, Delay }
@@ -25,8 +26,23 @@ pub fn late(express: Str, minutes: Size) -> Delay {
   Delay { leg: reaching(express, :jasenec), minutes }
 }
 
-// Which connection in the queue to answer, and how.
-pub data Pick { position: u8, choice: Choice }
+// Which connection in the queue to answer, and how. Each bit of `ticks` ticks one row of its list.
+pub data Pick { position: u8, choice: Choice, ticks: u16 = 0 }
+
+// Goes down the list as the dispatcher would, and ticks the rows whose bits are set.
+pub fn tick_rows(shift: Shift, question: Connection, bits: u16) -> List<Connection> {
+  var ticks = List<Connection>(), rows = Chain(shift, question, []).rows, position = 0
+  while position < rows.size {
+    if (bits >> position) & 1 == 1 {
+      ticks.push(rows[position].connection)
+      rows = Chain(shift, question, ticks).rows
+    }
+
+    position += 1
+  }
+
+  ticks
+}
 
 // An order, with the shift as it stood before it and after it.
 pub data Turn { before: Shift, order: Order, after: Shift }
@@ -37,10 +53,9 @@ pub fn turns_of(number: EveningNumber, picks: [Pick]) -> List<Turn> {
   while not shift.is_over() {
     pick = picks.get(turns.size) else Pick { position: 0, choice: :hold }
     before = copy shift
-    order = Order {
-      connection: before.queue[Int(pick.position) % before.queue.size],
-      choice: pick.choice,
-    }
+    question = before.queue[Int(pick.position) % before.queue.size]
+    further = tick_rows(before, question, pick.ticks)
+    order = Order { connection: question, choice: pick.choice, further }
 
     if not shift.give(order) { panic("an order for a connection in the queue was refused") }
     turns.push(Turn { before, order, after: shift })

@@ -85,7 +85,18 @@ test "each order is charged with what it added to the evening's total" (
   turns = turns_of(number, picks)
   drawn = Evening(number)
   evening = Evening.of(number, drawn.parties.filter(party => party.change is none), drawn.reports)
-  expect Ledger(replay(evening, turns.map(turn => turn.order))).charges == turns.map(
-    turn => loss_with(evening, turn.after.holds()).minus(loss_with(evening, turn.before.holds()))
-  )
+  var holds = List<Connection>(), added = List<Loss>()
+  for turn in turns {
+    if turn.order.choice == :go {
+      added.push(Loss {})
+      continue
+    }
+
+    for hold in [turn.order.connection] + turn.order.further {
+      added.push(loss_with(evening, holds + [hold]).minus(loss_with(evening, holds)))
+      holds.push(hold)
+    }
+  }
+
+  expect Ledger(replay(evening, turns.map(turn => turn.order))).charges == added
 }

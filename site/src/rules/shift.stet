@@ -1,5 +1,6 @@
 // A shift at the desk: the clock, the queue of threatened connections and the orders given so far.
 import json { Json }
+import ./chain { Chain }
 import ./demand { connections, connections_are_in_order, leaves_no_later }
 import ./evening { Evening, Report }
 import ./passengers { Loss, minutes_lost_by, stranded_in, total_loss }
@@ -11,10 +12,12 @@ const notice_minutes = 2
 
 pub type Choice = hold | go
 
-pub data Order { connection: Connection, choice: Choice }
+// `further` has the holds that are given together with a hold. An order to go ignores them.
+pub data Order { connection: Connection, choice: Choice, further: List<Connection> = [] }
 pub Order is Json
 
-pub data LoggedOrder { order: Order, time: Minute }
+// Each of an order's further holds follows it in the log, as a hold like any other.
+pub data LoggedOrder { order: Order, time: Minute, is_further: Bool = false }
 
 pub type Shift {
   pub readonly evening: Evening,
@@ -120,21 +123,25 @@ pub fn replay(take evening: Evening, orders: [Order]) -> Shift {
 
 // Returns false, and changes nothing, if the connection isn't waiting for an order.
 pub fn Shift.give(edit self, order: Order) -> Bool {
+  spec chain = Chain(old self, order.connection, order.further)
   claim result == (old @queue).has(order.connection)
   claim if not result { identical(self, old self) }
 
-  claim if result { @log == old @log + [LoggedOrder { order, time: old @now() }] }
+  // The log gains this order and then, for a hold, its ticked holds, all at the time on the clock.
+  claim if result {
+    @log[..old @log.size] == old @log
+      and are_entries_for(
+        @log[old @log.size..],
+        Order { ..order, further: if order.choice == :hold { chain.ticked } else { [] } },
+        old @now(),
+      )
+  }
 
   claim @evening == old @evening and @reports_heard >= old @reports_heard
 
   // What the order's card showed is what happens, unless another delay is reported.
   claim if result and @reports_heard == old @reports_heard {
-    @plan
-      == if order.choice == :hold {
-        (old self).plan_with((old self).holds() + [order.connection])
-      } else {
-        old @plan
-      }
+    @plan == if order.choice == :hold { chain.plan } else { old @plan }
   }
 
   // Any connection that was safe, and now isn't, joins the queue.
@@ -150,15 +157,45 @@ pub fn Shift.give(edit self, order: Order) -> Bool {
   }
 
   if not @queue.has(order.connection) { return false }
-  log = @log + [LoggedOrder { order, time: @now() }]
+  further = if order.choice == :hold {
+    Chain(self, order.connection, order.further).ticked
+  } else {
+    []
+  }
+
+  log = @log + entries_for(Order { ..order, further }, @now())
   prove holds_in(log)
-    == if order.choice == :hold { holds_in(@log) + [order.connection] } else { holds_in(@log) }
+    == if order.choice == :hold {
+      holds_in(@log) + [order.connection] + chain.ticked
+    } else {
+      holds_in(@log)
+    }
 
   // An order to go only stands while its connection is missed. One that has been saved since can be
   // threatened afresh.
   let_go = connections.filter(other => @plan.breaks(other) and not @queue.has(other))
   self = run_until_order_is_due(@evening, log, let_go + [order.connection], @reports_heard)
   true
+}
+
+spec fn are_entries_for(entries: [LoggedOrder], order: Order, time: Minute) -> Bool {
+  entries.size == 1 + order.further.size
+    and entries[0] == LoggedOrder { order, time }
+    and (every i, connection in order.further {
+      entries[i + 1]
+        == LoggedOrder { order: Order { connection, choice: :hold }, time, is_further: true }
+    })
+}
+
+fn entries_for(order: Order, time: Minute) -> List<LoggedOrder> {
+  claim are_entries_for(result, order, time)
+
+  var entries: List<LoggedOrder> = [LoggedOrder { order, time }]
+  for connection in order.further {
+    entries.push(LoggedOrder { order: Order { connection, choice: :hold }, time, is_further: true })
+  }
+
+  entries
 }
 
 // Lets reports come in, one at a time, until a train needs an order before the next report.
@@ -238,7 +275,11 @@ pub fn Shift.now(self) -> Minute {
   @plan.runs.map(run => run.arrives).max() else panic("the timetable has trains")
 }
 
-pub fn Shift.orders(self) -> List<Order> { @log.map(entry => entry.order) }
+// The orders as they were given, so a chain of holds is one of them.
+pub fn Shift.orders(self) -> List<Order> {
+  @log.filter(entry => not entry.is_further).map(entry => entry.order)
+}
+
 pub fn Shift.holds(self) -> List<Connection> { holds_in(@log) }
 pub fn Shift.reports(self) -> [Report] { @evening.reports[..@reports_heard] }
 

@@ -1,5 +1,5 @@
 import ./evening { EveningNumber }
-import ./helpers { Pick, connection, late, turns_of }
+import ./helpers { Pick, connection, late, tick_rows, turns_of }
 import ./timetable { at }
 
 const first_connection = connection("Ex 573", :jasenec, "Os 4807")
@@ -18,6 +18,30 @@ test "a hold brings newly threatened connections into the queue" {
     connection("Os 4807", :dubova, "Os 7107"),
     connection("Os 4806", :jasenec, "Ex 576"),
   ]
+}
+
+const to_mountain_train = connection("Os 4807", :dubova, "Os 7107")
+const to_express = connection("Os 4806", :jasenec, "Ex 576")
+
+test "a chain is logged at one time, with the hold in question first and then down the list" {
+  order = Order {
+    connection: first_connection,
+    choice: :hold,
+    further: [to_express, to_mountain_train],
+  }
+
+  shift = replay(Evening(1), [order])
+  expect shift.holds() == [first_connection, to_mountain_train, to_express]
+  expect shift.log.map(entry => entry.time) == [at(18, 3); 3]
+  expect shift.queue == [connection("Ex 573", :jasenec, "Os 5307")]
+  expect shift.orders() == [Order { ..order, further: [to_mountain_train, to_express] }]
+}
+
+test "go ignores the ticks, and a hold ignores any that has no row" {
+  (choice, tick) =
+    each((Choice.go, to_express), (Choice.hold, connection("Ex 573", :jasenec, "Os 5307")))
+  order = Order { connection: first_connection, choice }
+  expect replay(Evening(1), [Order { ..order, further: [tick] }]) == replay(Evening(1), [order])
 }
 
 test "go threatens nothing else" {
@@ -51,13 +75,15 @@ test "a shift with no delays is over at once" {
 
 test "orders in any sequence never turn the clock back, or change a departure that has happened" (
   number: EveningNumber,
-  picks: List<(u8, Choice)>,
+  picks: List<(u8, Choice, u16)>,
 ) {
   var shift = Shift(Evening(number))
   while not shift.is_over() {
-    (pick, choice) = picks.get(shift.log.size) else (0, :hold)
+    (pick, choice, ticks) = picks.get(shift.orders().size) else (0, :hold, 0)
     before = copy shift
-    expect shift.give(Order { connection: shift.queue[Int(pick) % shift.queue.size], choice })
+    question = before.queue[Int(pick) % before.queue.size]
+    further = tick_rows(before, question, ticks)
+    expect shift.give(Order { connection: question, choice, further })
     expect shift.now() >= before.now()
     expect shift.reports().all(report => report.time() <= shift.now())
     expect shift.queue.all(open => timetable[open.onward].departs > shift.now())

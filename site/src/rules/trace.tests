@@ -15,7 +15,7 @@ test "every train that a hold makes later is in the trace" (
   picks: List<Pick>,
 ) {
   for turn in turns_of(number, picks) {
-    dilemma = weigh(turn.before, turn.order.connection)
+    dilemma = weigh(turn.before, turn.order.connection, ticks: turn.order.further)
     traced = follow(dilemma).map(step => timetable[step.leg].train)
     for id, run in dilemma.hold.runs {
       go = dilemma.go.runs[id]
@@ -29,7 +29,7 @@ test "the trace has every later stop, and each meeting that the hold puts back o
   picks: List<Pick>,
 ) {
   for turn in turns_of(number, picks) {
-    dilemma = weigh(turn.before, turn.order.connection)
+    dilemma = weigh(turn.before, turn.order.connection, ticks: turn.order.further)
     (steps, held) = (follow(dilemma), timetable[dilemma.connection.onward])
     expect steps.filter(step => step.kind == :stop).map(step => timetable[step.leg])
       == timetable.filter(leg => leg.train == held.train and leg.departs >= held.departs)
@@ -49,7 +49,7 @@ test "a train with no other row gets one, for the first departure that the hold 
   picks: List<Pick>,
 ) {
   for turn in turns_of(number, picks) {
-    dilemma = weigh(turn.before, turn.order.connection)
+    dilemma = weigh(turn.before, turn.order.connection, ticks: turn.order.further)
     steps = follow(dilemma)
     for step in steps.filter(step => step.kind == :other_departure) {
       train = timetable[step.leg].train
