@@ -1,7 +1,7 @@
 // The keyboard's commands, and the dialogs that they and the top buttons open.
 import widgets/shortcuts { Command }
 import ./desk
-import ./rules/shift { Choice, Order }
+import ./rules/shift { Choice }
 
 pub type Action = hold | go | next | undo | evenings | help
 pub type Dialog = evenings | help
@@ -31,7 +31,7 @@ pub fn run(action: Action) {
 }
 
 fn answer(choice: Choice) {
-  if desk.open_connection is some(connection) { desk.give(Order { connection, choice }) }
+  if desk.dilemma is some(dilemma) { desk.give(dilemma.order(choice)) }
 }
 
 fn open_next() {

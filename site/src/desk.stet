@@ -2,6 +2,7 @@
 import json { Json }
 import storage
 import ./clock
+import ./rules/chain { Chain }
 import ./rules/dilemma { weigh }
 import ./rules/evening { Evening, EveningNumber }
 import ./rules/running { Connection }
@@ -11,8 +12,9 @@ import ./rules/shift { Order, replay }
 data Saved { evening: EveningNumber = 1, orders: List<Order> = [] }
 Saved is Json
 
-live saved = storage.slot("shift", Saved {}, on.outside_change: clock.reset())
+live saved = storage.slot("shift", Saved {}, on.outside_change: follow_other_tab())
 var picked: Connection? = none
+var ticks: List<Connection> = []
 
 live number = @saved.value.evening
 pub live evening = Evening(@number)
@@ -25,9 +27,25 @@ pub live open_connection = if @picked is some(connection) and @shift.queue.has(c
   @shift.queue.first()
 }
 
-pub live dilemma = @open_connection.map(connection => weigh(@shift, connection))
+pub live dilemma = @open_connection.map(connection => weigh(@shift, connection, ticks: @ticks))
 
-pub fn pick(connection: Connection) { @picked = connection }
+pub fn pick(connection: Connection) {
+  if connection != @open_connection { @ticks = [] }
+  @picked = connection
+}
+
+// A row that this takes off the list loses its tick.
+pub fn set_tick(connection: Connection, is_ticked: Bool) {
+  question = @open_connection else return
+  var wanted = @ticks.filter(other => other != connection)
+  if is_ticked { wanted.push(connection) }
+  @ticks = Chain(@shift, question, wanted).ticked
+}
+
+fn follow_other_tab() {
+  @ticks = []
+  clock.reset()
+}
 
 // A new question can appear right under the pointer, so the desk takes no order for long enough
 // that the second half of a double click can't answer it.
@@ -42,23 +60,26 @@ pub fn give(order: Order) {
   from = clock.time
   @saved.set(Saved { evening: @number, orders: @shift.orders() + [order] })
   @picked = none
+  @ticks = []
   clock.catch_up(from)
   Window.scroll_into_view("question")
   rest()
 }
 
-// Takes back the latest order, and opens its connection again.
+// Takes back the latest order with its further holds, and opens its question as it was.
 pub fn undo() {
   var orders = @shift.orders()
   last = orders.pop() else return
   @saved.set(Saved { evening: @number, orders })
   @picked = last.connection
+  @ticks = last.further
   clock.reset()
 }
 
 pub fn start(evening_number: EveningNumber) {
   @saved.set(Saved { evening: evening_number })
   @picked = none
+  @ticks = []
   clock.reset()
   rest()
 }

@@ -56,6 +56,21 @@ test "a shift survives a reload, and a second tab follows it" {
   expect text_of(tab, "#question") == "Does the 18:46 to Černá Skála wait?"
 }
 
+test "a shift that was saved before there were chains opens as it was, and is undone hold by hold" {
+  tab = open_blank_tab()
+  tab.store(
+    :local,
+    "shift",
+    `{"evening":1,"orders":[{"connection":{"feeder":2,"onward":28},"choice":"hold"},`
+      + `{"connection":{"feeder":39,"onward":46},"choice":"hold"}]}`,
+  )
+  tab.visit("/")
+  expect text_of(tab, ".total-minutes") == "4,319"
+  tab.click("Undo")
+  expect text_of(tab, ".total-minutes") == "4,757"
+  expect text_of(tab, "#question") == "Does the 18:46 to Černá Skála wait?"
+}
+
 test "a damaged save gives a fresh shift" {
   tab = open_blank_tab()
   tab.store(

@@ -4,7 +4,7 @@ import ../desk
 import ../rules/dilemma { Dilemma, Group, Stake }
 import ../rules/passengers { Loss, next_departure }
 import ../rules/running { Connection }
-import ../rules/shift { Choice, Order }
+import ../rules/shift { Choice }
 import ../rules/timetable { clock_text, is_last_of_day, timetable }
 import ./words { choice_name, connection_name, listed, station_of, train_name }
 
@@ -15,12 +15,13 @@ pub view ChoiceCard(dilemma: Dilemma, choice: Choice) {
 
   <article class="choice {choice.name}" aria-label="If you press {choice_name(choice)}">
     <header>
-      <button
-        aria-disabled={desk.rest.running}
-        on.click={desk.give(Order { connection: dilemma.connection, choice })}
-      >
+      <button aria-disabled={desk.rest.running} on.click={desk.give(dilemma.order(choice))}>
         <Icon name={if choice == :hold { icons.hand } else { icons.chevrons_right }}/>
-        {choice_name(choice)}
+        if choice == :hold and not dilemma.ticked.is_empty() {
+          "Hold all {1 + dilemma.ticked.size}"
+        } else {
+          {choice_name(choice)}
+        }
       </button>
       <p class="leaves">
         "Leaves at "

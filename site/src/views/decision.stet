@@ -6,6 +6,7 @@ import ../rules/running { change_minutes }
 import ../rules/timetable { LegId, clock_text, is_last_of_day, timetable }
 import ./choice_card { ChoiceCard }
 import ./choice_graph { ChoiceGraph }
+import ./further_holds { FurtherHolds }
 import ./trace_table { TraceTable }
 import ./words { minutes, passenger_count, station_of, train_name }
 import ../rules/shift { Shift }
@@ -29,6 +30,7 @@ pub view Decision(dilemma: Dilemma) {
       <ChoiceCard dilemma={dilemma} choice={:go}/>
     </div>
     <p class="balance">{balance(dilemma.loss(:hold), dilemma.loss(:go))}</p>
+    if not dilemma.rows.is_empty() { <FurtherHolds dilemma={dilemma}/> }
     <div class="consequences">
       <TraceTable dilemma={dilemma}/>
       <ChoiceGraph dilemma={dilemma}/>

@@ -3,7 +3,7 @@ import icons { Icon }
 import ../desk
 import ../rules/running { Connection }
 import ../rules/timetable { clock_text, is_last_of_day, timetable }
-import ./words { connection_name, station_of }
+import ./words { connection_name, particulars }
 
 pub view Queue() {
   <section class="queue" aria-labelledby="queue-title">
@@ -25,8 +25,7 @@ view Ticket(connection: Connection) {
     <time>{clock_text(timetable[connection.onward].departs)}</time>
     <strong>{connection_name(connection)}</strong>
     <small>
-      "{station_of(connection).title} · {desk.shift.evening.people_on(connection)} changing"
-      " · {desk.shift.plan.minutes_short(connection)} min short"
+      {particulars(connection, desk.evening, desk.shift.plan.minutes_short(connection))}
     </small>
     <span class="flags">
       if is_last_of_day(connection.onward) {

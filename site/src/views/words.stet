@@ -1,4 +1,5 @@
 // Phrases that several views share.
+import ../rules/evening { Evening }
 import ../rules/network { Station }
 import ../rules/passengers { Loss }
 import ../rules/running { Connection }
@@ -11,6 +12,11 @@ pub fn station_of(connection: Connection) -> Station { timetable[connection.onwa
 
 pub fn connection_name(connection: Connection) -> Text {
   "{train_name(connection.feeder)} → {train_name(connection.onward)}"
+}
+
+pub fn particulars(connection: Connection, evening: Evening, minutes_short: Int) -> Text {
+  people = evening.people_on(connection)
+  "{station_of(connection).title} · {people} changing · {minutes_short} min short"
 }
 
 pub fn passenger_count(count: Int) -> Text { count.with_noun("passenger", "passengers") }

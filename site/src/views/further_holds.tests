@@ -1,0 +1,212 @@
+import test_tabs { BrowserTab, css, open_tab, wait }
+import ../helpers { open_ticket, press_each, rows_of, start_evening, text_of, times_drawn }
+import ../rules/timetable { at }
+
+with test_tabs
+
+fn listed(tab: BrowserTab) -> List<Text> { tab.texts(css(".further-holds li strong")) }
+
+fn box_of(tab: BrowserTab, name: Str) -> Text {
+  row = listed(tab).find(name) else panic("the list has no such row")
+  css(".further-holds li:nth-child({row + 1}) input")
+}
+
+fn toggle(tab: BrowserTab, name: Str) { tab.click(box_of(tab, name)) }
+
+fn ticked(tab: BrowserTab) -> List<Text> {
+  listed(tab).filter(name => tab.is_checked(box_of(tab, name)))
+}
+
+// The Hold card's minutes, and its stranded.
+fn hold_shows(tab: BrowserTab) -> List<Text> { tab.texts(css(".choice.hold .figures dd")) }
+
+fn queue(tab: BrowserTab) -> List<Text> { tab.texts(css(".ticket strong")) }
+
+// The desk log's orders, with the earliest first.
+fn logged(tab: BrowserTab) -> List<Text> {
+  (times, entries) = (tab.texts(css(".desk-log time")), tab.texts(css(".desk-log li > span")))
+  List
+    .filled_by(times.size, i => "{times[i]} {entries[i]}")
+    .filter(line => not line.contains("min late"))
+    .reversed()
+}
+
+test "the cards weigh the hold with whatever is ticked, and a tick gives no order" {
+  tab = open_tab("/")
+  expect listed(tab) == ["Os 4807 → Os 7107", "Os 4806 → Ex 576"]
+  expect tab.texts(css(".further-holds small"))
+    == ["Dubová · 10 changing · 5 min short", "Jasenec · 4 changing · 1 min short"]
+  for (row, minutes, button) in [
+    ("Os 4807 → Os 7107", "1,718", "Hold all 2"),
+    ("Os 4806 → Ex 576", "1,478", "Hold all 3"),
+    ("Os 4807 → Os 7107", "1,916", "Hold all 2"),
+    ("Os 4806 → Ex 576", "2,156", "Hold"),
+  ] {
+    toggle(tab, row)
+    expect tab.texts(css(".choice .minutes")) == [minutes, "1,740"]
+    expect tab.texts(css(".choice button")) == [button, "Go"]
+    expect text_of(tab, ".total-minutes") == "4,341" and logged(tab).is_empty()
+    expect queue(tab) == ["Ex 573 → Os 4807", "Ex 573 → Os 5307"]
+  }
+}
+
+test "the notes, the balance and the trace take in the ticked holds" {
+  tab = open_tab("/")
+  alone = rows_of(tab, ".trace", 4)
+  toggle(tab, "Os 4807 → Os 7107")
+  toggle(tab, "Os 4806 → Ex 576")
+  expect text_of(tab, ".choice.hold .notes") == "Threatens no other connection."
+  expect text_of(tab, ".balance") == "On balance, holding saves 262 passenger minutes."
+  expect rows_of(tab, ".trace", 4)
+    == alone + [
+      "Os 7107 reaches Černá Skála | 19:08 | 19:12 +4 | on time",
+      "Ex 576 leaves Jasenec | 19:01 | 19:02 +1 | on time",
+      "Os 7108 reaches Dubová | 19:36 | 19:37 +1 | on time",
+    ]
+}
+
+test "a tick can add rows below it, or save one" {
+  tab = open_tab("/")
+  start_evening(tab, 5)
+  toggle(tab, "Os 4809 → Os 7109")
+  expect listed(tab) == [
+    "Os 4809 → Os 7109",
+    "Os 4808 → Ex 578",
+    "Os 7110 → Os 4811",
+    "Os 4811 → Os 7111",
+    "Os 4810 → Ex 580",
+    "Os 7112 → Os 4813",
+  ]
+  expect text_of(tab, ".further-holds .badge") == "Last train"
+  expect tab.is_visible(css(".further-holds li:nth-child(4) .badge"))
+  expect hold_shows(tab) == ["6,813", "7"]
+  before = listed(tab)
+  toggle(tab, "Os 7110 → Os 4811")
+  expect listed(tab) == before[..5] and hold_shows(tab) == ["6,793", "7"]
+}
+
+test "a ticked hold can keep a connection that's in the queue, whose people Go then counts" {
+  tab = open_tab("/")
+  start_evening(tab, 53)
+  press_each(tab, ["Go", "Hold"])
+  expect text_of(tab, ".ticket[aria-current] strong") == "Ex 575 → Os 5309"
+  expect tab.texts(css(".choice .minutes")) == ["1,475", "960"]
+  expect listed(tab) == ["Os 5308 → Ex 578"] and queue(tab).has("Os 4808 → Ex 578")
+  toggle(tab, "Os 5308 → Ex 578")
+  expect tab.texts(css(".choice .minutes")) == ["1,587", "1,680"]
+  expect tab.is_visible("Also keeps Os 4808 → Ex 578.")
+  expect text_of(tab, ".balance") == "On balance, holding saves 93 passenger minutes."
+}
+
+test "Hold gives the ticked holds too, and one Undo takes them back after a reload" {
+  tab = open_tab("/")
+  toggle(tab, "Os 4807 → Os 7107")
+  press_each(tab, ["Hold all 2"])
+  expect logged(tab)
+    == ["18:03 Hold Os 4807 waits for Ex 573.", "18:03 Hold Os 7107 waits for Os 4807."]
+  expect text_of(tab, ".total-minutes") == "4,319"
+  expect queue(tab) == ["Ex 573 → Os 5307", "Os 4806 → Ex 576"]
+  expect not tab.is_visible(css(".further-holds"))
+
+  tab.reload()
+  tab.click("Undo")
+  expect logged(tab).is_empty() and text_of(tab, ".total-minutes") == "4,341"
+  expect text_of(tab, ".ticket[aria-current] strong") == "Ex 573 → Os 4807"
+  expect ticked(tab) == ["Os 4807 → Os 7107"]
+
+  open_ticket(tab, "Ex 573 → Os 5307")
+  open_ticket(tab, "Ex 573 → Os 4807")
+  expect listed(tab).size == 2 and ticked(tab).is_empty()
+}
+
+test "a chain is given before the next delay is heard, though that would save a connection" {
+  tab = open_tab("/")
+  start_evening(tab, 5)
+  press_each(tab, ["Go"])
+  toggle(tab, "Os 5308 → Ex 578")
+  expect hold_shows(tab) == ["4,240", "0"]
+  press_each(tab, ["Hold all 2"])
+  expect logged(tab)[1..]
+    == ["19:07 Hold Os 5309 waits for Ex 576.", "19:07 Hold Ex 578 waits for Os 5308."]
+  expect text_of(tab, ".clock") == "20:03" and text_of(tab, ".total-minutes") == "17,766"
+  expect queue(tab).size == 5 and queue(tab)[4] == "Os 5310 → Ex 580"
+}
+
+test "Go ignores the ticks" {
+  tab = open_tab("/")
+  start_evening(tab, 10)
+  press_each(tab, ["Go"])
+  expect listed(tab) == ["Os 5304 → Ex 574"] and hold_shows(tab) == ["3,817", "0"]
+  toggle(tab, "Os 5304 → Ex 574")
+  expect hold_shows(tab) == ["5,362", "0"]
+  press_each(tab, ["Go"])
+  expect tab.texts(css(".desk-log .stamp")) == ["Go", "Go"]
+  expect text_of(tab, ".clock") == "19:03" and text_of(tab, ".total-minutes") == "9,268"
+  tab.click("Undo")
+  expect listed(tab).size == 1 and ticked(tab).is_empty()
+}
+
+test "H gives the chain while a tick box has the focus" {
+  tab = open_tab("/")
+  tab.press_in(box_of(tab, "Os 4806 → Ex 576"), "space")
+  tab.press("h")
+  wait(1s)
+  tab.press("g")
+  expect tab.texts(css(".desk-log .stamp")) == ["Go", "Hold", "Hold"]
+}
+
+test "the ticks stay if the open connection is opened again" {
+  tab = open_tab("/")
+  toggle(tab, "Os 4806 → Ex 576")
+  open_ticket(tab, "Ex 573 → Os 4807")
+  expect ticked(tab) == ["Os 4806 → Ex 576"]
+}
+
+type Interruption = reload | new_evening | order_in_other_tab
+
+test "the ticks are cleared even where the same question is open afterward" {
+  tab = open_tab("/")
+  toggle(tab, "Os 4806 → Ex 576")
+  match each(Interruption.reload, Interruption.new_evening, Interruption.order_in_other_tab) {
+    :reload => tab.reload()
+    :new_evening => start_evening(tab, 1)
+    :order_in_other_tab => {
+      other = open_tab("/")
+      open_ticket(other, "Ex 573 → Os 5307")
+      press_each(other, ["Go"])
+    }
+  }
+
+  expect listed(tab).size == 2 and ticked(tab).is_empty()
+}
+
+test "an order clears the ticks, though the next question lists the same connection" {
+  tab = open_tab("/")
+  start_evening(tab, 2)
+  toggle(tab, "Os 4805 → Os 7105")
+  press_each(tab, ["Go"])
+  expect listed(tab).has("Os 4805 → Os 7105") and ticked(tab).is_empty()
+}
+
+// Os 4811 reaches Dubová at 20:52. Os 7111 is due out at 20:46, and holding its coaches' earlier
+// trip makes that 20:55.
+test "a row's minutes short follow the ticks above it" {
+  tab = open_tab("/")
+  start_evening(tab, 5)
+  expect tab.texts(css(".further-holds small"))[2] == "Dubová · 7 changing · 10 min short"
+  toggle(tab, "Os 4809 → Os 7109")
+  expect tab.texts(css(".further-holds small"))[3] == "Dubová · 7 changing · 1 min short"
+}
+
+// Os 7110's people are 2 minutes short of Os 4811 at Dubová.
+test "the train graph draws a ticked hold" {
+  tab = open_tab("/")
+  start_evening(tab, 5)
+  for (row, last_leg) in [
+    ("Os 4809 → Os 7109", "20:53 21:05"), ("Os 7110 → Os 4811", "20:55 21:07"),
+  ] {
+    toggle(tab, row)
+    expect times_drawn(tab, "[data-train='Os 4811'] .later", at(18, 50), at(21, 5), 502.0)
+      == "20:16 20:26 20:27 20:37 20:42 20:52 {last_leg}"
+  }
+}
