@@ -2,7 +2,7 @@
 import json { Json }
 import storage
 import ./clock
-import ./rules/chain { Chain }
+import ./rules/chain { Chain, best_ticks }
 import ./rules/dilemma { weigh }
 import ./rules/evening { Evening, EveningNumber }
 import ./rules/running { Connection }
@@ -29,6 +29,11 @@ pub live open_connection = if @picked is some(connection) and @shift.queue.has(c
 
 pub live dilemma = @open_connection.map(connection => weigh(@shift, connection, ticks: @ticks))
 
+// This doesn't read the ticks, so ticking never waits for the search.
+pub live best = @open_connection.map(
+  connection => weigh(@shift, connection, ticks: best_ticks(@shift, connection))
+)
+
 pub fn pick(connection: Connection) {
   if connection != @open_connection { @ticks = [] }
   @picked = connection
@@ -40,6 +45,11 @@ pub fn set_tick(connection: Connection, is_ticked: Bool) {
   var wanted = @ticks.filter(other => other != connection)
   if is_ticked { wanted.push(connection) }
   @ticks = Chain(@shift, question, wanted).ticked
+}
+
+// Where the best has no ticks there's no button, so its key does nothing either.
+pub fn tick_best() {
+  if @best is some(best) and not best.ticked.is_empty() { @ticks = best.ticked }
 }
 
 fn follow_other_tab() {

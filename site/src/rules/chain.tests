@@ -1,6 +1,8 @@
-import ./evening { Evening }
-import ./helpers { connection }
+import ./evening { Evening, EveningNumber }
+import ./helpers { Pick, connection, turns_of }
+import ./running { forecast }
 import ./shift { Order }
+import ./timetable { timetable }
 
 const first_question = connection("Ex 573", :jasenec, "Os 4807")
 
@@ -47,4 +49,54 @@ test "a connection that's in the queue, or was let go, isn't listed" {
   if each(false, true) { expect shift.give(Order { connection: queued, choice: :go }) }
   expect listed(Chain(shift, connection("Ex 575", :jasenec, "Os 5309"), [queued]))
     == [connection("Os 5308", :jasenec, "Ex 578")]
+}
+
+// A slow model, which ticks or skips each row from `position` down, as the dispatcher could.
+fn tickings(
+  shift: Shift,
+  question: Connection,
+  ticks: [Connection],
+  position: Int,
+) -> List<List<Connection>> {
+  rows = Chain(shift, question, ticks).rows
+  row = rows.get(position) else return [ticks]
+  tickings(shift, question, ticks, position + 1)
+    + tickings(shift, question, ticks + [row.connection], position + 1)
+}
+
+fn best_by_model(shift: Shift, question: Connection) -> List<Connection> {
+  delays = shift.reports().map(report => report.delay)
+  ranked = tickings(shift, question, [], 0).map(ticks => {
+    loss = total_loss(
+      shift.evening.parties,
+      forecast(timetable, delays, ticks + [question] + shift.holds()),
+    )
+    (
+      (loss.stranded, loss.minutes, ticks.size, connections.map(other => not ticks.has(other))),
+      ticks,
+    )
+  })
+
+  ranked.sorted_by(pair => pair.0)[0].1
+}
+
+test "the best chain is the best that going through the list by hand can find" (
+  number: EveningNumber,
+  picks: List<Pick>,
+) {
+  set_time_limit(120s)
+  for turn in turns_of(number, picks) {
+    (shift, question) = (turn.before, turn.order.connection)
+    expect best_ticks(shift, question) == best_by_model(shift, question)
+
+    // Full ties are rare, so this checks the order that would settle one.
+    expect every_way(shift, question).map(way => way.ticked)
+      == tickings(shift, question, [], 0).reversed()
+  }
+}
+
+test "where no tick makes any difference, the best has none" {
+  shift = Shift(Evening.of(99, [], Evening(5).reports))
+  expect not Chain(shift, shift.queue[0], []).rows.is_empty()
+  expect best_ticks(shift, shift.queue[0]).is_empty()
 }

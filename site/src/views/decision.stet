@@ -8,7 +8,7 @@ import ./choice_card { ChoiceCard }
 import ./choice_graph { ChoiceGraph }
 import ./further_holds { FurtherHolds }
 import ./trace_table { TraceTable }
-import ./words { minutes, passenger_count, station_of, train_name }
+import ./words { effect_of_holding, minutes, passenger_count, station_of, train_name }
 import ../rules/shift { Shift }
 
 pub view Decision(dilemma: Dilemma) {
@@ -65,26 +65,4 @@ fn why_late(shift: Shift, feeder: LegId) -> Text {
   "because of {report.trouble.text}"
 }
 
-// Sums up the difference that holding makes, without turning stranded people into minutes.
-fn balance(hold: Loss, go: Loss) -> Text {
-  extra_minutes = hold.minutes - go.minutes
-  extra_stranded = hold.stranded - go.stranded
-  amount = extra_minutes.abs().with_noun("passenger minute", "passenger minutes")
-  time = if extra_minutes > 0 {
-    "costs {amount} more"
-  } else if extra_minutes < 0 {
-    "saves {amount}"
-  } else {
-    "costs the same in minutes"
-  }
-
-  if extra_stranded == 0 { return "On balance, holding {time}." }
-  link = if extra_minutes != 0 and (extra_minutes > 0) != (extra_stranded > 0) {
-    "but"
-  } else {
-    "and"
-  }
-
-  "On balance, holding {time}, {link} strands {extra_stranded.abs()} "
-    + (if extra_stranded > 0 { "more." } else { "fewer." })
-}
+fn balance(hold: Loss, go: Loss) -> Text { "On balance, {effect_of_holding(hold, go)}" }

@@ -4,17 +4,32 @@ import ../desk
 import ../rules/chain { Row }
 import ../rules/dilemma { Dilemma }
 import ../rules/timetable { is_last_of_day }
-import ./words { connection_name, particulars }
+import ./words { connection_name, effect_of_holding, particulars }
 
 pub view FurtherHolds(dilemma: Dilemma) {
   <section class="further-holds" aria-labelledby="further-title">
     <h3 id="further-title" class="caption">"Further holds"</h3>
+    if desk.best is some(best) { <BestChain best={best}/> }
     <ol class="framed">
       for row in dilemma.rows key (row.connection.feeder, row.connection.onward) {
         <li><FurtherHold row={row} is_ticked={dilemma.ticked.has(row.connection)}/></li>
       }
     </ol>
   </section>
+}
+
+view BestChain(best: Dilemma) {
+  <div class="best-chain">
+    if best.ticked.is_empty() {
+      <p>"No further hold does better."</p>
+    } else {
+      <p>
+        "At best, with {best.ticked.size.with_noun("further hold", "further holds")}, "
+        {effect_of_holding(best.loss(:hold), best.loss(:go))}
+      </p>
+      <button class="small" on.click={desk.tick_best()}>"Tick the best"</button>
+    }
+  </div>
 }
 
 view FurtherHold(row: Row, is_ticked: Bool) {

@@ -210,3 +210,87 @@ test "the train graph draws a ticked hold" {
       == "20:16 20:26 20:27 20:37 20:42 20:52 {last_leg}"
   }
 }
+
+fn best_line(tab: BrowserTab) -> Text { text_of(tab, ".best-chain p") }
+
+fn press_keys(tab: BrowserTab, keys: [Str]) {
+  for key in keys {
+    tab.press(key)
+    wait(3s)
+  }
+}
+
+test "the best chain's line is the same whatever is ticked" {
+  tab = open_tab("/")
+  line = "At best, with 2 further holds, holding saves 262 passenger minutes."
+  expect best_line(tab) == line
+  toggle(tab, "Os 4806 → Ex 576")
+  expect best_line(tab) == line
+  tab.click("Tick the best")
+  expect best_line(tab) == line and hold_shows(tab) == ["1,478", "0"]
+}
+
+test "the best has no tick that it doesn't need, and a row that goes loses its tick" {
+  tab = open_tab("/")
+  start_evening(tab, 5)
+  rows: List<Text> = [
+    "Os 4809 → Os 7109", "Os 4808 → Ex 578", "Os 4811 → Os 7111", "Os 4810 → Ex 580",
+  ]
+  expect listed(tab) == rows and hold_shows(tab) == ["6,306", "7"]
+  expect best_line(tab)
+    == "At best, with 2 further holds, holding costs 5,556 passenger minutes more."
+  tab.click("Tick the best")
+  best: List<Text> = ["Os 4811 → Os 7111", "Os 7112 → Os 4813"]
+  expect listed(tab) == rows + ["Os 7112 → Os 4813"]
+  expect ticked(tab) == best and hold_shows(tab) == ["6,696", "0"]
+  toggle(tab, "Os 4810 → Ex 580")
+  expect ticked(tab).size == 3 and hold_shows(tab) == ["6,696", "0"]
+  tab.click("Tick the best")
+  expect ticked(tab) == best
+
+  toggle(tab, "Os 4811 → Os 7111")
+  expect listed(tab) == rows
+  toggle(tab, "Os 4811 → Os 7111")
+  expect listed(tab) == rows + ["Os 7112 → Os 4813"]
+  expect ticked(tab) == ["Os 4811 → Os 7111"] and hold_shows(tab) == ["6,764", "0"]
+}
+
+test "where no further hold does better, there's no button and B does nothing" {
+  tab = open_tab("/")
+  start_evening(tab, 10)
+  press_each(tab, ["Go"])
+  expect best_line(tab) == "No further hold does better." and not tab.is_visible("Tick the best")
+  tab.press("b")
+  expect ticked(tab).is_empty()
+  toggle(tab, "Os 5304 → Ex 574")
+  tab.press("b")
+  expect ticked(tab) == ["Os 5304 → Ex 574"]
+}
+
+// Ex 578 isn't reported late until 19:34.
+test "the best chain goes by the delays heard so far" {
+  tab = open_tab("/")
+  start_evening(tab, 5)
+  press_keys(tab, ["g", "b"])
+  expect best_line(tab)
+    == "At best, with 1 further hold, holding costs 2,533 passenger minutes more."
+  expect listed(tab) == ["Os 5308 → Ex 578", "Os 5310 → Ex 580"]
+  expect ticked(tab) == ["Os 5310 → Ex 580"]
+}
+
+test "an evening worked in chains has a row and a charge in the report for each hold" {
+  tab = open_tab("/")
+  press_keys(tab, ["b", "h", "g"])
+  expect queue(tab)[0] == "Ex 578 → Os 4811" and hold_shows(tab) == ["792", "3"]
+  press_keys(tab, ["b"])
+  expect hold_shows(tab) == ["842", "0"]
+  press_keys(tab, ["h", "h", "g"])
+  expect best_line(tab)
+    == "At best, with 1 further hold, holding costs 1,411 passenger minutes more, but strands 5 fewer."
+  press_keys(tab, ["b", "h"])
+  expect tab.texts(css(".report .figure")) == ["12,378", "0", "10"]
+  expect tab.texts(css(".orders tbody td:nth-child(2)")).join(" ")
+    == "18:03 18:03 18:03 18:07 20:03 20:03 20:07 21:03 21:07 21:07"
+  expect tab.texts(css(".orders tbody td:nth-child(7)")).join(" ")
+    == "1,316 162 0 480 792 50 180 1,920 931 480"
+}

@@ -27,6 +27,30 @@ pub fn choice_name(choice: Choice) -> Str {
   if choice == :hold { "Hold" } else { "Go" }
 }
 
+// Sums up the difference that holding makes, without turning stranded people into minutes.
+pub fn effect_of_holding(hold: Loss, go: Loss) -> Text {
+  extra_minutes = hold.minutes - go.minutes
+  extra_stranded = hold.stranded - go.stranded
+  amount = extra_minutes.abs().with_noun("passenger minute", "passenger minutes")
+  time = if extra_minutes > 0 {
+    "costs {amount} more"
+  } else if extra_minutes < 0 {
+    "saves {amount}"
+  } else {
+    "costs the same in minutes"
+  }
+
+  if extra_stranded == 0 { return "holding {time}." }
+  link = if extra_minutes != 0 and (extra_minutes > 0) != (extra_stranded > 0) {
+    "but"
+  } else {
+    "and"
+  }
+
+  "holding {time}, {link} strands {extra_stranded.abs()} "
+    + (if extra_stranded > 0 { "more." } else { "fewer." })
+}
+
 pub fn listed(items: [Text]) -> Text {
   if items.size < 2 { return items.join("") }
   "{items[..items.size - 1].join(", ")} and {items[items.size - 1]}"
