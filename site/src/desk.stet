@@ -16,6 +16,9 @@ live saved = storage.slot("shift", Saved {}, on.outside_change: follow_other_tab
 var picked: Connection? = none
 var ticks: List<Connection> = []
 
+// A new evening may open with the connection that was open already, and that's a new question too.
+pub var evenings_started = 0
+
 live number = @saved.value.evening
 pub live evening = Evening(@number)
 pub live shift = replay(@evening, @saved.value.orders)
@@ -88,6 +91,7 @@ pub fn undo() {
 
 pub fn start(evening_number: EveningNumber) {
   @saved.set(Saved { evening: evening_number })
+  @evenings_started += 1
   @picked = none
   @ticks = []
   clock.reset()

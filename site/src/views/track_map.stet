@@ -1,4 +1,5 @@
 // The panel above the desk, which shows the tracks and where every train is.
+import viewport
 import ../clock
 import ../desk
 import ../rules/network { Line, Section, Station }
@@ -40,14 +41,14 @@ fn has_loop(station: Station) -> Bool { station is :mlynce | :breziny }
 pub view TrackMap() {
   live seen = sightings(desk.shift.plan, clock.time)
 
-  // On a narrow screen the map scrolls sideways, and follows the connection that's open.
+  // On a narrow screen the map scrolls sideways, and follows the connection that's open. A wide
+  // one has nothing to scroll, so a change of width starts this again.
   task follow_question {
-    restart on desk.open_connection
+    restart on desk.open_connection, desk.evenings_started, viewport.width
 
     station = desk.open_connection.map(station_of) else :jasenec
     await next_draw()
-    (window_width, _) = Window.size()
-    left = station_x(station, :main) * least_pixels / map_width - F64(window_width) / 2.0
+    left = station_x(station, :main) * least_pixels / map_width - F64(viewport.width) / 2.0
     Window.scroll("track-map", left.to_int_clamped(0, 10_000), 0)
   }
 

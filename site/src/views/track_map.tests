@@ -1,5 +1,5 @@
-import test_tabs { css, open_tab, wait }
-import ../helpers { mixed_shift, press_each, text_of }
+import test_tabs { BrowserTab, css, open_blank_tab, open_tab, wait }
+import ../helpers { mixed_shift, open_ticket, press_each, start_evening, text_of }
 import ../rules/timetable { at }
 
 with test_tabs
@@ -64,4 +64,48 @@ test "two trains that meet are drawn on the two sides of the loop" {
   tab.type("Time of the replay", "{at(17, 27)}")
   expect tab.attribute(css(".marker[data-train='Os 4805']"), "transform") == "translate(800.0 97)"
   expect tab.attribute(css(".marker[data-train='Os 4804']"), "transform") == "translate(800.0 79)"
+}
+
+fn shows(tab: BrowserTab, station: Str) -> Bool {
+  map = tab.bounding_box(css("#track-map"))
+  name = tab.bounding_box(css(".place", text: station))
+  map.x <= name.x and name.x + name.width <= map.x + map.width
+}
+
+fn open_phone() -> BrowserTab {
+  tab = open_blank_tab()
+  tab.resize(390, 800)
+  tab.visit("/")
+  tab
+}
+
+test "on a phone, the map shows each question's station" {
+  tab = open_phone()
+  expect shows(tab, "Jasenec") and not shows(tab, "Dubová")
+  press_each(tab, ["Hold", "Go"])
+  expect shows(tab, "Dubová") and not shows(tab, "Jasenec")
+  open_ticket(tab, "Os 4806 → Ex 576")
+  expect shows(tab, "Jasenec")
+}
+
+test "it shows the station on a screen that only becomes narrow after the page has opened" {
+  tab = open_tab("/")
+  tab.resize(390, 800)
+  wait(100ms)
+  expect shows(tab, "Jasenec")
+}
+
+test "the map stays where it's scrolled by hand, until there's a new question" {
+  tab = open_phone()
+  tab.scroll_by(css("#track-map"), 600, 0)
+  tab.press("b")
+
+  // A phone's height changes whenever its address bar slides away.
+  tab.resize(390, 860)
+  wait(1s)
+  expect shows(tab, "Brno") and not shows(tab, "Jasenec")
+
+  // This asks about the very same connection.
+  start_evening(tab, 1)
+  expect shows(tab, "Jasenec")
 }
