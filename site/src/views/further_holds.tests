@@ -294,3 +294,10 @@ test "an evening worked in chains has a row and a charge in the report for each 
   expect tab.texts(css(".orders tbody td:nth-child(7)")).join(" ")
     == "1,316 162 0 480 792 50 180 1,920 931 480"
 }
+
+test "Help explains chains, and lists their key" {
+  tab = open_tab("/")
+  tab.click("Help")
+  expect tab.has_text(css(".help"), "one Undo takes back a whole chain")
+  expect tab.has_text(css(".help"), "Tick the best further holds")
+}

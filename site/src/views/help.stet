@@ -25,8 +25,15 @@ pub view Help(on.close) {
     </p>
     <p>
       "Strand nobody, and then lose as few passenger minutes as you can. Ten people who arrive six "
-      "minutes late lose 60. The figures assume that you hold nothing else, so it pays to look a "
-      "move ahead."
+      "minutes late lose 60. The figures assume that you hold nothing else, unless you tick it."
+    </p>
+    <p>
+      <b>"Chains."</b>
+      " The connections that a hold threatens are listed under the balance. Tick any that you'd "
+      "hold too, and the cards weigh the whole chain against Go. A tick can threaten or save the "
+      "connections below it, and “Tick the best” picks the best chain for the delays heard so far. "
+      "Nothing is ordered until you press Hold, which gives them all at once. Go ignores the ticks, "
+      "and one Undo takes back a whole chain."
     </p>
     <p>
       "On the map, late trains are amber and an occupied single track is red. On the train graph, "
