@@ -1,5 +1,10 @@
 import test_tabs { BrowserTab, css, open_tab, wait }
-import ../helpers { open_ticket, press_each, rows_of, start_evening, text_of, times_drawn }
+import ../helpers {
+  load, open_ticket, press_each, rows_of, start_evening, text_of, ticket_name, times_drawn,
+}
+import ../rules/dilemma { weigh }
+import ../rules/helpers as rule_helpers { Pick, turns_of }
+import ../rules/trace { follow }
 import ../rules/timetable { at }
 
 with test_tabs
@@ -300,4 +305,30 @@ test "Help explains chains, and lists their key" {
   tab.click("Help")
   expect tab.has_text(css(".help"), "one Undo takes back a whole chain")
   expect tab.has_text(css(".help"), "Tick the best further holds")
+}
+
+// The claims vouch for the figures, so this checks that they reach the screen. Evening 3 has the
+// longest lists.
+test "the page shows and gives the chain that was ticked, at every turn of a shift" {
+  set_time_limit(120s)
+  tab = open_tab("/")
+  pick = Pick { position: 0, choice: :hold, ticks: each(0xffff, 0x5555) }
+  turns = turns_of(each(2, 3, 12), List.filled(40, pick))
+  load(tab, turns[0].before)
+  for turn in turns {
+    names = turn.order.further.map(ticket_name)
+    for name in names { toggle(tab, name) }
+
+    dilemma = weigh(turn.before, turn.order.connection, ticks: turn.order.further)
+    loss = dilemma.loss(:hold)
+    expect listed(tab) == dilemma.rows.map(row => ticket_name(row.connection))
+    expect ticked(tab) == names
+    expect hold_shows(tab) == [loss.minutes.with_commas(), "{loss.stranded}"]
+    expect tab.count(css(".trace .event")) == follow(dilemma).size
+    tab.press("h")
+    wait(600ms)
+    expect tab.count(css(".desk-log .stamp, .orders .stamp")) == turn.after.log.size
+    expect queue(tab) == turn.after.queue.map(ticket_name)
+    expect text_of(tab, ".total-minutes") == turn.after.loss().minutes.with_commas()
+  }
 }
