@@ -83,6 +83,28 @@ fn are_in_order(list: [Connection]) -> Bool {
   true
 }
 
+// The build works this out too.
+const are_connections_distinct: Bool = are_distinct(connections)
+
+pub proof fn connection_is_listed_once(position: Size) {
+  require position < connections.size
+  claim not connections[..position].has(connections[position])
+
+  prove are_connections_distinct
+}
+
+fn are_distinct(list: [Connection]) -> Bool {
+  claim if result {
+    every i, connection in list { not list[..i].has(connection) }
+  }
+
+  for i, connection in list {
+    if list[..i].has(connection) { return false }
+  }
+
+  true
+}
+
 fn find_changes() -> List<(Connection, Int)> {
   var found = List<(Connection, Int)>()
   for onward, leaving in timetable {

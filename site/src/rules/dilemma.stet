@@ -295,6 +295,24 @@ pub fn Dilemma.order(self, choice: Choice) -> Order {
   Order { connection: @connection, choice, further: @ticked }
 }
 
+// This is the harm that ordering a chain could do: the evening isn't the one on the card, or a
+// train is held that the dispatcher didn't tick.
+pub proof fn hold_gives_what_was_weighed(
+  shift: Shift,
+  connection: Connection,
+  ticks: [Connection],
+) {
+  claim if weigh(shift, connection, ticks: ticks) returns dilemma
+      and dilemma.order(:hold) returns order
+      and Chain(shift, order.connection, order.further) returns given {
+    order.connection == connection
+      and order.choice == :hold
+      and given.ticked == dilemma.ticked
+      and given.plan == dilemma.hold
+      and (every hold in given.ticked { ticks.has(hold) })
+  }
+}
+
 // How much later the train leaves if it's held.
 pub fn Dilemma.wait(self) -> Int {
   @hold.runs[@connection.onward].departs - @go.runs[@connection.onward].departs

@@ -140,8 +140,12 @@ pub fn Shift.give(edit self, order: Order) -> Bool {
   claim @evening == old @evening and @reports_heard >= old @reports_heard
 
   // What the order's card showed is what happens, unless another delay is reported.
-  claim if result and @reports_heard == old @reports_heard {
-    @plan == if order.choice == :hold { chain.plan } else { old @plan }
+  claim if result and @reports_heard == old @reports_heard and order.choice == :hold {
+    @plan == chain.plan
+  }
+
+  claim if result and @reports_heard == old @reports_heard and order.choice == :go {
+    @plan == old @plan
   }
 
   // Any connection that was safe, and now isn't, joins the queue.
@@ -175,7 +179,30 @@ pub fn Shift.give(edit self, order: Order) -> Bool {
   // threatened afresh.
   let_go = connections.filter(other => @plan.breaks(other) and not @queue.has(other))
   self = run_until_order_is_due(@evening, log, let_go + [order.connection], @reports_heard)
+  proof plan_follows_holds(old self, self, order.connection, chain.ticked)
+  prove if order.choice == :hold {
+    @holds() == (old self).holds() + [order.connection] + chain.ticked
+  }
+
+  prove if order.choice == :hold {
+    chain.plan == (old self).plan_holding(order.connection, chain.ticked)
+  }
+
   true
+}
+
+// Until another delay is heard, only the holds change the plan.
+proof fn plan_follows_holds(
+  before: Shift,
+  after: Shift,
+  question: Connection,
+  further: [Connection],
+) {
+  require after.evening == before.evening
+  claim if after.reports_heard == before.reports_heard
+      and after.holds() == before.holds() + [question] + further {
+    after.plan == before.plan_holding(question, further)
+  }
 }
 
 spec fn are_entries_for(entries: [LoggedOrder], order: Order, time: Minute) -> Bool {
@@ -327,5 +354,8 @@ pub fn Shift.plan_with(self, holds: [Connection]) -> Plan {
 
 // How the evening would run if this connection and these further ones were held as well.
 pub fn Shift.plan_holding(self, question: Connection, further: [Connection]) -> Plan {
+  claim result == @plan_with(@holds() + [question] + further)
+  claim every hold in @holds() + [question] + further { not is_missed(hold, result) }
+
   @plan_with(@holds() + [question] + further)
 }
