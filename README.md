@@ -23,7 +23,7 @@ A hold can threaten connections that further holds would save. They're listed un
 
 ## The rules, and what's proved
 
-These are proved for any delays, any passengers and any orders. The claims are in site/src/rules.
+These are proved for any delays, any passengers and any orders, and for a chain as for a single hold. The claims are in site/src/rules.
 
 **The trains**
 
@@ -46,6 +46,12 @@ These are proved for any delays, any passengers and any orders. The claims are i
 - **Every newly threatened connection joins the queue,** and stays until it's answered or saved. Nothing else joins it. That covers the advertised connections, and nobody plans on any other. The first that's due to leave comes first, and the clock stops before any of them has left.
 - A hold is final. An order gives the plan that its card was worked out from, unless another delay is reported.
 
+**The chains**
+
+- The list has just the rows that the rule above gives it, with their minutes short, and a tick counts exactly when its row is listed.
+- **No way of ticking does better than the best chain,** by the evening's stranded, then its minutes, and then the number of ticks. Setting its ticks gives just that chain.
+- **Hold gives the chain that was weighed, and holds nothing else.** The log gains the hold in question and then each ticked one, all at the time on the clock. An order to go adds only itself.
+
 A proof is about calls that return, and doesn't rule out a panic. It takes the network and the timetable as they're written, and it stops at the figures: no claim says what a view draws.
 
 ## What's only tested
@@ -56,10 +62,11 @@ A proof is about calls that return, and doesn't rule out a panic. It takes the n
 - Which hold a question names as the reason that its train is late. If several have made it late, only the one that decides its time is named.
 - That the connections which a Hold card says it threatens are just the ones that then join the queue.
 - Which rows the trace gives a train. It has the held train's later stops, its meetings and its next trip. Any other train is shown at the last station that the hold makes it reach later. One that only leaves later, and has no other row, is shown at its first such departure.
-- That every row of the trace is shown, however many there are. The longest that a test reads back has 19.
+- That every row of the trace is shown, however many there are. A test reads back a trace of 19 rows, and another counts the rows for chains.
 - That the clock never goes back, that no report is heard early, and that no order changes a departure that has happened.
-- The best plan. It comes from a search that could miss the very best, and that matches trying every sequence of orders on four evenings.
-- Everything that's drawn, along with saving, Undo and the keys. Page tests read back the figures, tables, map and graphs, and compare them with answers worked out by hand. On a dozen evenings they also compare the cards and the queue with the proved figures at every turn, and the report at the end.
+- That the search for the best chain goes through the ways of ticking in the order that settles a full tie. That order, and the chain that it picks, are compared with a slow model.
+- The report's best plan. It comes from a search that could miss the very best, and that matches trying every sequence of orders on four evenings.
+- Everything that's drawn, along with saving, Undo, the keys, when ticks are cleared and how the map scrolls. Page tests read back the figures, tables, map and graphs, and compare them with answers worked out by hand. On a dozen evenings they also compare the cards and the queue with the proved figures at every turn, and the report at the end.
 
 The forecast's departures are also compared with a separate minute-by-minute model.
 
@@ -82,8 +89,8 @@ Run `stet prove --thorough` and `stet test --thorough --scripts` to check it all
 
 ## The code
 
-- site/src/rules has the railway, with no vars or views. Begin with running.stet, passengers.stet and shift.stet. Its proofs/ folder has only lemmas.
-- desk.stet, clock.stet and commands.stet have the page's state. Only the evening's number and the orders are saved.
+- site/src/rules has the railway, with no vars or views. Begin with running.stet, passengers.stet and shift.stet, and then chain.stet. Its proofs/ folder has only lemmas.
+- desk.stet, clock.stet and commands.stet have the page's state. Only the evening's number and the orders are saved, with a chain as one order.
 - site/src/views draws it, with a style sheet beside each view.
 
 It uses Stet's look, data_table, dialog, tabs, shortcuts and icons. It leaves out extra/zoomable, which would shrink the wide map and graph to a sliver on a phone, so those scroll sideways. It leaves out extra/undo, since the saved list of orders is already the history, and toasts, since the desk log says what happened.
