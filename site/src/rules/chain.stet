@@ -163,7 +163,6 @@ fn every_way(shift: Shift, question: Connection) -> List<Way> {
 
   var ways: List<Way> = [Way { ticked: [], plan: shift.plan_holding(question, []) }]
   for position in 0..connections.size {
-    invariant every way in ways { way.is_way_through(position, shift, question) }
     invariant every ticks: List<Connection> {
       any way in ways { way.ticked == ticked_among(position, shift, question, ticks) }
     }

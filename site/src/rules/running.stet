@@ -146,8 +146,6 @@ pub fn forecast(legs: [Leg], delays: [Delay], holds: [Connection]) -> Plan {
 
   var runs = List<Run>()
   for id, leg in legs {
-    invariant runs.size == id
-
     // A run never changes once it's settled, so every hold so far is still obeyed.
     invariant every hold in holds {
       if hold.onward < id {

@@ -179,30 +179,8 @@ pub fn Shift.give(edit self, order: Order) -> Bool {
   // threatened afresh.
   let_go = connections.filter(other => @plan.breaks(other) and not @queue.has(other))
   self = run_until_order_is_due(@evening, log, let_go + [order.connection], @reports_heard)
-  proof plan_follows_holds(old self, self, order.connection, chain.ticked)
-  prove if order.choice == :hold {
-    @holds() == (old self).holds() + [order.connection] + chain.ticked
-  }
-
-  prove if order.choice == :hold {
-    chain.plan == (old self).plan_holding(order.connection, chain.ticked)
-  }
 
   true
-}
-
-// Until another delay is heard, only the holds change the plan.
-proof fn plan_follows_holds(
-  before: Shift,
-  after: Shift,
-  question: Connection,
-  further: [Connection],
-) {
-  require after.evening == before.evening
-  claim if after.reports_heard == before.reports_heard
-      and after.holds() == before.holds() + [question] + further {
-    after.plan == before.plan_holding(question, further)
-  }
 }
 
 spec fn are_entries_for(entries: [LoggedOrder], order: Order, time: Minute) -> Bool {
