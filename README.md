@@ -13,13 +13,23 @@ Press Hold or Go, or the keys H and G. Open any connection in the queue to answe
 
 ## Chains of holds
 
-A hold can threaten connections that further holds would save. They're listed under the balance, in the queue's order, each with a tick box.
+A hold can threaten connections that further holds would save. They're listed above the cards, in the queue's order, each with a tick box.
 
 - **A connection is listed** exactly when it's safe now, and would be missed under the hold together with the ticked rows above it. Its minutes short are reckoned the same way. So a tick can add or remove rows below it, and a row that goes loses its tick. One that's in the queue is never listed, and nor is one whose order to go still stands.
 - **A tick gives no order.** The cards, the balance, the trace and the train graph set the hold and its ticked holds, taken together, against Go. "This departure" is still the one in question. Opening another connection, giving an order, starting an evening or reloading clears the ticks, and so does a change to the shift in another tab.
 - **The best chain** is on a line above the list, and "Tick the best", or B, sets just its ticks. Of all ways of ticking, on the delays heard so far, it strands fewest in the whole evening, then loses fewest minutes, then has fewest ticks. If two are still tied, it's the one that ticks the first row where they differ.
+- **A click on a row, or on "Tick the best", leaves it where it was on the screen.** All that a tick changes is below it.
 - **Hold gives the whole chain** at the time on the clock, before any further delay is heard: first the hold in question, and then down the list. Each has its own line in the desk log and row in the report. Go ignores the ticks.
 - **One Undo takes back the whole chain,** even after a reload, and reopens its question with its ticks set.
+
+## How late people were
+
+This panel of the report counts everyone who travelled that evening, whether or not an order touched them. It has one column for your orders, and one for the best plan found.
+
+- **The bands** are on time (up to 5 minutes late), 6 to 15 min, 16 to 59 min, and 60 min or more. Lateness is measured as it is for the passenger minutes. Each band has its passengers, their share of all who travelled, and a bar.
+- **The stranded have a line of their own,** under the bands, and are in none of them. They never arrive, so they have no lateness, and they're always counted apart from the delayed.
+- **The average delay** is all the passenger minutes, even those of people who count as on time, over the people who got home. Counting the stranded would make them look punctual. Where anyone is stranded, the panel says that the average leaves them out.
+- Shares and averages have one decimal, with halves rounded up, so the shares needn't add to 100.
 
 ## The rules, and what's proved
 
