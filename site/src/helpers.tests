@@ -19,6 +19,13 @@ pub fn press_each(tab: BrowserTab, buttons: [Str]) {
   }
 }
 
+pub fn press_keys(tab: BrowserTab, keys: [Str]) {
+  for key in keys {
+    tab.press(key)
+    wait(3s)
+  }
+}
+
 pub fn start_evening(tab: BrowserTab, number: EveningNumber) {
   tab.click("Evenings")
   tab.type("Or a number, 1 to 9999", "{number}")
@@ -35,6 +42,10 @@ pub fn sample_turns(number: EveningNumber) -> List<Turn> {
   }
 
   turns_of(number, picks)
+}
+
+pub fn sample_shift(number: EveningNumber) -> Shift {
+  sample_turns(number).last()?.after else panic("every evening needs an order")
 }
 
 // Puts a shift on the desk, as if another tab had saved it.

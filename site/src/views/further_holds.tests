@@ -1,6 +1,6 @@
 import test_tabs { BrowserTab, css, open_tab, wait }
 import ../helpers {
-  load, open_ticket, press_each, rows_of, start_evening, text_of, ticket_name, times_drawn,
+  load, open_ticket, press_each, press_keys, rows_of, start_evening, text_of, ticket_name, times_drawn,
 }
 import ../rules/dilemma { weigh }
 import ../rules/helpers as rule_helpers { Pick, turns_of }
@@ -217,13 +217,6 @@ test "the train graph draws a ticked hold" {
 }
 
 fn best_line(tab: BrowserTab) -> Text { text_of(tab, ".best-chain p") }
-
-fn press_keys(tab: BrowserTab, keys: [Str]) {
-  for key in keys {
-    tab.press(key)
-    wait(3s)
-  }
-}
 
 test "the best chain's line is the same whatever is ticked" {
   tab = open_tab("/")

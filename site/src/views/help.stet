@@ -36,6 +36,13 @@ pub view Help(on.close) {
       "and one Undo takes back a whole chain."
     </p>
     <p>
+      <b>"How late people were."</b>
+      " This panel of the report sorts everyone who travelled by how late they arrived, under your "
+      "orders and under the best plan found. Up to 5 minutes late is on time, and compensation is "
+      "owed from 60. The stranded have a line of their own, and the average delay is for those who "
+      "got home."
+    </p>
+    <p>
       "On the map, late trains are amber and an occupied single track is red. On the train graph, "
       "time runs to the right, and branch trains only cross at a loop."
     </p>

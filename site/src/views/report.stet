@@ -6,6 +6,7 @@ import ../rules/passengers { Loss }
 import ../rules/review
 import ./comparison { Comparison }
 import ./evening_graph { EveningGraph }
+import ./lateness { Lateness }
 import ./order_list { OrderList }
 import ./words { passenger_count }
 
@@ -58,6 +59,7 @@ pub view Report() {
       </dl>
       <Comparison own={@loss} best={@best} express_minutes={@ledger.express_minutes}/>
     </div>
+    <Lateness best_holds={@best_holds}/>
     <OrderList ledger={@ledger} best_holds={@best_holds}/>
     <EveningGraph/>
   </main>

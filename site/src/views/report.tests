@@ -1,9 +1,7 @@
 import test_tabs { BrowserTab, css, open_tab }
 import ../helpers {
-  load, mixed_shift, number_of, press_each, rows_of, sample_turns, text_of, times_drawn, width_of,
+  load, mixed_shift, number_of, press_each, rows_of, sample_shift, text_of, times_drawn, width_of,
 }
-import ../rules/evening { EveningNumber }
-import ../rules/shift { Shift }
 import ../rules/timetable { at }
 
 with test_tabs
@@ -80,10 +78,6 @@ test "the verdict says how many minutes better orders would have saved" {
   press_each(tab, ["Hold", "Hold", "Hold", "Hold", "Hold", "Hold", "Hold", "Go", "Hold", "Hold"])
   expect text_of(tab, ".verdict")
     == "With hindsight, other orders would have saved 3 passenger minutes."
-}
-
-fn sample_shift(number: EveningNumber) -> Shift {
-  sample_turns(number).last()?.after else panic("every evening needs an order")
 }
 
 fn column(tab: BrowserTab, position: Int) -> List<Text> {
