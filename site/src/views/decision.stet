@@ -25,15 +25,18 @@ pub view Decision(dilemma: Dilemma) {
       </h2>
       <Situation dilemma={dilemma}/>
     </header>
-    <div class="choices">
-      <ChoiceCard dilemma={dilemma} choice={:hold}/>
-      <ChoiceCard dilemma={dilemma} choice={:go}/>
-    </div>
-    <p class="balance">{balance(dilemma.loss(:hold), dilemma.loss(:go))}</p>
+    // All that a tick changes comes after the list, so that a click never moves what was clicked.
     if not dilemma.rows.is_empty() { <FurtherHolds dilemma={dilemma}/> }
-    <div class="consequences">
-      <TraceTable dilemma={dilemma}/>
-      <ChoiceGraph dilemma={dilemma}/>
+    <div class="weighing">
+      <div class="choices">
+        <ChoiceCard dilemma={dilemma} choice={:hold}/>
+        <ChoiceCard dilemma={dilemma} choice={:go}/>
+      </div>
+      <p class="balance">{balance(dilemma.loss(:hold), dilemma.loss(:go))}</p>
+      <div class="consequences">
+        <TraceTable dilemma={dilemma}/>
+        <ChoiceGraph dilemma={dilemma}/>
+      </div>
     </div>
   </section>
 }

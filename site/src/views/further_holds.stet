@@ -1,4 +1,5 @@
 // The connections that the hold threatens, which can be ticked to be held with it.
+import browser
 import icons { Icon }
 import ../desk
 import ../rules/chain { Row }
@@ -33,8 +34,22 @@ view BestChain(best: Dilemma) {
 }
 
 view FurtherHold(row: Row, is_ticked: Bool) {
-  <label class="hold">
-    <input type="checkbox" checked={is_ticked} on.change={desk.set_tick(row.connection, checked)}/>
+  var box: Element? = none
+
+  // Left to itself, a label scrolls its box into view, which moves a row at the screen's edge.
+  fn click_label() {
+    desk.set_tick(row.connection, not is_ticked)
+    if @box is some(input) { input.focus(prevent_scroll: true) }
+  }
+
+  <label class="hold" role="presentation" on.click.prevent={click_label()}>
+    <input
+      type="checkbox"
+      checked={is_ticked}
+      on.mount={@box = element}
+      on.click={event.stop_propagation()}
+      on.change={desk.set_tick(row.connection, checked)}
+    />
     <span class="about">
       <strong>{connection_name(row.connection)}</strong>
       <small>{particulars(row.connection, desk.evening, row.minutes_short)}</small>

@@ -29,7 +29,7 @@ pub view Help(on.close) {
     </p>
     <p>
       <b>"Chains."</b>
-      " The connections that a hold threatens are listed under the balance. Tick any that you'd "
+      " The connections that a hold threatens are listed above the cards. Tick any that you'd "
       "hold too, and the cards weigh the whole chain against Go. A tick can threaten or save the "
       "connections below it, and “Tick the best” picks the best chain for the delays heard so far. "
       "Nothing is ordered until you press Hold, which gives them all at once. Go ignores the ticks, "
