@@ -18,7 +18,7 @@ A hold can threaten connections that further holds would save. They're listed ab
 - **A connection is listed** exactly when it's safe now, and would be missed under the hold together with the ticked rows above it. Its minutes short are reckoned the same way. So a tick can add or remove rows below it, and a row that goes loses its tick. One that's in the queue is never listed, and nor is one whose order to go still stands.
 - **A tick gives no order.** The cards, the balance, the trace and the train graph set the hold and its ticked holds, taken together, against Go. "This departure" is still the one in question. Opening another connection, giving an order, starting an evening or reloading clears the ticks, and so does a change to the shift in another tab.
 - **The best chain** is on a line above the list, and "Tick the best", or B, sets just its ticks. Of all ways of ticking, on the delays heard so far, it strands fewest in the whole evening, then loses fewest minutes, then has fewest ticks. If two are still tied, it's the one that ticks the first row where they differ.
-- **A click on a row, or on "Tick the best", leaves it where it was on the screen.** All that a tick changes is below it.
+- **A click on a row, or on "Tick the best", leaves it where it was on the screen.** All that a tick changes is below it, so Hold and Go sit lower when the list is longer. At least a screenful of page is left under the list, even if some of that is blank.
 - **Hold gives the whole chain** at the time on the clock, before any further delay is heard: first the hold in question, and then down the list. Each has its own line in the desk log and row in the report. Go ignores the ticks.
 - **One Undo takes back the whole chain,** even after a reload, and reopens its question with its ticks set.
 
@@ -50,6 +50,12 @@ These are proved for any delays, any passengers and any orders, and for a chain 
 - **So does the report.** The stranded are charged to the connection that they missed, and add no minutes to it. A hold is charged with just the delay that it adds to the orders before it, and the expresses' own minutes include none that an order cost. The orders' stranded add up to the evening's, and so do their minutes, with the expresses' own.
 - The connections that a Hold card calls still short are just those to that departure which the hold wouldn't save, and the minutes are what each lacks.
 
+**How late people were**
+
+- **A column counts every passenger exactly once.** Each band has just the people who arrive that late, and the stranded are in none of the four.
+- For any plan, its stranded and the minutes behind its average are the same sums as the evening's total. Giving each column the right plan is only tested.
+- A share, or an average, is the nearest tenth to the true figure, with halves rounded up.
+
 **The shift**
 
 - Its plan comes from the timetable, the delays heard and the holds ordered, and from nothing else. Every delay is heard by the time of its report, and the shift doesn't end while one is still to come.
@@ -76,6 +82,8 @@ A proof is about calls that return, and doesn't rule out a panic. It takes the n
 - That the clock never goes back, that no report is heard early, and that no order changes a departure that has happened.
 - That the search for the best chain goes through the ways of ticking in the order that settles a full tie. That order, and the chain that it picks, are compared with a slow model.
 - The report's best plan. It comes from a search that could miss the very best, and that matches trying every sequence of orders on four evenings.
+- That the two columns of "How late people were" are for the same plans as the rest of the report. Page tests compare them on eight evenings.
+- That a click leaves a further hold, or "Tick the best", where it was. Tests measure that in Chromium, from a phone's screen to a tall one.
 - Everything that's drawn, along with saving, Undo, the keys, when ticks are cleared and how the map scrolls. Page tests read back the figures, tables, map and graphs, and compare them with answers worked out by hand. On a dozen evenings they also compare the cards and the queue with the proved figures at every turn, and the report at the end.
 
 The forecast's departures are also compared with a separate minute-by-minute model.

@@ -48,7 +48,11 @@ pub fn Punctuality.new(parties: [Party], plan: Plan) -> Punctuality {
   claim result.minutes == parties.sum(party => minutes_lost_by(party, plan))
 
   var tally = Punctuality {}
-  for party in parties {
+  for done, party in parties {
+    invariant tally.people(:late) == parties[..done].sum(other => arriving(other, plan, 16, 59))
+    invariant tally.people(:an_hour_late)
+      == parties[..done].sum(other => arriving(other, plan, 60, none))
+
     tally.travelled += party.size
     tally.counts[Int(band_of(party.fate(plan)))] += party.size
     tally.minutes += party.loss_under(plan).minutes
