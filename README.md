@@ -35,40 +35,43 @@ This panel of the report counts everyone who travelled that evening, whether or 
 
 These are proved for any delays, any passengers and any orders, and for a chain as for a single hold. The claims are in site/src/rules.
 
+The proofs cover how the figures are worked out, taking the network and the timetable as they're written. They don't cover what's drawn, or rule out a crash. After every order, the page saves your orders and rebuilds the shift from them, and that step is only tested.
+
 **The trains**
 
 - **No train leaves before its published time,** or arrives before it.
 - **Opposing trains never share a single-track section.** One has left it at least a minute before the next enters.
 - A held train waits until its passengers have had 4 minutes to change, and coaches get 4 to turn round. Every late departure is explained, to the minute, by a hold, by the single track, or by its own coaches coming in late.
 - A delay makes its train at least that late. A train loses no other time between stations, and wins back all that it can.
-- **Every train whose times a hold changes is in the trace,** even one that only leaves a station later, and makes that up by its next stop.
+- **Every train whose times a hold changes is in the trace.** It's proved to have a row, but not that the row shows the change. A train that's held for a minute in a chain, and makes that up by its next stop, may appear only at a meeting where it's on time.
 
 **The passengers**
 
 - **People who lose the last service are counted apart.** A passenger is stranded exactly when they have to change and no train still leaves their way. Others who miss a connection take the first train that does. The evening's total has all of the stranded in one count, and only the others in the minutes.
-- **The cards count them apart too.** A card's stranded are everyone changing to that departure, off any train, who can't get home under that choice, and anyone else whom the other choice would get home. None of them is in its minutes. Everyone whom the order affects is on just one line, whose figures are the sums for its people. The two cards differ by exactly what the order does to the whole evening, in both counts.
-- **So does the report.** The stranded are charged to the connection that they missed, and add no minutes to it. A hold is charged with just the delay that it adds to the orders before it, and the expresses' own minutes include none that an order cost. The orders' stranded add up to the evening's, and so do their minutes, with the expresses' own.
-- The connections that a Hold card calls still short are just those to that departure which the hold wouldn't save, and the minutes are what each lacks.
+- **The cards count them apart too.** A card's stranded are those who can't get home under its choice, if they're changing to this departure or the other choice would get them home. None of them is in its minutes.
+- The two cards differ by exactly what the order does to the whole evening, in minutes and in people stranded. Everyone whom it affects is on just one line of each card.
+- A Hold card's "Still short" notes name every connection to this departure that the hold wouldn't save, and no other, with the minutes that each lacks.
+- **The report counts the stranded apart as well.** People who miss a connection are charged to its order to go, as stranded or in minutes, but never both. A hold is charged with the delay that it adds, on top of earlier orders, for people who miss no connection.
+- The report adds up. The orders' stranded make the evening's total, and so do their minutes together with the expresses' own. The expresses' own include none that an order cost.
 
 **How late people were**
 
 - **A column counts every passenger exactly once.** Each band has just the people who arrive that late, and the stranded are in none of the four.
-- For any plan, its stranded and the minutes behind its average are the same sums as the evening's total. Giving each column the right plan is only tested.
+- A column has the same stranded as its plan's total, and its average comes from the same minutes. Giving each column the right plan is only tested.
 - A share, or an average, is the nearest tenth to the true figure, with halves rounded up.
 
 **The shift**
 
-- Its plan comes from the timetable, the delays heard and the holds ordered, and from nothing else. Every delay is heard by the time of its report, and the shift doesn't end while one is still to come.
-- **Every newly threatened connection joins the queue,** and stays until it's answered or saved. Nothing else joins it. That covers the advertised connections, and nobody plans on any other. The first that's due to leave comes first, and the clock stops before any of them has left.
-- A hold is final. An order gives the plan that its card was worked out from, unless another delay is reported.
+- The forecast comes from the timetable, the delays heard and the holds ordered, and from nothing else. Every delay is heard by the time of its report, and the shift doesn't end while one is still to come.
+- **Every newly threatened connection joins the queue,** and stays until it's answered or saved. Nothing else joins it. That covers the advertised connections, and no passenger relies on any other. The one that's due to leave first is at the top, and the clock stops before any of them has left.
+- A connection that you hold is kept, and you aren't asked about it again unless you undo the hold.
+- After an order, the trains run as its card assumed, until another delay is reported or another hold is ordered.
 
 **The chains**
 
-- The list has just the rows that the rule above gives it, with their minutes short, and a tick counts exactly when its row is listed.
-- **No way of ticking does better than the best chain,** by the evening's stranded, then its minutes, and then the number of ticks. Setting its ticks gives just that chain.
+- The list has just the rows that "Chains of holds" describes, with their minutes short. A tick counts only while its row is listed.
+- **No way of ticking does better than the best chain,** on the delays heard so far. Better means fewer stranded in the whole evening, then fewer minutes, and then fewer ticks. Setting its ticks gives just that chain.
 - **Hold gives the chain that was weighed, and holds nothing else.** The log gains the hold in question and then each ticked one, all at the time on the clock. An order to go adds only itself.
-
-A proof is about calls that return, and doesn't rule out a panic. It takes the network and the timetable as they're written, and it stops at the figures: no claim says what a view draws.
 
 ## What's only tested
 
