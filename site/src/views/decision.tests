@@ -1,5 +1,5 @@
-import test_tabs { css, open_tab }
-import ../helpers { open_ticket, press_each, text_of }
+import test_tabs { BrowserTab, css, open_tab }
+import ../helpers { open_ticket, press_each, start_evening, text_of }
 
 // Go loses 10 minutes, and strands 2.
 fn holding(minutes: Int, stranded: Int) -> Text {
@@ -34,4 +34,44 @@ test "a train that was held itself is put down to that hold" with test_tabs {
   expect text_of(tab, ".situation")
     == "Os 4807 from Jasenec is 7 minutes late because you held it at Jasenec, and reaches Dubová "
       + "at 18:47. It has 10 passengers for Os 7107, who need 4 minutes to change."
+}
+
+const hold_in_queue =
+  "Os 5312 → Ex 582 is in the queue, where a hold of 1 min would also get its 4 home."
+
+fn at_the_2105_on_evening_651() -> BrowserTab {
+  tab = open_tab("/")
+  start_evening(tab, 651)
+  press_each(tab, ["Hold", "Go", "Go", "Hold"])
+  tab
+}
+
+test "a chain that gets queued people home says what their own hold would take" with test_tabs {
+  tab = at_the_2105_on_evening_651()
+  effect = "holding costs 4,658 passenger minutes more, but strands 4 fewer."
+  expect text_of(tab, ".best-chain p") == "At best, with 1 further hold, {effect} {hold_in_queue}"
+  expect text_of(tab, ".balance")
+    == "On balance, holding costs 3,398 passenger minutes more, and strands 6 more."
+  tab.hover("Tick the best")
+  button = tab.bounding_box("Tick the best")
+  tab.click("Tick the best")
+  expect tab.bounding_box("Tick the best") == button
+  expect text_of(tab, ".balance") == "On balance, {effect} {hold_in_queue}"
+}
+
+test "a connection that was let go isn't said to be in the queue" with test_tabs {
+  tab = at_the_2105_on_evening_651()
+  open_ticket(tab, "Os 5312 → Ex 582")
+  press_each(tab, ["Go"])
+  expect text_of(tab, ".best-chain p")
+    == "At best, with 1 further hold, holding costs 4,658 passenger minutes more, but strands 4 fewer."
+}
+
+test "another connection to the same departure gets no sentence" with test_tabs {
+  tab = open_tab("/")
+  for _ in 0..9 { press_each(tab, ["Hold"]) }
+
+  expect tab.count(css(".ticket")) == 2
+  expect text_of(tab, ".balance")
+    == "On balance, holding costs 640 passenger minutes more, but strands 12 fewer."
 }
