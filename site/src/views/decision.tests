@@ -1,5 +1,10 @@
 import test_tabs { BrowserTab, css, open_tab }
-import ../helpers { open_ticket, press_each, start_evening, text_of }
+import ../helpers { load, open_ticket, press_each, start_evening, text_of, ticket_name }
+import ../rules/chain { best_ticks }
+import ../rules/dilemma { weigh }
+import ../rules/evening { EveningNumber }
+import ../rules/helpers as rule_helpers { Pick, turns_of }
+import ../rules/running { Connection }
 
 // Go loses 10 minutes, and strands 2.
 fn holding(minutes: Int, stranded: Int) -> Text {
@@ -74,4 +79,58 @@ test "another connection to the same departure gets no sentence" with test_tabs 
   expect tab.count(css(".ticket")) == 2
   expect text_of(tab, ".balance")
     == "On balance, holding costs 640 passenger minutes more, but strands 12 fewer."
+}
+
+// What a line has to go on to say about this holding, going by each party's fate.
+fn sentences_due(shift: Shift, question: Connection, ticks: [Connection]) -> List<Text> {
+  hold = weigh(shift, question, ticks: ticks).hold
+  shift.queue.filter_map(queued => {
+    home = shift.evening.parties
+      .filter(party => party.change == queued)
+      .filter(party => party.fate(shift.plan) is :stranded and party.fate(hold) is not :stranded)
+      .sum(party => party.size)
+    short = shift.plan.runs[queued.feeder].arrives + 4 - shift.plan.runs[queued.onward].departs
+    if home == 0 or queued.onward == question.onward { return none }
+    "{ticket_name(queued)} is in the queue, where a hold of {short} min would also get its {home} home."
+  })
+}
+
+fn sentences_added(tab: BrowserTab, line: Str) -> Text {
+  text_of(tab, line).cut_text(". ").1 else ""
+}
+
+// Orders out of turn leave earlier connections open, whose holds reach the last trains.
+test "both lines name every queued hold for people whom their holding gets home, and no other" (
+  number: EveningNumber,
+  picks: List<Pick>,
+) with test_tabs {
+  set_time_limit(120s)
+  tab = open_tab("/")
+  for turn in turns_of(number, picks) {
+    (shift, question) = (turn.before, turn.order.connection)
+    if shift.loss().stranded == 0 or shift.queue.size < 2 { continue }
+    load(tab, shift)
+    open_ticket(tab, ticket_name(question))
+    for hold in turn.order.further {
+      tab.click(css(".further-holds strong", text: ticket_name(hold)))
+    }
+
+    best = best_ticks(shift, question)
+    expect sentences_added(tab, ".balance")
+      == sentences_due(shift, question, turn.order.further).join(" ")
+    expect sentences_added(tab, ".best-chain p")
+      == if best.is_empty() { "" } else { sentences_due(shift, question, best).join(" ") }
+  }
+}
+
+// Ex 582 is already held for Os 4812, so whatever makes that train later keeps it longer.
+test "a hold with no ticks can get queued people home too" with test_tabs {
+  picks = "0g 0g 0g 0g 1h 1h 0h 2h 3h 3g 0h 2g 2h 0g 0h 1h".words()
+    .list()
+    .map(word => Pick { position: word[0] - '0', choice: if word[1] == 'h' { :hold } else { :go } })
+  tab = open_tab("/")
+  load(tab, turns_of(3, picks)[picks.size].before)
+  expect not tab.is_visible(css(".further-holds"))
+  expect sentences_added(tab, ".balance")
+    == "Os 5312 → Ex 582 is in the queue, where a hold of 5 min would also get its 6 home."
 }
