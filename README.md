@@ -18,6 +18,7 @@ A hold can threaten connections that further holds would save. They're listed ab
 - **A connection is listed** exactly when it's safe now, and would be missed under the hold together with the ticked rows above it. Its minutes short are reckoned the same way. So a tick can add or remove rows below it, and a row that goes loses its tick. One that's in the queue is never listed, and nor is one whose order to go still stands.
 - **A tick gives no order.** The cards, the balance, the trace and the train graph set the hold and its ticked holds, taken together, against Go. "This departure" is still the one in question. Opening another connection, giving an order, starting an evening or reloading clears the ticks, and so does a change to the shift in another tab.
 - **The best chain** is on a line above the list, and "Tick the best", or B, sets just its ticks. Of all ways of ticking, on the delays heard so far, it strands fewest in the whole evening, then loses fewest minutes, then has fewest ticks. If two are still tied, it's the one that ticks the first row where they differ.
+- **People who could have their own hold are pointed out.** The best chain's line and "On balance" each go on, for the holding that they describe: "Os 5312 → Ex 582 is in the queue, where a hold of 1 min would also get its 4 home." There's one sentence, in the queue's order, for each queued connection to another departure whose people Go strands and that holding gets home. The minutes are its minutes short in the queue. "No further hold does better." gets none.
 - **A click on a row, or on "Tick the best", leaves it where it was on the screen.** All that a tick changes is below it, so Hold and Go sit lower when the list is longer. At least a screenful of page is left under the list, even if some of that is blank.
 - **Hold gives the whole chain** at the time on the clock, before any further delay is heard: first the hold in question, and then down the list. Each has its own line in the desk log and row in the report. Go ignores the ticks.
 - **One Undo takes back the whole chain,** even after a reload, and reopens its question with its ticks set.
@@ -71,6 +72,7 @@ The proofs cover how the figures are worked out, taking the network and the time
 
 - The list has just the rows that "Chains of holds" describes, with their minutes short. A tick counts only while its row is listed.
 - **No way of ticking does better than the best chain,** on the delays heard so far. Better means fewer stranded in the whole evening, then fewer minutes, and then fewer ticks. Setting its ticks gives just that chain.
+- **Whenever a holding gets home stranded people who are queued for another departure, their connection is picked out,** in the queue's order, and no other is. Putting its sentence on both lines, with the right figures, is only tested.
 - **Hold gives the chain that was weighed, and holds nothing else.** The log gains the hold in question and then each ticked one, all at the time on the clock. An order to go adds only itself.
 
 ## What's only tested

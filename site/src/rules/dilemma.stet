@@ -2,7 +2,7 @@
 import ./chain { Chain, Row }
 import ./demand { connections }
 import ./passengers {
-  Loss, Party, is_stranded, minutes_lost_by, next_departure, stranded_in, total_loss,
+  Loss, Party, has_way_on, is_stranded, minutes_lost_by, next_departure, stranded_in, total_loss,
 }
 import ./running { Connection, Plan }
 import ./shift { Choice, Order, Shift, is_missed }
@@ -332,6 +332,28 @@ pub fn Dilemma.also_saved(self) -> List<Connection> {
   )
 
   connections.filter(other => other != @connection and @go.breaks(other) and @hold.keeps(other))
+}
+
+// The queued connections to other departures whose people Go strands, and the hold gets home.
+pub fn Dilemma.rescued_from(self, queue: [Connection]) -> List<Connection> {
+  claim result == queue.filter(
+    other => other.onward != @connection.onward
+      and not has_way_on(@go, other)
+      and has_way_on(@hold, other)
+  )
+
+  // The hold never looks like the only way home for people who can still have one of their own.
+  claim every party: Party {
+    if is_stranded(party, @go) and not is_stranded(party, @hold) and party.change is some(change) {
+      result.has(change) or not queue.has(change) or is_changing_to(party, @connection)
+    }
+  }
+
+  queue.filter(
+    other => other.onward != @connection.onward
+      and next_departure(@go, other) is none
+      and next_departure(@hold, other) is not none
+  )
 }
 
 // The connections to this departure that the hold wouldn't save.

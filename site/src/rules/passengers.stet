@@ -31,7 +31,7 @@ spec fn can_board(plan: Plan, change: Connection, leg: Int) -> Bool {
 }
 
 // Whether any train at all will still take them.
-spec fn has_way_on(plan: Plan, change: Connection) -> Bool {
+pub spec fn has_way_on(plan: Plan, change: Connection) -> Bool {
   any leg in 0..plan.runs.size { can_board(plan, change, leg) }
 }
 

@@ -1,14 +1,13 @@
 // The question that's open on the desk, and its two answers.
 import ../desk
 import ../rules/dilemma { Dilemma }
-import ../rules/passengers { Loss }
 import ../rules/running { change_minutes }
 import ../rules/timetable { LegId, clock_text, is_last_of_day, timetable }
 import ./choice_card { ChoiceCard }
 import ./choice_graph { ChoiceGraph }
 import ./further_holds { FurtherHolds }
 import ./trace_table { TraceTable }
-import ./words { effect_of_holding, minutes, passenger_count, station_of, train_name }
+import ./words { minutes, passenger_count, station_of, summing_up, train_name }
 import ../rules/shift { Shift }
 
 pub view Decision(dilemma: Dilemma) {
@@ -32,7 +31,7 @@ pub view Decision(dilemma: Dilemma) {
         <ChoiceCard dilemma={dilemma} choice={:hold}/>
         <ChoiceCard dilemma={dilemma} choice={:go}/>
       </div>
-      <p class="balance">{balance(dilemma.loss(:hold), dilemma.loss(:go))}</p>
+      <p class="balance">"On balance, {summing_up(dilemma, desk.shift)}"</p>
       <div class="consequences">
         <TraceTable dilemma={dilemma}/>
         <ChoiceGraph dilemma={dilemma}/>
@@ -67,5 +66,3 @@ fn why_late(shift: Shift, feeder: LegId) -> Text {
     else panic("a train is only late after a hold or a report")
   "because of {report.trouble.text}"
 }
-
-fn balance(hold: Loss, go: Loss) -> Text { "On balance, {effect_of_holding(hold, go)}" }

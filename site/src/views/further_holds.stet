@@ -5,7 +5,7 @@ import ../desk
 import ../rules/chain { Row }
 import ../rules/dilemma { Dilemma }
 import ../rules/timetable { is_last_of_day }
-import ./words { connection_name, effect_of_holding, particulars }
+import ./words { connection_name, particulars, summing_up }
 
 pub view FurtherHolds(dilemma: Dilemma) {
   <section class="further-holds" aria-labelledby="further-title">
@@ -26,7 +26,7 @@ view BestChain(best: Dilemma) {
     } else {
       <p>
         "At best, with {best.ticked.size.with_noun("further hold", "further holds")}, "
-        {effect_of_holding(best.loss(:hold), best.loss(:go))}
+        {summing_up(best, desk.shift)}
       </p>
       <button class="small" on.click={desk.tick_best()}>"Tick the best"</button>
     }

@@ -1,9 +1,10 @@
 // Phrases that several views share.
+import ../rules/dilemma { Dilemma }
 import ../rules/evening { Evening }
 import ../rules/network { Station }
 import ../rules/passengers { Loss }
 import ../rules/running { Connection }
-import ../rules/shift { Choice }
+import ../rules/shift { Choice, Shift }
 import ../rules/timetable { LegId, timetable }
 
 pub fn train_name(leg: LegId) -> Text { timetable[leg].train.name() }
@@ -27,8 +28,20 @@ pub fn choice_name(choice: Choice) -> Str {
   if choice == :hold { "Hold" } else { "Go" }
 }
 
-// Sums up the difference that holding makes, without turning stranded people into minutes.
-pub fn effect_of_holding(hold: Loss, go: Loss) -> Text {
+// What holding does, and which of the people whom it gets home could have their own hold instead.
+pub fn summing_up(dilemma: Dilemma, shift: Shift) -> Text {
+  var text = effect_of_holding(dilemma.loss(:hold), dilemma.loss(:go))
+  for queued in dilemma.rescued_from(shift.queue) {
+    (short, people) = (shift.plan.minutes_short(queued), shift.evening.people_on(queued))
+    text.add(" {connection_name(queued)} is in the queue, ")
+    text.add("where a hold of {short} min would also get its {people} home.")
+  }
+
+  text
+}
+
+// The difference that holding makes, without turning stranded people into minutes.
+fn effect_of_holding(hold: Loss, go: Loss) -> Text {
   extra_minutes = hold.minutes - go.minutes
   extra_stranded = hold.stranded - go.stranded
   amount = extra_minutes.abs().with_noun("passenger minute", "passenger minutes")
