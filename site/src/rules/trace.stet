@@ -55,11 +55,21 @@ spec fn has_step_for(train: Train, steps: [Step]) -> Bool {
   }
 }
 
+// Whether the train has a row whose times under Hold and Go aren't the same.
+spec fn shows_change_to(train: Train, steps: [Step], dilemma: Dilemma) -> Bool {
+  any step in steps {
+    step.leg < timetable.size
+      and timetable[step.leg].train == train
+      and step.time(dilemma.hold) != step.time(dilemma.go)
+  }
+}
+
 // The rest of the train's trip, its next trip, and every other train that the hold makes later.
 pub fn follow(dilemma: Dilemma) -> List<Step> {
-  // Every train whose times the hold changes is in the trace.
+  // Every train whose times the hold changes has a row that shows a change.
   claim every id, leg in timetable {
-    has_same_times(dilemma.hold.runs[id], dilemma.go.runs[id]) or has_step_for(leg.train, result)
+    has_same_times(dilemma.hold.runs[id], dilemma.go.runs[id])
+      or shows_change_to(leg.train, result, dilemma)
   }
 
   first = dilemma.connection.onward

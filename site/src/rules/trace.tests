@@ -10,13 +10,15 @@ test "trains meet at Mlýnce and Březiny, and nowhere else" {
   }
 }
 
-test "every train that a hold makes later is in the trace" (
+test "every train that a hold makes later has a row where Hold and Go differ" (
   number: EveningNumber,
   picks: List<Pick>,
 ) {
   for turn in turns_of(number, picks) {
     dilemma = weigh(turn.before, turn.order.connection, ticks: turn.order.further)
-    traced = follow(dilemma).map(step => timetable[step.leg].train)
+    traced = follow(dilemma)
+      .filter(step => step.time(dilemma.hold) != step.time(dilemma.go))
+      .map(step => timetable[step.leg].train)
     for id, run in dilemma.hold.runs {
       go = dilemma.go.runs[id]
       if run.departs > go.departs or run.arrives > go.arrives { expect traced.has(run.leg.train) }
