@@ -44,7 +44,7 @@ The proofs cover how the figures are worked out, taking the network and the time
 - **Opposing trains never share a single-track section.** One has left it at least a minute before the next enters.
 - A held train waits until its passengers have had 4 minutes to change, and coaches get 4 to turn round. Every late departure is explained, to the minute, by a hold, by the single track, or by its own coaches coming in late.
 - A delay makes its train at least that late. A train loses no other time between stations, and wins back all that it can.
-- **Every train whose times a hold changes is in the trace.** It's proved to have a row, but not that the row shows the change. A train that's held for a minute in a chain, and makes that up by its next stop, may appear only at a meeting where it's on time.
+- **Every train whose times a holding changes has a row in the trace where Hold and Go differ.**
 
 **The passengers**
 
@@ -82,7 +82,7 @@ The proofs cover how the figures are worked out, taking the network and the time
 - How many people a "Still short" note names, and which train the line for those stranded either way names.
 - Which hold a question names as the reason that its train is late. If several have made it late, only the one that decides its time is named.
 - That the connections which a Hold card says it threatens are just the ones that then join the queue.
-- Which rows the trace gives a train. It has the held train's later stops, its meetings and its next trip. Any other train is shown at the last station that the hold makes it reach later. One that only leaves later, and has no other row, is shown at its first such departure.
+- Which rows the trace gives a train. It has the held train's later stops, its meetings and its next trip. Any other train is shown at the last station that the hold makes it reach later. A train whose times change, and whose rows would all be the same under Hold and Go, gains a row at its first changed departure.
 - That every row of the trace is shown, however many there are. A test reads back a trace of 19 rows, and another counts the rows for chains.
 - That the clock never goes back, that no report is heard early, and that no order changes a departure that has happened.
 - That the search for the best chain goes through the ways of ticking in the order that settles a full tie. That order, and the chain that it picks, are compared with a slow model.

@@ -38,6 +38,7 @@ pub type Dilemma {
   pub readonly stakes: List<Stake>,
 }
   claim @hold.runs.size == timetable.size and @go.runs.size == timetable.size
+  claim @hold.differs_only_by_waits(@go)
 
 // Whether they're changing to the departure in question, off any train.
 spec fn is_changing_to(party: Party, connection: Connection) -> Bool {

@@ -169,6 +169,14 @@ pub spec fn Run.is_late_by(self, least: Int) -> Bool {
   @arrives >= @leg.departs + @leg.section.minutes + least
 }
 
+// A train that leaves at the same time in both plans also arrives at the same time.
+pub spec fn Plan.differs_only_by_waits(self, other: Plan) -> Bool {
+  @runs.size == other.runs.size
+    and (every id, run in @runs {
+      run.departs != other.runs[id].departs or run.arrives == other.runs[id].arrives
+    })
+}
+
 spec fn minutes_lost_on(leg: Int, delays: [Delay]) -> Int {
   delays.filter(delay => delay.leg == leg).sum(delay => delay.minutes)
 }

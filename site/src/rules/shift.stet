@@ -35,6 +35,7 @@ pub type Shift {
     every report in @evening.reports[@reports_heard..] { deadline(next) < report.time() }
   }
   // The plan comes from the published timetable, the delays heard and the holds ordered, alone.
+  claim forecast(timetable, delays_in(@evening.reports[..@reports_heard]), holds_in(@log)) returns _
   claim @plan == forecast(timetable, delays_in(@evening.reports[..@reports_heard]), holds_in(@log))
   claim @plan.runs.size == timetable.size
   claim every id in 0..timetable.size { @plan.runs[id].leg == timetable[id] }
@@ -334,6 +335,7 @@ pub fn Shift.plan_with(self, holds: [Connection]) -> Plan {
 pub fn Shift.plan_holding(self, question: Connection, further: [Connection]) -> Plan {
   claim result == @plan_with(@holds() + [question] + further)
   claim every hold in @holds() + [question] + further { not is_missed(hold, result) }
+  claim result.differs_only_by_waits(@plan)
 
   @plan_with(@holds() + [question] + further)
 }

@@ -49,12 +49,6 @@ pub fn meeting_after(id: LegId) -> LegId? {
 
 spec fn has_same_times(a: Run, b: Run) -> Bool { a.departs == b.departs and a.arrives == b.arrives }
 
-spec fn has_step_for(train: Train, steps: [Step]) -> Bool {
-  any step in steps {
-    step.leg < timetable.size and timetable[step.leg].train == train
-  }
-}
-
 // Whether the train has a row whose times under Hold and Go aren't the same.
 spec fn shows_change_to(train: Train, steps: [Step], dilemma: Dilemma) -> Bool {
   any step in steps {
@@ -92,8 +86,6 @@ pub fn follow(dilemma: Dilemma) -> List<Step> {
 
 // A trip that sets out on time under both choices needs no more than its first step.
 fn next_trip_steps(train: Train, dilemma: Dilemma) -> List<Step> {
-  claim has_step_for(train, result)
-
   legs = train.legs()
   var steps: List<Step> = [Step { kind: :next_trip, leg: legs[0] }]
   if legs.all(leg => not arrives_later(leg, dilemma)) { return steps }
@@ -104,26 +96,28 @@ fn next_trip_steps(train: Train, dilemma: Dilemma) -> List<Step> {
   steps + [Step { kind: :next_trip_end, leg: legs[legs.size - 1] }]
 }
 
-// Each other train is shown at the last station that the hold makes it reach later. One that's only
-// kept waiting is shown where that first happens, unless it's already among the `earlier` steps.
+// Each train that isn't `followed` is shown at the last station that the hold makes it reach later.
+// If neither that nor an `earlier` step shows a train's change, it's shown where it first waits.
 fn other_train_steps(dilemma: Dilemma, followed: [Train], earlier: [Step]) -> List<Step> {
   claim every id, leg in timetable {
     has_same_times(dilemma.hold.runs[id], dilemma.go.runs[id])
-      or followed.has(leg.train)
-      or has_step_for(leg.train, earlier)
-      or has_step_for(leg.train, result)
+      or shows_change_to(leg.train, earlier, dilemma)
+      or shows_change_to(leg.train, result, dilemma)
   }
 
-  shown = earlier.map(step => timetable[step.leg].train)
+  shown = earlier
+    .filter(step => step.time(dilemma.hold) != step.time(dilemma.go))
+    .map(step => timetable[step.leg].train)
   var steps = Map<Train, Step>()
   for id, leg in timetable {
     invariant every train, step in steps {
-      step.leg < timetable.size and timetable[step.leg].train == train
+      step.leg < timetable.size
+        and timetable[step.leg].train == train
+        and step.time(dilemma.hold) != step.time(dilemma.go)
     }
 
     invariant every done in 0..id {
       has_same_times(dilemma.hold.runs[done], dilemma.go.runs[done])
-        or followed.has(timetable[done].train)
         or shown.has(timetable[done].train)
         or steps.has(timetable[done].train)
     }

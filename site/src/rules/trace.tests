@@ -46,7 +46,7 @@ test "the trace has every later stop, and each meeting that the hold puts back o
   }
 }
 
-test "a train with no other row gets one, for the first departure that the hold makes later" (
+test "a train whose other rows show no change gets one, for its first changed departure" (
   number: EveningNumber,
   picks: List<Pick>,
 ) {
@@ -55,7 +55,8 @@ test "a train with no other row gets one, for the first departure that the hold 
     steps = follow(dilemma)
     for step in steps.filter(step => step.kind == :other_departure) {
       train = timetable[step.leg].train
-      expect steps.count(other => timetable[other.leg].train == train) == 1
+      own = steps.filter(other => timetable[other.leg].train == train)
+      expect own.filter(other => other.time(dilemma.hold) != other.time(dilemma.go)) == [step]
       expect train.legs().all(id => dilemma.hold.runs[id].arrives == dilemma.go.runs[id].arrives)
       expect step.leg == train.legs()
         .first_where(id => dilemma.hold.runs[id].departs > dilemma.go.runs[id].departs)
