@@ -2,6 +2,7 @@ import test_tabs { BrowserTab, css, open_tab }
 import ../helpers {
   load, mixed_shift, number_of, press_each, rows_of, sample_shift, text_of, times_drawn, width_of,
 }
+import ../rules/evening { Evening }
 import ../rules/timetable { at }
 
 with test_tabs
@@ -107,6 +108,31 @@ test "each order's row says what came of it, and has its stranded apart from its
   expect tab.texts(css(".report .figure"))[1] == "{total}"
   expect text_of(tab, ".total-stranded") == "{total}"
   expect (text_of(tab, "#headline") == "Everyone got home.") == (total == 0)
+}
+
+// Whether every match is wholly within the screen's width, with nothing to scroll sideways.
+fn fits(tab: BrowserTab, selector: Str, width: Int) -> Bool {
+  boxes = tab.bounding_boxes(css(selector))
+  not boxes.is_empty()
+    and boxes.all(box => box.width > 0.0 and box.x >= 0.0 and box.x + box.width <= F64(width))
+    and not tab.overflows_horizontally(css("html, .orders .framed"))
+}
+
+test "each order's best plan, minutes and stranded can be read without scrolling sideways" {
+  tab = open_tab("/")
+  load(tab, review.always(:go, Evening(1)))
+  for width in [320, 769, 820, 1024, 1100] {
+    tab.resize(width, 900)
+    expect fits(tab, ".orders td:nth-child(n + 6)", width)
+    (best, minutes, stranded) = (column(tab, 6), column(tab, 7), column(tab, 8))
+    expect [best[0], minutes[0], stranded[0]] == ["Hold", "1,740", "0"]
+    expect [best[5], minutes[5], stranded[5]] == ["Hold", "0", "5"]
+  }
+
+  tab.resize(1400, 900)
+  expect fits(tab, ".orders td", 1400)
+  expect text_of(tab, ".orders th")
+    == "Connection | Given at | Order | Changing | What happened | Best plan | Minutes lost | Stranded"
 }
 
 test "the report sets the shift beside the best plan, in both counts" {
