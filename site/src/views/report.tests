@@ -135,6 +135,22 @@ test "each order's best plan, minutes and stranded can be read without scrolling
     == "Connection | Given at | Order | Changing | What happened | Best plan | Minutes lost | Stranded"
 }
 
+// Evening 3 has the most orders, and these two shifts between them have the longest phrases.
+test "no table of the report needs scrolling sideways, at any width from 320" {
+  set_time_limit(120s)
+  tab = open_tab("/")
+  load(tab, each(review.always(:hold, Evening(3)), sample_shift(3)))
+
+  // Layouts change at multiples of 16 pixels, and each is tightest just above one.
+  for step in 20..=90 {
+    width = if step == 20 { 320 } else { step * 16 + 1 }
+    tab.resize(width, 900)
+    expect fits(tab, ".report td", width)
+    expect not tab.overflows_horizontally(css(".report .framed:has(table), .report td"))
+    expect tab.count(css(".orders td")) >= 6 * tab.count(css(".orders .stamp"))
+  }
+}
+
 test "the report sets the shift beside the best plan, in both counts" {
   set_time_limit(120s)
   shift = sample_shift(each(1..=6))
