@@ -13,6 +13,7 @@ import ./words { choice_name, connection_name, station_of, train_name }
 data Row {
   position: Int,
   connection: Text,
+  station: Text,
   time: Text,
   choice: Choice,
   people: Int,
@@ -33,7 +34,8 @@ pub view OrderList(ledger: Ledger, best_holds: List<Connection>) {
     connection = entry.order.connection
     Row {
       position,
-      connection: "{connection_name(connection)} at {station_of(connection).title}",
+      connection: connection_name(connection),
+      station: station_of(connection).title,
       time: clock_text(entry.time),
       choice: entry.order.choice,
       people: desk.evening.people_on(connection),
@@ -46,9 +48,9 @@ pub view OrderList(ledger: Ledger, best_holds: List<Connection>) {
 
   live columns = [
     data_table.column("connection", "Connection"),
-    data_table.column("time", "Given at", cell_class: "detail"),
+    data_table.column("time", "Given at"),
     data_table.column("choice", "Order"),
-    data_table.column("people", "Changing", cell_class: "detail"),
+    data_table.column("people", "Changing"),
     data_table.column("outcome", "What happened", sortable: false),
     data_table.column("best", "Best plan", sortable: false),
     data_table.column("minutes", "Minutes lost"),
@@ -65,6 +67,7 @@ pub view OrderList(ledger: Ledger, best_holds: List<Connection>) {
     <data_table.Table table={@table} label="Orders" empty="No order was needed." class="framed">
       view cell(row, field) {
         match field {
+          "connection" => <span><span class="trains">{row.connection}</span>" at {row.station}"</span>
           "choice" => <span class="stamp {row.choice.name}">{choice_name(row.choice)}</span>
           "best" => <span class.agrees={row.best == choice_name(row.choice)}>{row.best}</span>
           "minutes" => "{row.minutes.with_commas()}"
