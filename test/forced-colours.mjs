@@ -86,9 +86,15 @@ async function measure(selector, picture) {
     return [...counts].sort((a, b) => b[1] - a[1])[0][0].split(",");
   }
 
-  function painted(colour, behind) {
-    const dot = new OffscreenCanvas(1, 1).getContext("2d");
-    for (dot.fillStyle of [`rgb(${behind})`, colour]) dot.fillRect(0, 0, 1, 1);
+  const opacity = element => element ? getComputedStyle(element).opacity * opacity(element.parentElement) : 1;
+
+  function ink(element, behind) {
+    const dot = new OffscreenCanvas(1, 1).getContext("2d"), style = getComputedStyle(element);
+    dot.fillStyle = `rgb(${behind})`;
+    dot.fillRect(0, 0, 1, 1);
+    dot.fillStyle = element instanceof SVGElement ? style.fill : style.color;
+    dot.globalAlpha = opacity(element);
+    dot.fillRect(0, 0, 1, 1);
     return dot.getImageData(0, 0, 1, 1).data;
   }
 
@@ -99,9 +105,7 @@ async function measure(selector, picture) {
     range.selectNode(texts.currentNode);
     const box = range.getClientRects()[0];
     if (!text || !element.closest(selector) || !box || box.width < 1) continue;
-    const style = getComputedStyle(element), behind = commonest(box);
-    const ink = painted(element instanceof SVGElement ? style.fill : style.color, behind);
-    const ratio = luminance(ink) / luminance(behind);
+    const behind = commonest(box), ratio = luminance(ink(element, behind)) / luminance(behind);
     found.push({ text, contrast: Math.max(ratio, 1 / ratio) });
   }
   return found;
@@ -113,7 +117,8 @@ function expect(isTrue, complaint) {
   process.exitCode = 1;
 }
 
-async function expectReadable(screen, selector) {
+async function expectReadable(screen, selector = "body") {
+  await until(selector);
   const { data } = await send("Page.captureScreenshot");
   const found = await inPage(measure, selector, data);
   const faint = found.filter(one => one.contrast < leastContrast).map(one => one.text);
@@ -136,16 +141,29 @@ async function check(theme) {
   await send("Page.navigate", { url: `http://127.0.0.1:${process.env.PORT}/` });
   await until(".ticket");
 
-  await expectReadable(`${theme}, the first question`, ".ticket, .place");
+  await expectReadable(`${theme}, the first question`);
   const [open, other] = await inPage(() => [...document.querySelectorAll(".ticket")].map(ticket => {
     const { background, border, outline } = getComputedStyle(ticket);
     return [background, border, outline].join();
   }));
   expect(open !== other, `${theme}: the open ticket looks like the other`);
 
-  for (let order = 0; order < 6; order++) await click(".choice.go button");
-  await until(".report");
-  await expectReadable(`${theme}, the report`, ".place");
+  await click(".best-chain button");
+  await expectReadable(`${theme}, a ticked chain`);
+
+  // These orders bring up knock-on and last trains, and strand some people.
+  for (const choice of ["go", "go", "hold", "go", "go", "go", "go"]) {
+    await click(`.choice.${choice} button`);
+    await expectReadable(`${theme}, after ${choice}`);
+  }
+
+  await until(".report .primary:enabled");
+  await expectReadable(`${theme}, the report`);
+  for (const [position, name] of [[2, "Evenings"], [3, "Help"]]) {
+    await click(`.tools button:nth-child(${position})`);
+    await expectReadable(`${theme}, ${name}`, "dialog[open]");
+    await inPage(() => document.querySelector("dialog").requestClose());
+  }
 }
 
 try {
