@@ -90,6 +90,7 @@ The proofs cover how the figures are worked out, taking the network and the time
 - That the two columns of "How late people were" are for the same plans as the rest of the report. Page tests compare them on eight evenings.
 - That a click leaves a further hold, or "Tick the best", where it was. Tests measure that in Chromium, from a phone's screen to a tall one.
 - That the report's tables fit the screen. A test measures every cell in Chromium, at 71 widths from 320 to 1,441.
+- That text can be read in high-contrast mode. test/forced-colours.mjs measures the contrast of each text on the desk, in the report and in the dialogs, with Chromium's emulation of both themes.
 - Everything that's drawn, along with saving, Undo, the keys, when ticks are cleared and how the map scrolls. Page tests read back the figures, tables, map and graphs, and compare them with answers worked out by hand. On a dozen evenings they also compare the cards and the queue with the proved figures at every turn, and the report at the end.
 
 The forecast's departures are also compared with a separate minute-by-minute model.
@@ -110,6 +111,7 @@ Run `stet prove --thorough` and `stet test --thorough --scripts` to check it all
 - Expresses can be held too, when a late branch train has passengers for them.
 - On a narrow screen, the map scrolls to the station in question at each question, and when the screen's width changes. In between, it stays where you put it.
 - **"Your orders" never needs scrolling sideways,** from 320 pixels wide. Its text wraps, and a phone or a narrow tablet leaves out "Given at" and "Changing".
+- **In high-contrast mode** (forced colours), all text can be read in both themes, and a heavy border marks the open ticket. The map and the graphs write their names in the theme's colour, and their trains and tracks keep their own.
 - **Only one shift is kept.** Starting an evening replaces it, and Undo doesn't bring it back. Once the shift has an order, the Evenings dialog warns that its orders will be cleared, or its report if it's finished. "Work it again" and "Next evening" start at once.
 
 ## The code

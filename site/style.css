@@ -84,3 +84,8 @@ main { padding: 1.25rem var(--gutter) 3rem }
 @media (prefers-reduced-motion: reduce) {
   * { animation: none !important }
 }
+
+/* A contrast theme has its own colour for what's disabled, which is too faint if it's also dimmed. */
+@media (forced-colors: active) {
+  button:is(:disabled, [aria-disabled="true"]) { opacity: 1; color: GrayText }
+}

@@ -67,7 +67,9 @@ pub view OrderList(ledger: Ledger, best_holds: List<Connection>) {
     <data_table.Table table={@table} label="Orders" empty="No order was needed." class="framed">
       view cell(row, field) {
         match field {
-          "connection" => <span><span class="trains">{row.connection}</span>" at {row.station}"</span>
+          "connection" => <span>
+            <span class="trains">{row.connection}</span>" at {row.station}"
+          </span>
           "choice" => <span class="stamp {row.choice.name}">{choice_name(row.choice)}</span>
           "best" => <span class.agrees={row.best == choice_name(row.choice)}>{row.best}</span>
           "minutes" => "{row.minutes.with_commas()}"

@@ -26,3 +26,14 @@ small { grid-column: 1 / -1; color: var(--muted-foreground) }
   ol { grid-auto-flow: column; grid-auto-columns: 16.5rem; overflow-x: auto; padding-bottom: 0.3rem }
   .ticket { height: 100%; align-content: start }
 }
+
+/* The look paints whatever is current in highlight colours, and the ticket's own would mix with
+   those. So the open ticket is drawn like the others, and a heavy border marks it. */
+@media (forced-colors: active) {
+  .ticket[aria-current] {
+    forced-color-adjust: auto;
+    border: 3px solid Highlight;
+    border-inline-start-width: 8px;
+    color: ButtonText;
+  }
+}

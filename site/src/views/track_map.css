@@ -13,3 +13,11 @@ svg { display: block; width: 100%; height: auto }
 .marker path { stroke: var(--panel); stroke-width: 1.5; stroke-linejoin: round }
 .marker.in-question path { stroke: #fff; filter: drop-shadow(0 0 4px #fff9) }
 .marker text { fill: #0f1b2b; font-size: 11px; font-weight: 700; text-anchor: middle }
+
+/* Forced colours replace the panel's background, but leave a drawing's own colours alone. */
+@media (forced-colors: active) {
+  .interchange { fill: none; stroke: CanvasText; stroke-dasharray: 2 4 }
+  .loop, .stop { fill: Canvas; stroke: CanvasText }
+  .place { fill: CanvasText }
+  .marker.in-question path { stroke: CanvasText; stroke-width: 2.5 }
+}

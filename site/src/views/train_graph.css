@@ -14,3 +14,7 @@ polyline { fill: none; stroke-linejoin: round; stroke-linecap: round }
 @media (max-width: 40rem) {
   .train-graph { font-size: 14px }
 }
+
+@media (forced-colors: active) {
+  .time, .station, .name { fill: CanvasText }
+}
