@@ -50,3 +50,21 @@ test "the search does as well as trying every sequence of orders" {
   evening = Evening(each(1, 2, 4, 5))
   expect loss_with(evening, best_holds(evening)).rank() == least_loss_of_all(Shift(evening))
 }
+
+// The best plan strands nobody on any of these evenings.
+fn least_minutes(number: EveningNumber) -> Int {
+  evening = Evening(number)
+  loss = loss_with(evening, best_holds(evening))
+  if loss.stranded > 0 { panic("the best plan strands people") }
+  loss.minutes
+}
+
+test least_minutes {
+  1    => 12_378
+  2    => 23_817
+  3    => 36_514
+  951  => 22_240
+  1226 => 21_618
+  1652 => 17_867
+  1664 => 20_821
+}

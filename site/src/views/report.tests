@@ -1,8 +1,9 @@
 import test_tabs { BrowserTab, css, open_tab }
 import ../helpers {
-  load, mixed_shift, number_of, press_each, rows_of, sample_shift, text_of, times_drawn, width_of,
+  load, mixed_shift, number_of, press_each, rows_of, sample_shift, start_evening, text_of,
+  times_drawn, width_of,
 }
-import ../rules/evening { Evening }
+import ../rules/evening { Evening, EveningNumber }
 import ../rules/timetable { at }
 
 with test_tabs
@@ -79,6 +80,38 @@ test "the verdict says how many minutes better orders would have saved" {
   press_each(tab, ["Hold", "Hold", "Hold", "Hold", "Hold", "Hold", "Hold", "Go", "Hold", "Hold"])
   expect text_of(tab, ".verdict")
     == "With hindsight, other orders would have saved 3 passenger minutes."
+}
+
+// Works an evening, with "h" for each Hold and "g" for each Go.
+fn report_after(number: EveningNumber, orders: Str) -> BrowserTab {
+  tab = open_tab("/")
+  start_evening(tab, number)
+  for order in orders.chars {
+    press_each(tab, [if order == 'h' { "Hold" } else { "Go" }])
+  }
+
+  tab
+}
+
+test "the whole report uses a best plan that's no worse than always holding" {
+  tab = report_after(7117, "hhhhhhhhhgghh")
+  expect tab.texts(css(".comparison .minutes"))[..3] == ["15,058 min", "14,906 min", "15,036 min"]
+  expect tab.texts(css(".comparison .stranded"))[..3].all(cell => cell == "0 stranded")
+  expect text_of(tab, ".verdict")
+    == "With hindsight, other orders would have saved 152 passenger minutes."
+  expect text_of(tab, ".lateness .best-plan")
+    == "2,218 65.2% | 1,144 33.6% | 38 1.1% | 3 0.1% | 0 0.0% | 4.4 min"
+}
+
+test "the very best orders match the best plan" {
+  (number, orders, minutes) = each(
+    (7117, "hhhhhhhhhghh", "14,906 min"),
+    (2833, "hhhhgghgggg", "21,297 min"),
+    (1625, "gggggghh", "19,461 min"),
+  )
+  tab = report_after(number, orders)
+  expect tab.texts(css(".comparison .minutes"))[..2] == [minutes, minutes]
+  expect text_of(tab, ".verdict") == "Even with hindsight, no better plan was found. Výborně!"
 }
 
 fn column(tab: BrowserTab, position: Int) -> List<Text> {
