@@ -17,6 +17,17 @@ pub fn loss_with(evening: Evening, holds: [Connection]) -> Loss {
   total_loss(evening.parties, plan_for(evening, holds))
 }
 
+// This is the harm that a search could do: the report calls a plan the best, and a dispatcher's
+// orders strand fewer, or strand as few and lose fewer minutes.
+pub proof fn no_orders_beat_the_best(shift: Shift) {
+  claim if shift.is_over()
+      and shift.loss() returns own
+      and best_holds(shift.evening) returns holds
+      and loss_with(shift.evening, holds) returns best {
+    (best.stranded, best.minutes) <= (own.stranded, own.minutes)
+  }
+}
+
 // The shift of a dispatcher who gives the same answer every time.
 pub fn always(choice: Choice, take evening: Evening) -> Shift {
   var shift = Shift(evening)
