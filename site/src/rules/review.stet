@@ -1,13 +1,11 @@
 // Looks back at a finished shift, and at what other orders would have cost.
 import ./demand { connections }
 import ./evening { Evening }
+import ./outlook { Outlook }
 import ./passengers { Loss, total_loss }
 import ./running { Connection, Plan, forecast }
 import ./shift { Choice, Order, Shift }
-import ./timetable { timetable }
-
-// How many half-made plans the search keeps at a time.
-const search_width = 32
+import ./timetable { LegId, timetable }
 
 pub fn plan_for(evening: Evening, holds: [Connection]) -> Plan {
   forecast(timetable, evening.reports.map(report => report.delay), holds)
@@ -36,41 +34,52 @@ pub fn always(choice: Choice, take evening: Evening) -> Shift {
   shift
 }
 
-data Candidate { holds: List<Connection>, plan: Plan }
+// A half-made plan, whose holds are for the departures that the search has come to so far.
+data Candidate { holds: List<Connection>, plan: Plan, loss: Loss }
 
-// Searches for good holds, knowing every delay in advance. It goes through the connections in order
-// and keeps only the most promising plans, so it can miss the very best.
+fn Candidate.new(evening: Evening, take holds: List<Connection>) -> Candidate {
+  plan = plan_for(evening, holds)
+  Candidate { holds, loss: total_loss(evening.parties, plan), plan }
+}
+
+// Lower is better. The number of holds settles a tie, so that no train waits for nothing.
+fn Candidate.rank(self) -> (Int, Int, Int) { (@loss.stranded, @loss.minutes, @holds.size) }
+
+// The very best holds, knowing every delay in advance. An evening can have a million plans, but
+// delays die away, so most half-made ones have the same outlook as a better one and are dropped.
 pub fn best_holds(evening: Evening) -> List<Connection> {
-  var candidates: List<Candidate> = [Candidate { holds: [], plan: plan_for(evening, []) }]
-  for connection in connections {
-    holding = candidates.filter(candidate => candidate.plan.breaks(connection)).map(candidate => {
-      holds = candidate.holds + [connection]
-      Candidate { plan: plan_for(evening, holds), holds }
-    })
-
-    if holding.is_empty() { continue }
-    candidates = most_promising(candidates + holding, evening, connection)
+  var candidates: List<Candidate> = [Candidate(evening, [])]
+  for next in 0..timetable.size {
+    if not connections.any(connection => connection.onward == next) { continue }
+    candidates = best_of_each_outlook(candidates, next)
+      .flat_map(candidate => candidate.branches(next, evening))
   }
 
-  best = candidates.min_by(candidate => total_loss(evening.parties, candidate.plan).rank())
-    else panic("the search always keeps a plan")
+  best =
+    candidates.min_by(candidate => candidate.rank()) else panic("the search always keeps a plan")
   best.holds
 }
 
-// People whose connection is still to be decided are left out, since a later hold may save them.
-fn most_promising(
-  candidates: [Candidate],
-  evening: Evening,
-  latest: Connection,
-) -> List<Candidate> {
-  settled = evening.parties.filter(party => if party.change is some(change) {
-    (change.onward, change.feeder) <= (latest.onward, latest.feeder)
-  } else {
-    true
-  })
+// Any later holds would add the same loss to two candidates with the same outlook.
+fn best_of_each_outlook(candidates: [Candidate], next: LegId) -> List<Candidate> {
+  var best = Map<Outlook, Candidate>()
+  for candidate in candidates {
+    outlook = Outlook(candidate.plan, next)
+    if best.get(outlook) is some(kept) and kept.rank() <= candidate.rank() { continue }
+    best[outlook] = candidate
+  }
 
-  var ranked = candidates.map(candidate => (total_loss(settled, candidate.plan).rank(), candidate))
-  ranked.sort_by(pair => pair.0)
-  ranked.truncate(search_width)
-  ranked.map(pair => pair.1)
+  best.values()
+}
+
+// The next train can go, or wait for any late one. It's then held for each that comes in by then.
+fn Candidate.branches(self, next: LegId, evening: Evening) -> List<Candidate> {
+  missed = connections.filter(connection => connection.onward == next and @plan.breaks(connection))
+  var branches: List<Candidate> = [self]
+  for last in missed {
+    holds = missed.filter(other => @plan.minutes_short(other) <= @plan.minutes_short(last))
+    branches.push(Candidate(evening, @holds + holds))
+  }
+
+  branches
 }

@@ -68,3 +68,17 @@ test least_minutes {
   1652 => 17_867
   1664 => 20_821
 }
+
+// So the best plan isn't better than any dispatcher could do, either.
+test "answering each question as the best plan does gives just its loss" (number: EveningNumber) {
+  set_time_limit(120s)
+  evening = Evening(number)
+  holds = best_holds(evening)
+  var shift = Shift(evening)
+  while not shift.is_over() {
+    connection = copy shift.queue[0]
+    expect shift.give(Order { connection, choice: if holds.has(connection) { :hold } else { :go } })
+  }
+
+  expect shift.loss() == loss_with(evening, holds)
+}
