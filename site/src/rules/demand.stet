@@ -126,9 +126,15 @@ fn find_changes() -> List<(Connection, Int)> {
   found
 }
 
-// Whether the party makes no change, or one that the timetable promises.
+// Whether the party makes no change, or one that the timetable promises, to the train that takes
+// it the rest of the way.
 pub fn is_advertised(party: Party) -> Bool {
-  if party.change is some(change) { connections.has(change) } else { true }
+  change = party.change else return true
+  connections.has(change) and is_ride(change.onward, party.last_leg)
+}
+
+fn is_ride(first: LegId, last: LegId) -> Bool {
+  first <= last < timetable.size and timetable[first].train == timetable[last].train
 }
 
 // Everyone who travels in one evening.
@@ -157,7 +163,9 @@ fn vary(usual: Int, leg: Leg, spread: Int, edit rng: Rng) -> Size {
 
 // Sends each of the people who make a change to one of the onward train's later stops.
 fn by_destination(people: Size, change: Connection, edit rng: Rng) -> List<Party> {
-  claim every party in result { party.change == change }
+  claim every party in result {
+    party.change == change and is_ride(change.onward, party.last_leg)
+  }
 
   stops: List<LegId> = timetable[change.onward].train.legs().filter(id => id >= change.onward)
   var parties = stops.map(last_leg => Party { size: 0, last_leg, change })

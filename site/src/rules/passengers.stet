@@ -24,7 +24,7 @@ pub fn Loss.minus(self, other: Loss) -> Loss {
 pub fn Loss.rank(self) -> (Int, Int) { (@stranded, @minutes) }
 
 // Whether this leg leaves the right way once the passengers are ready for it.
-spec fn can_board(plan: Plan, change: Connection, leg: Int) -> Bool {
+pub spec fn can_board(plan: Plan, change: Connection, leg: Int) -> Bool {
   change.onward < plan.runs.size
     and plan.leaves_time(change.feeder, leg)
     and plan.runs[leg].leg.goes_same_way(plan.runs[change.onward].leg)
@@ -35,12 +35,24 @@ pub spec fn has_way_on(plan: Plan, change: Connection) -> Bool {
   any leg in 0..plan.runs.size { can_board(plan, change, leg) }
 }
 
-// Whether it's the first train that will.
+// Whether it's the first train that will. Of two that leave together, it's the one listed first.
 spec fn is_first_way_on(plan: Plan, change: Connection, leg: Int) -> Bool {
   can_board(plan, change, leg)
     and (every other, run in plan.runs {
-      if can_board(plan, change, other) { plan.runs[leg].departs <= run.departs }
+      if can_board(plan, change, other) {
+        plan.runs[leg].departs < run.departs
+          or (plan.runs[leg].departs == run.departs and leg <= other)
+      }
     })
+}
+
+// Whether this is the leg on which they leave the station where they change.
+pub spec fn boards(plan: Plan, change: Connection, leg: Int) -> Bool {
+  if plan.leaves_time(change.feeder, change.onward) {
+    leg == change.onward
+  } else {
+    is_first_way_on(plan, change, leg)
+  }
 }
 
 pub fn Party.fate(self, plan: Plan) -> Fate {
@@ -73,8 +85,10 @@ pub fn Party.fate(self, plan: Plan) -> Fate {
   if @change is some(change) and not plan.keeps(change) {
     boarded = next_departure(plan, change) else return :stranded
     train = plan.runs[boarded].leg.train
-    leg = plan.runs.find_where(run => run.leg.section == planned.section and run.leg.train == train)
-      else panic("every train runs the whole of its line")
+    stops = plan.runs[boarded..].find_where(
+      run => run.leg.section == planned.section and run.leg.train == train
+    ) else panic("every train runs the whole of its line")
+    leg = boarded + stops
   }
 
   :arrives(leg, max(0, plan.runs[leg].arrives - planned.arrives()))
@@ -123,6 +137,7 @@ pub spec fn minutes_lost_by(party: Party, plan: Plan) -> Int {
 pub fn Party.loss_under(self, plan: Plan) -> Loss {
   claim result.stranded == stranded_in(self, plan)
   claim result.minutes == minutes_lost_by(self, plan)
+  claim @fate(plan) returns _
 
   // Nobody is counted both as stranded and as delayed.
   claim result.minutes >= 0 and (result.minutes == 0 or result.stranded == 0)
@@ -135,6 +150,7 @@ pub fn total_loss(parties: [Party], plan: Plan) -> Loss {
   claim result.stranded == parties.sum(party => stranded_in(party, plan))
   claim result.minutes == parties.sum(party => minutes_lost_by(party, plan))
   claim if parties.all(party => is_stranded(party, plan)) { result.minutes == 0 }
+  claim every party in parties { party.fate(plan) returns _ }
 
   var total = Loss {}
   for party in parties { total = total.plus(party.loss_under(plan)) }

@@ -1,11 +1,13 @@
 // Looks back at a finished shift, and at what other orders would have cost.
 import ./demand { connections }
 import ./evening { Evening }
-import ./outlook { Outlook }
-import ./passengers { Loss, total_loss }
-import ./running { Connection, Plan, forecast }
-import ./shift { Choice, Order, Shift }
+import ./outlook { Outlook, is_possible }
+import ./passengers { Loss, minutes_lost_by, stranded_in, total_loss }
+import ./running { Connection, Plan, forecast, more_holds_explain }
+import ./shift { Choice, Order, Shift, is_explained_once_over }
 import ./timetable { LegId, timetable }
+
+part proofs/review
 
 pub fn plan_for(evening: Evening, holds: [Connection]) -> Plan {
   forecast(timetable, evening.reports.map(report => report.delay), holds)
@@ -24,6 +26,8 @@ pub proof fn no_orders_beat_the_best(shift: Shift) {
       and loss_with(shift.evening, holds) returns best {
     (best.stranded, best.minutes) <= (own.stranded, own.minutes)
   }
+
+  if shift.is_over() { is_explained_once_over(shift) }
 }
 
 // The shift of a dispatcher who gives the same answer every time.
@@ -38,47 +42,152 @@ pub fn always(choice: Choice, take evening: Evening) -> Shift {
 data Candidate { holds: List<Connection>, plan: Plan, loss: Loss }
 
 fn Candidate.new(evening: Evening, take holds: List<Connection>) -> Candidate {
+  proved require every hold in holds { connections.has(hold) }
+  claim result.holds == old holds and result.is_for(evening)
+
   plan = plan_for(evening, holds)
+  proof more_holds_explain(
+    plan,
+    timetable,
+    evening.reports.map(report => report.delay),
+    holds,
+    connections,
+  )
   Candidate { holds, loss: total_loss(evening.parties, plan), plan }
 }
 
 // Lower is better. The number of holds settles a tie, so that no train waits for nothing.
 fn Candidate.rank(self) -> (Int, Int, Int) { (@loss.stranded, @loss.minutes, @holds.size) }
 
+spec fn rank_of(plan: Plan, evening: Evening) -> (Int, Int) {
+  (
+    evening.parties.sum(party => stranded_in(party, plan)),
+    evening.parties.sum(party => minutes_lost_by(party, plan)),
+  )
+}
+
 // The very best holds, knowing every delay in advance. An evening can have a million plans, but
 // delays die away, so most half-made ones have the same outlook as a better one and are dropped.
 pub fn best_holds(evening: Evening) -> List<Connection> {
+  claim every hold in result { connections.has(hold) }
+
+  // No way of running the evening does better, whichever connections it holds.
+  claim every rival: Plan {
+    if is_possible(rival, evening) {
+      rank_of(plan_for(evening, result), evening) <= rank_of(rival, evening)
+    }
+  }
+
   var candidates: List<Candidate> = [Candidate(evening, [])]
+  proof start_covers(candidates, evening)
   for next in 0..timetable.size {
-    if not connections.any(connection => connection.onward == next) { continue }
-    candidates = best_of_each_outlook(candidates, next)
-      .flat_map(candidate => candidate.branches(next, evening))
+    invariant are_half_made(candidates, next, evening) and cover(candidates, next, evening)
+
+    if connections.any(connection => connection.onward == next) {
+      candidates = branches_of(best_of_each_outlook(candidates, next, evening), next, evening)
+    } else {
+      proof going_covers(candidates, next, evening)
+    }
   }
 
   best =
     candidates.min_by(candidate => candidate.rank()) else panic("the search always keeps a plan")
+  proof end_covers(candidates, best, evening)
   best.holds
 }
 
 // Any later holds would add the same loss to two candidates with the same outlook.
-fn best_of_each_outlook(candidates: [Candidate], next: LegId) -> List<Candidate> {
+fn best_of_each_outlook(candidates: [Candidate], next: LegId, evening: Evening) -> List<Candidate> {
+  proved require next < timetable.size
+    and are_half_made(candidates, next, evening)
+    and cover(candidates, next, evening)
+  claim are_half_made(result, next, evening) and cover(result, next, evening)
+
   var best = Map<Outlook, Candidate>()
-  for candidate in candidates {
+  for done, candidate in candidates {
+    invariant every outlook, kept in best {
+      kept.is_half_made(next, evening) and outlook.is_of(kept.plan, next)
+    }
+
+    invariant every seen in candidates[..done] {
+      any _, kept in best { leads(kept.plan, seen.plan, next, evening) }
+    }
+
     outlook = Outlook(candidate.plan, next)
-    if best.get(outlook) is some(kept) and kept.rank() <= candidate.rank() { continue }
+    prove leads(candidate.plan, candidate.plan, next, evening)
+    if best.get(outlook) is some(kept) {
+      proof better_one_leads(outlook, kept, candidate, next, evening)
+      if kept.rank() <= candidate.rank() { continue }
+      prove every seen in candidates {
+        if leads(kept.plan, seen.plan, next, evening) {
+          leads(candidate.plan, seen.plan, next, evening)
+        }
+      } by {
+        leads_on(candidate.plan, kept.plan, seen.plan, next, evening)
+      }
+    }
+
     best[outlook] = candidate
   }
 
+  proof leaders_cover(best.values(), candidates, next, evening)
   best.values()
+}
+
+fn branches_of(candidates: [Candidate], next: LegId, evening: Evening) -> List<Candidate> {
+  proved require next < timetable.size
+    and are_half_made(candidates, next, evening)
+    and cover(candidates, next, evening)
+  claim are_half_made(result, next + 1, evening) and cover(result, next + 1, evening)
+
+  var branches = List<Candidate>()
+  for done, candidate in candidates {
+    invariant are_half_made(branches, next + 1, evening)
+    invariant every rival: Plan {
+      if is_possible(rival, evening)
+          and (any seen in candidates[..done] { leads(seen.plan, rival, next, evening) }) {
+        any branch in branches { leads(branch.plan, rival, next + 1, evening) }
+      }
+    }
+
+    branches.append(candidate.branches(next, evening))
+  }
+
+  branches
 }
 
 // The next train can go, or wait for any late one. It's then held for each that comes in by then.
 fn Candidate.branches(self, next: LegId, evening: Evening) -> List<Candidate> {
+  proved require next < timetable.size and @is_half_made(next, evening)
+  claim are_half_made(result, next + 1, evening)
+  claim every rival: Plan {
+    if is_possible(rival, evening) and leads(@plan, rival, next, evening) {
+      any branch in result { leads(branch.plan, rival, next + 1, evening) }
+    }
+  }
+
   missed = connections.filter(connection => connection.onward == next and @plan.breaks(connection))
   var branches: List<Candidate> = [self]
-  for last in missed {
+  for done, last in missed {
+    invariant are_half_made(branches, next + 1, evening)
+      and branches.size == done + 1
+      and branches[0] == self
+    invariant every i in 0..done { branches[i + 1].waits_for(missed[i], self) }
+
     holds = missed.filter(other => @plan.minutes_short(other) <= @plan.minutes_short(last))
     branches.push(Candidate(evening, @holds + holds))
+  }
+
+  prove every rival: Plan {
+    if is_possible(rival, evening) and leads(@plan, rival, next, evening) {
+      any branch in branches { leads(branch.plan, rival, next + 1, evening) }
+    }
+  } by {
+    if missed.find_where(last => rival.runs[next].cause == :held(last.feeder)) is some(i) {
+      holding_leads(self, branches[i + 1], missed[i], rival, evening)
+    } else {
+      going_leads(self, rival, next, evening)
+    }
   }
 
   branches

@@ -177,6 +177,28 @@ pub spec fn Plan.differs_only_by_waits(self, other: Plan) -> Bool {
     })
 }
 
+// Whether the plan runs these legs with these delays, and waits for no other connections than
+// these.
+pub spec fn Plan.is_explained_by(self, legs: [Leg], delays: [Delay], holds: [Connection]) -> Bool {
+  @runs.size == legs.size
+    and (every id, run in @runs {
+      run.leg == legs[id]
+        and run.arrives_after(minutes_lost_on(id, delays))
+        and is_justified(@runs[..id], legs[id], holds, run.departs, run.cause)
+    })
+}
+
+pub proof fn more_holds_explain(
+  plan: Plan,
+  legs: [Leg],
+  delays: [Delay],
+  holds: [Connection],
+  more: [Connection],
+) {
+  require plan.is_explained_by(legs, delays, holds) and every hold in holds { more.has(hold) }
+  claim plan.is_explained_by(legs, delays, more)
+}
+
 spec fn minutes_lost_on(leg: Int, delays: [Delay]) -> Int {
   delays.filter(delay => delay.leg == leg).sum(delay => delay.minutes)
 }

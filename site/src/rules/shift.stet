@@ -4,7 +4,7 @@ import ./chain { Chain }
 import ./demand { connections, connections_are_in_order, leaves_no_later }
 import ./evening { Evening, Report }
 import ./passengers { Loss, minutes_lost_by, stranded_in, total_loss }
-import ./running { Connection, Delay, Plan, forecast }
+import ./running { Connection, Delay, Plan, forecast, more_holds_explain }
 import ./timetable { Minute, timetable }
 
 // The clock stops for an order this many minutes before the train is due to leave.
@@ -106,6 +106,20 @@ fn open_connections(plan: Plan, answered: [Connection]) -> List<Connection> {
 
   proof connections_are_in_order()
   connections.filter(connection => plan.breaks(connection) and not answered.has(connection))
+}
+
+// A finished shift has heard every delay, and its trains waited only for advertised connections.
+pub proof fn is_explained_once_over(shift: Shift) {
+  require shift.is_over()
+  claim shift.plan.is_explained_by(
+    timetable,
+    shift.evening.reports.map(report => report.delay),
+    connections,
+  )
+
+  spec delays = delays_in(shift.evening.reports[..shift.reports_heard])
+  prove delays == shift.evening.reports.map(report => report.delay)
+  more_holds_explain(shift.plan, timetable, delays, holds_in(shift.log), connections)
 }
 
 pub fn Shift.new(take evening: Evening) -> Shift {
@@ -300,6 +314,7 @@ pub fn Shift.last_order_for(self, connection: Connection) -> Size? {
 }
 
 pub fn Shift.loss(self) -> Loss {
+  claim every party in @evening.parties { party.fate(@plan) returns _ }
   claim result.stranded == @evening.parties.sum(party => stranded_in(party, @plan))
   claim result.minutes == @evening.parties.sum(party => minutes_lost_by(party, @plan))
 

@@ -71,6 +71,12 @@ const services: List<Service> = [
 // Every leg of the evening, in order of departure.
 pub const timetable: List<Leg> = services.flat_map(legs_of).sorted_by(leg => leg.departs)
 
+pub proof fn timetable_is_in_order() {
+  claim every later in 0..timetable.size {
+    every earlier in 0..=later { timetable[earlier].departs <= timetable[later].departs }
+  }
+}
+
 fn legs_of(service: Service) -> List<Leg> {
   var legs = List<Leg>()
   for hour in service.first..=service.last {
