@@ -122,8 +122,6 @@ fn best_of_each_outlook(candidates: [Candidate], next: LegId, evening: Evening) 
         if leads(kept.plan, seen.plan, next, evening) {
           leads(candidate.plan, seen.plan, next, evening)
         }
-      } by {
-        leads_on(candidate.plan, kept.plan, seen.plan, next, evening)
       }
     }
 
@@ -142,7 +140,6 @@ fn branches_of(candidates: [Candidate], next: LegId, evening: Evening) -> List<C
 
   var branches = List<Candidate>()
   for done, candidate in candidates {
-    invariant are_half_made(branches, next + 1, evening)
     invariant every rival: Plan {
       if is_possible(rival, evening)
           and (any seen in candidates[..done] { leads(seen.plan, rival, next, evening) }) {

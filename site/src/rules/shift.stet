@@ -118,7 +118,6 @@ pub proof fn is_explained_once_over(shift: Shift) {
   )
 
   spec delays = delays_in(shift.evening.reports[..shift.reports_heard])
-  prove delays == shift.evening.reports.map(report => report.delay)
   more_holds_explain(shift.plan, timetable, delays, holds_in(shift.log), connections)
 }
 

@@ -159,9 +159,6 @@ proof fn boards_alike(
   prove a.leaves_time(change.feeder, change.onward) == b.leaves_time(change.feeder, change.onward)
   if not a.leaves_time(change.feeder, change.onward) {
     prove can_board(b, change, leg)
-    prove every other, run in b.runs {
-      if can_board(b, change, other) { run.departs >= due(next) }
-    }
 
     prove every other in 0..count {
       if can_board(b, change, other) {
@@ -170,7 +167,6 @@ proof fn boards_alike(
     }
   }
 
-  prove boards(b, change, leg)
   gets_off_alike(party, change, a, b, leg)
   stays_aboard(party, change, a, leg)
   if last_leg(party, a) < count { loses_alike(party, a, b) }
@@ -185,7 +181,6 @@ proof fn party_stays_level(party: Party, a: Plan, b: Plan, next: Int) {
     == minutes_once_home(party, b, next + 1) - minutes_once_home(party, b, next)
 
   timetable_is_in_order()
-  prove due(next) <= due(next + 1)
   if is_aboard(party, a, next) {
     prove is_aboard(party, a, next + 1) and is_aboard(party, b, next + 1)
     if last_leg(party, a) == next { loses_alike(party, a, b) }
@@ -242,7 +237,6 @@ proof fn party_ends_alike(party: Party, a: Plan, b: Plan) {
 
   if party.change is some(change) {
     boards_if_it_can(party, change, a)
-    boards_if_it_can(party, change, b)
     if not has_left(change, a, end) {
       prove every leg in 0..end {
         if boards(a, change, leg) {
@@ -279,7 +273,6 @@ pub proof fn end_alike(a: Plan, b: Plan, evening: Evening) {
   claim all_minutes(a, evening) - lost_so_far(a, end, evening)
     == all_minutes(b, evening) - lost_so_far(b, end, evening)
 
-  prove every party in evening.parties { travels_on(party, a) and travels_on(party, b) }
   prove every party in evening.parties {
     stranded_in(party, a) == stranded_in(party, b)
       and minutes_lost_by(party, a) - minutes_once_home(party, a, end)
@@ -299,9 +292,6 @@ pub proof fn start_level(a: Plan, b: Plan, evening: Evening) {
   }
 
   prove every party in evening.parties { is_level_for(party, a, b, 0) }
-  prove every party in evening.parties {
-    minutes_once_home(party, a, 0) == minutes_once_home(party, b, 0)
-  }
 }
 
 // Whatever the next train waits for in one plan, it waits for in a level one, unless it's a hold.
@@ -354,7 +344,6 @@ pub proof fn same_outlook_is_level(
   require outlook.is_of(a, next) and outlook.is_of(b, next)
   claim are_level(a, b, next, evening)
 
-  prove look_alike(a, b, next, due(next))
   prove every party in evening.parties { travels_on(party, a) and travels_on(party, b) }
   prove every party in evening.parties { is_level_for(party, a, b, next) } by {
     if party.change is some(change) and connections.find(change) is some(i) {

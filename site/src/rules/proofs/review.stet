@@ -100,7 +100,6 @@ proof fn better_one_leads(
   claim if b.loss.minutes <= a.loss.minutes { leads(b.plan, a.plan, next, evening) }
 
   same_outlook_is_level(outlook, a.plan, b.plan, next, evening)
-  same_outlook_is_level(outlook, b.plan, a.plan, next, evening)
   run_alike(a, b, next, timetable.size, evening)
   end_alike(a.plan, b.plan, evening)
 }
