@@ -2,12 +2,12 @@
 
 The express is late into Jasenec, a made-up Czech junction. Does the branch train wait?
 
-You're the dispatcher for one evening. For each threatened connection, the page sets **Hold** beside **Go**, shows who pays for each, and traces both through the later stops, the single-track meetings and the train's next trip. A hold can threaten other connections, and those join your queue. The shift ends with your orders, the passenger minutes that each one lost, and how you did against the best plan that hindsight could find.
+You're the dispatcher for one evening. For each threatened connection, the page sets **Hold** beside **Go**, shows who pays for each, and traces both through the later stops, the single-track meetings and the train's next trip. A hold can threaten other connections, and those join your queue. The shift ends with your orders, the passenger minutes that each one lost, and how you did against the very best plan, worked out with hindsight.
 
     stet run --watch    # serves it at http://127.0.0.1:8080
     stet release        # writes the site to site/dist
 
-It needs no server, and keeps your shift in the browser. It's written in Stet, whose pages are experimental, and it has only been tried in Chromium. Running it from source needs Node 22.15 or later.
+It needs no server, and keeps your shift in the browser. It's written in Stet, whose pages are experimental, and it has only been tried in Chromium. Running it from source needs Node 22.15 or later, and its tests need Chromium.
 
 Press Hold or Go, or the keys H and G. Open any connection in the queue to answer it early, and take an order back with Undo. **Evenings** has three written evenings, and draws any other from its number. **Help** has the rest.
 
@@ -75,6 +75,10 @@ The proofs cover how the figures are worked out, taking the network and the time
 - **Whenever a holding gets home stranded people who are queued for another departure, their connection is picked out,** in the queue's order, and no other is. Putting its sentence on both lines, with the right figures, is only tested.
 - **Hold gives the chain that was weighed, and holds nothing else.** The log gains the hold in question and then each ticked one, all at the time on the clock. An order to go adds only itself.
 
+**The best plan**
+
+- **No orders that you can give beat the report's best plan.** No finished shift strands fewer, or strands as few and loses fewer minutes. The best plan runs by the same rules as yours, and holds only advertised connections.
+
 ## What's only tested
 
 - The timetable, the passenger counts, which connections are advertised, and when a delay is reported.
@@ -86,7 +90,7 @@ The proofs cover how the figures are worked out, taking the network and the time
 - That every row of the trace is shown, however many there are. A test reads back a trace of 19 rows, and another counts the rows for chains.
 - That the clock never goes back, that no report is heard early, and that no order changes a departure that has happened.
 - That the search for the best chain goes through the ways of ticking in the order that settles a full tie. That order, and the chain that it picks, are compared with a slow model.
-- The report's best plan. It comes from a search that could miss the very best, and that matches trying every sequence of orders on four evenings.
+- That the best plan can be matched from the desk, which is tried on drawn evenings, and that the report shows that one plan throughout. The search is also compared with trying every sequence of orders, on four evenings.
 - That the two columns of "How late people were" are for the same plans as the rest of the report. Page tests compare them on eight evenings.
 - That a click leaves a further hold, or "Tick the best", where it was. Tests measure that in Chromium, from a phone's screen to a tall one.
 - That the report's tables fit the screen. A test measures every cell in Chromium, at 71 widths from 320 to 1,441.
@@ -108,6 +112,7 @@ Run `stet prove --thorough` and `stet test --thorough --scripts` to check it all
 - Whenever another connection to this departure would still be missed under Hold, last train or not, the Hold card says so: "Still 1 min short for 17 off Ex 580." The minutes are how much longer the train would have to wait for them.
 - In the report, people who miss a connection are charged to its order to go, with all that they lose, even if it was a hold that made them late.
 - Stranding is never turned into minutes. One plan beats another if it strands fewer people, and minutes only break a tie.
+- Of tied best plans, an evening always gets the same one. "Best plan" may say Hold where the train would wait as long for another connection anyway.
 - Expresses can be held too, when a late branch train has passengers for them.
 - On a narrow screen, the map scrolls to the station in question at each question, and when the screen's width changes. In between, it stays where you put it.
 - **"Your orders" never needs scrolling sideways,** from 320 pixels wide. Its text wraps, and a phone or a narrow tablet leaves out "Given at" and "Changing".
@@ -116,7 +121,7 @@ Run `stet prove --thorough` and `stet test --thorough --scripts` to check it all
 
 ## The code
 
-- site/src/rules has the railway, with no vars or views. Begin with running.stet, passengers.stet and shift.stet, and then chain.stet. Its proofs/ folder has only lemmas.
+- site/src/rules has the railway, with no vars or views. Begin with running.stet, passengers.stet and shift.stet, and then chain.stet. review.stet finds the best plan, by way of outlook.stet. The proofs/ folder has only lemmas and their definitions.
 - desk.stet, clock.stet and commands.stet have the page's state. Only the evening's number and the orders are saved, with a chain as one order.
 - site/src/views draws it, with a style sheet beside each view.
 

@@ -56,8 +56,8 @@ fn Candidate.new(evening: Evening, take holds: List<Connection>) -> Candidate {
   Candidate { holds, loss: total_loss(evening.parties, plan), plan }
 }
 
-// Lower is better. The number of holds settles a tie, so that no train waits for nothing.
-fn Candidate.rank(self) -> (Int, Int, Int) { (@loss.stranded, @loss.minutes, @holds.size) }
+// Lower is better. A tie goes to the one with fewer holds.
+fn Candidate.rank(self) -> ((Int, Int), Int) { (@loss.rank(), @holds.size) }
 
 spec fn rank_of(plan: Plan, evening: Evening) -> (Int, Int) {
   (

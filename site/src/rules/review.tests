@@ -67,6 +67,7 @@ test least_minutes {
   1226 => 21_618
   1652 => 17_867
   1664 => 20_821
+  2789 => 31_166  // This one takes the longest search.
 }
 
 // So the best plan isn't better than any dispatcher could do, either.

@@ -71,7 +71,6 @@ fn headline(loss: Loss) -> Text {
 }
 
 fn verdict(own: Loss, best: Loss) -> Text {
-  if own.rank() < best.rank() { return "You beat the best plan that hindsight could find." }
   if own == best {
     return "Even with hindsight, no better plan was found. Výborně!"
   }
@@ -81,5 +80,4 @@ fn verdict(own: Loss, best: Loss) -> Text {
   "With hindsight, other orders would have saved {saving.with_noun("passenger minute", "passenger minutes")}."
 }
 
-expect verdict(Loss { minutes: 9 }, Loss { minutes: 10 }).starts_with("You beat")
 expect verdict(Loss { minutes: 9, stranded: 1 }, Loss { minutes: 10 }).ends_with("fewer people.")
