@@ -19,7 +19,7 @@ const server = createServer((request, response) => {
   } catch {
     response.writeHead(404).end();
   }
-}).listen(process.env.PORT, "127.0.0.1");
+}).listen(0, "127.0.0.1");
 
 const profile = mkdtempSync(join(tmpdir(), "forced-colours-"));
 const chromium = spawn(
@@ -138,7 +138,7 @@ async function check(theme) {
   await send("Emulation.setDeviceMetricsOverride", {
     width: 1400, height: 2200, deviceScaleFactor: 1, mobile: false,
   });
-  await send("Page.navigate", { url: `http://127.0.0.1:${process.env.PORT}/` });
+  await send("Page.navigate", { url: `http://127.0.0.1:${server.address().port}/` });
   await until(".ticket");
 
   await expectReadable(`${theme}, the first question`);
