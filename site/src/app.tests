@@ -1,11 +1,11 @@
-import test_tabs { css, open_tab, wait }
-import ./helpers { number_of, press_each, rows_of, text_of, times_drawn, width_of }
+import test_tabs { css, wait }
+import ./helpers { number_of, open_evening, press_each, rows_of, text_of, times_drawn, width_of }
 import ./rules/timetable { at }
 
 with test_tabs
 
 test "the first screen asks about the most urgent connection" {
-  tab = open_tab("/")
+  tab = open_evening(1)
   expect text_of(tab, ".clock") == "18:03"
   expect text_of(tab, "#question") == "Does the 18:05 to Kamenný Brod wait?"
   expect text_of(tab, ".situation")
@@ -19,7 +19,7 @@ test "the first screen asks about the most urgent connection" {
 // Held, Os 4807 is 10, 10, 7 and 6 minutes late at its four stops. The train that it meets loses 9
 // minutes, and its own next trip is 1 minute late at the first stop.
 test "each choice shows who pays, and how much" {
-  tab = open_tab("/")
+  tab = open_evening(1)
   expect tab.texts(css(".choice .leaves"))
     == ["Leaves at 18:15, 10 min late", "Leaves at 18:05, on time"]
   expect tab.texts(css(".choice.hold .who")) == [
@@ -49,7 +49,7 @@ test "each choice shows who pays, and how much" {
 }
 
 test "a hold puts the connections that it threatens in the queue" {
-  tab = open_tab("/")
+  tab = open_evening(1)
   expect text_of(tab, ".total-minutes") == "4,341"
   press_each(tab, ["Hold"])
   expect text_of(tab, ".total-minutes") == (4341 + 416).with_commas()
@@ -60,8 +60,7 @@ test "a hold puts the connections that it threatens in the queue" {
 }
 
 test "any connection in the queue can be opened, and answered out of turn" {
-  tab = open_tab("/")
-  press_each(tab, ["Hold"])
+  tab = open_evening(1, ["Hold"])
   tab.click(css(".ticket strong", text: "Os 4806 → Ex 576"))
   expect tab.has_text(css(".situation"), "9 minutes late because you held Os 4807 at Jasenec")
   press_each(tab, ["Go"])
@@ -70,8 +69,7 @@ test "any connection in the queue can be opened, and answered out of turn" {
 }
 
 test "people who would lose the last train are counted apart from the minutes" {
-  tab = open_tab("/")
-  press_each(tab, ["Go", "Go", "Go", "Go", "Go"])
+  tab = open_evening(1, ["Go", "Go", "Go", "Go", "Go"])
   expect text_of(tab, "#question") == "Does the last train to Lázně Vřesná wait?"
   expect text_of(tab, ".ticket small") == "Jasenec · 5 changing · 15 min short"
   expect text_of(tab, ".ticket .badge") == "Last train"
@@ -88,7 +86,7 @@ test "people who would lose the last train are counted apart from the minutes" {
 }
 
 test "the trace follows both choices through the stops, the meeting and the next trip" {
-  tab = open_tab("/")
+  tab = open_evening(1)
   expect rows_of(tab, ".trace", 4) == [
     "Os 4807 leaves Jasenec | 18:05 | 18:15 +10 | on time",
     "Lipnička | 18:15 | 18:25 +10 | on time",
@@ -104,7 +102,7 @@ test "the trace follows both choices through the stops, the meeting and the next
 }
 
 test "the train graph draws both choices for each train that they change" {
-  tab = open_tab("/")
+  tab = open_evening(1)
   (start, end) = (at(17, 50), at(20, 5))
   expect times_drawn(tab, "[data-train='Os 4807'] .later", start, end, 502.0)
     == "18:15 18:25 18:26 18:36 18:37 18:47 18:48 19:00"
@@ -127,7 +125,7 @@ test "the train graph draws both choices for each train that they change" {
 }
 
 test "a double click gives one order" {
-  tab = open_tab("/")
+  tab = open_evening(1)
   tab.double_click("Go")
   wait(3s)
   expect tab.texts(css(".ticket strong")) == ["Ex 573 → Os 5307"]
@@ -135,8 +133,7 @@ test "a double click gives one order" {
 
 test "on a phone, nothing sticks out and each new question comes into view" {
   set_time_limit(120s)
-  tab = open_tab("/")
-  tab.resize(360, 640)
+  tab = open_evening(1, screen: (360, 640))
   while tab.is_visible(css("#question")) {
     expect not tab.overflows_horizontally(css("html"))
     expect 0.0 <= tab.bounding_box(css("#question")).y < 640.0
@@ -148,8 +145,7 @@ test "on a phone, nothing sticks out and each new question comes into view" {
 
 // Os 4811 reaches Dubová 5 minutes late, so Os 7111 would leave 3 late and win one back.
 test "the balance never nets stranded people against minutes" {
-  tab = open_tab("/")
-  press_each(tab, ["Go", "Go", "Hold", "Go"])
+  tab = open_evening(1, ["Go", "Go", "Hold", "Go"])
   expect text_of(tab, "#question") == "Does the last train to Černá Skála wait?"
   expect tab.texts(css(".choice .stranded")) == ["0", "3"]
   expect text_of(tab, ".balance")
@@ -157,8 +153,7 @@ test "the balance never nets stranded people against minutes" {
 }
 
 test "a train that's held for one express is late under both choices for the next" {
-  tab = open_tab("/")
-  press_each(tab, ["Evenings", "Friday, going home"])
+  tab = open_evening(2)
   tab.click(css(".ticket strong", text: "Ex 572 → Os 4805"))
   expect tab.has_text(css(".choice.hold .notes"), "Also keeps Ex 571 → Os 4805.")
   tab.click(css(".ticket strong", text: "Ex 571 → Os 4805"))

@@ -1,12 +1,12 @@
 import test_tabs { css, open_blank_tab, open_tab, role, wait }
-import ./helpers { mixed_shift, press_each, text_of }
+import ./helpers { mixed_shift, open_evening, press_each, press_until_over, start_evening, text_of }
 
 with test_tabs
 
 const first_question = "Does the 18:05 to Kamenný Brod wait?"
 
 test "Undo takes back a hold, with its knock-ons and its minutes" {
-  tab = open_tab("/")
+  tab = open_evening(1)
   expect tab.is_disabled("Undo")
   press_each(tab, ["Hold", "Undo"])
   expect text_of(tab, "#question") == first_question
@@ -15,22 +15,18 @@ test "Undo takes back a hold, with its knock-ons and its minutes" {
 }
 
 test "Undo stays on the evening that's being worked" {
-  tab = open_tab("/")
-  press_each(tab, ["Evenings", "Friday, going home", "Hold", "Go", "Undo"])
+  tab = open_evening(2, ["Hold", "Go", "Undo"])
   expect tab.has_text(css(".masthead"), "Friday, going home")
   expect tab.texts(css(".desk-log .stamp")) == ["Hold"]
 }
 
 test "Undo reopens a connection that was answered out of turn" {
-  tab = open_tab("/")
-  tab.click(css(".ticket strong", text: "Ex 573 → Os 5307"))
-  press_each(tab, ["Go", "Undo"])
+  tab = open_evening(1, ["Ex 573 → Os 5307: Go", "Undo"])
   expect text_of(tab, "#question") == "Does the 18:09 to Lázně Vřesná wait?"
 }
 
 test "Undo stops a clock that's still running on" {
-  tab = open_tab("/")
-  press_each(tab, ["Go"])
+  tab = open_evening(1, ["Go"])
   tab.click("Go")
   wait(600ms)
   tab.click("Undo")
@@ -39,16 +35,14 @@ test "Undo stops a clock that's still running on" {
 }
 
 test "Undo leads from a paused replay back to the desk" {
-  tab = open_tab("/")
-  press_each(tab, ["Go"; 6])
+  tab = open_evening(1, ["Go"; 6])
   tab.type("Time of the replay", "1100")
   tab.click("Undo")
   expect text_of(tab, ".clock") == "21:07" and tab.is_visible("Hold")
 }
 
 test "a shift survives a reload, and a second tab follows it" {
-  tab = open_tab("/")
-  press_each(tab, ["Hold"])
+  tab = open_evening(1, ["Hold"])
   tab.reload()
   expect tab.count(css(".ticket")) == 3
   other = open_tab("/")
@@ -87,15 +81,14 @@ test "a damaged save gives a fresh shift" {
 }
 
 test "orders are still taken when the browser's storage is full" {
-  tab = open_tab("/")
+  tab = open_evening(1)
   tab.set_storage_full(true)
   press_each(tab, ["Hold"])
   expect tab.count(css(".ticket")) == 3
 }
 
 test "choosing an evening warns about a shift under way, and Cancel keeps it" {
-  tab = open_tab("/")
-  press_each(tab, ["Hold", "Evenings"])
+  tab = open_evening(1, ["Hold", "Evenings"])
   expect tab.is_visible("Starting an evening clears the orders of the shift you're on.")
   tab.click("Cancel")
   expect tab.count(css(".ticket")) == 3
@@ -105,8 +98,7 @@ test "choosing an evening warns about a shift under way, and Cancel keeps it" {
 }
 
 test "choosing an evening warns about a finished shift, and Cancel keeps its report" {
-  tab = open_tab("/")
-  press_each(tab, mixed_shift)
+  tab = open_evening(1, mixed_shift)
   report = text_of(tab, "main")
   tab.click("Evenings")
   expect tab.texts(css("dialog .warning"))
@@ -116,13 +108,23 @@ test "choosing an evening warns about a finished shift, and Cancel keeps its rep
 }
 
 test "there's no warning before any order is given" {
-  tab = open_tab("/")
+  tab = open_evening(1)
   tab.click("Evenings")
   expect tab.is_visible(role(:dialog)) and tab.count(css("dialog .warning")) == 0
 }
 
+test "each written evening is started by its title" {
+  (title, story) =
+    each(("An ordinary Tuesday", 1), ("Friday, going home", 2), ("The first frost", 3))
+  tab = open_evening(4, ["Evenings", title])
+  expect tab.has_text(css(".masthead"), title)
+  opening = text_of(tab, "main")
+  start_evening(tab, story)
+  expect text_of(tab, "main") == opening
+}
+
 test "an evening is started by its number, if there is such an evening" {
-  tab = open_tab("/")
+  tab = open_evening(1)
   tab.click("Evenings")
   field = "Or a number, 1 to 9999"
   for wrong in ["", "0", "10000", "x"] {
@@ -134,25 +136,23 @@ test "an evening is started by its number, if there is such an evening" {
   tab.type(field, "9999")
   tab.click("Start")
   expect tab.has_text(css(".masthead"), "Evening no. 9999")
-  while tab.is_visible(css("#question")) { press_each(tab, ["Go"]) }
-
+  press_until_over(tab, "Go")
   tab.click("Next evening")
   expect text_of(tab, "#question") == first_question
 }
 
 test "a random evening has a number, and can be worked again" {
-  tab = open_tab("/")
+  tab = open_evening(1)
   press_each(tab, ["Evenings", "A random evening"])
   expect tab.has_text(css(".masthead"), "Evening no. ")
   opening = text_of(tab, ".situation")
-  while tab.is_visible(css("#question")) { press_each(tab, ["Hold"]) }
-
+  press_until_over(tab, "Hold")
   tab.click("Work it again")
   expect text_of(tab, ".situation") == opening
 }
 
 test "the log has the reports heard so far and the orders, with the latest first" {
-  tab = open_tab("/")
+  tab = open_evening(1)
   expect tab.texts(css(".desk-log li > span")) == ["Ex 573 is 15 min late: a signal failure."]
   press_each(tab, ["Go", "Hold"])
   expect tab.texts(css(".desk-log time")) == ["19:34", "18:07", "18:03", "17:31"]
@@ -164,8 +164,7 @@ test "the log has the reports heard so far and the orders, with the latest first
 }
 
 test "a report isn't in the log until the running clock has reached it" {
-  tab = open_tab("/")
-  press_each(tab, ["Go"])
+  tab = open_evening(1, ["Go"])
   tab.click("Go")
   wait(500ms)
   expect tab.texts(css(".desk-log time")) == ["18:07", "18:03", "17:31"]
@@ -174,14 +173,14 @@ test "a report isn't in the log until the running clock has reached it" {
 }
 
 test "the totals are called a forecast until the shift is over" {
-  tab = open_tab("/")
+  tab = open_evening(1)
   expect tab.texts(css(".masthead dt")) == ["Time", "Minutes lost, forecast", "Stranded, forecast"]
   press_each(tab, ["Go"; 6])
   expect tab.texts(css(".masthead dt")) == ["Time", "Minutes lost", "Stranded"]
 }
 
 test "a shift can be worked from the keyboard" {
-  tab = open_tab("/")
+  tab = open_evening(1)
   tab.press("n")
   expect text_of(tab, "#question") == "Does the 18:09 to Lázně Vřesná wait?"
   tab.press("n")
@@ -201,7 +200,7 @@ test "a shift can be worked from the keyboard" {
 }
 
 test "keys give no orders from behind a dialog" {
-  tab = open_tab("/")
+  tab = open_evening(1)
   tab.press(each("?", "e"))
   expect tab.is_visible(role(:dialog))
   tab.press("g")
@@ -215,7 +214,7 @@ test "no sequence of clicks and keys breaks the page" {
 }
 
 test "a double click on an evening doesn't answer its first question" {
-  tab = open_tab("/")
+  tab = open_evening(1)
   tab.click("Evenings")
   tab.click("Friday, going home")
   tab.press("g")
@@ -226,7 +225,7 @@ test "a double click on an evening doesn't answer its first question" {
 }
 
 test "a key that's held down gives one order" {
-  tab = open_tab("/")
+  tab = open_evening(1)
   tab.key_down("g")
   wait(1s)
   tab.key_repeat("g")

@@ -1,6 +1,6 @@
 import json
 import random
-import test_tabs { BrowserTab, css, wait }
+import test_tabs { BrowserTab, css, open_blank_tab, wait }
 import ./rules/demand { connections }
 import ./rules/evening { EveningNumber }
 import ./rules/helpers { Pick, Turn, turns_of }
@@ -11,12 +11,35 @@ import ./rules/timetable { Minute, clock_text, timetable }
 // One way through the first evening, with three holds and one last train missed.
 pub const mixed_shift = ["Hold", "Go", "Hold", "Go", "Go", "Hold", "Go", "Go"]
 
-// Presses each button in turn, and gives the clock time to run on after each.
+pub const phone = (390, 800)
+
+// Opens the page, starts an evening, and presses these buttons. A fresh page is on evening 1.
+pub fn open_evening(
+  number: EveningNumber,
+  buttons: [Str] = [],
+  screen: (Int, Int)? = none,
+) -> BrowserTab {
+  tab = open_blank_tab()
+  if screen is some((width, height)) { tab.resize(width, height) }
+  tab.visit("/")
+  if number != 1 { start_evening(tab, number) }
+  press_each(tab, buttons)
+  tab
+}
+
+// Presses each button in turn, and gives the clock time to run on after each. To answer out of
+// turn, put the ticket first, as in "Ex 573 → Os 5307: Go".
 pub fn press_each(tab: BrowserTab, buttons: [Str]) {
-  for button in buttons {
-    tab.click(button)
+  for entry in buttons {
+    (first, second) = entry.cut_text(": ")
+    if second is not none { open_ticket(tab, first) }
+    tab.click(second else first)
     wait(3s)
   }
+}
+
+pub fn press_until_over(tab: BrowserTab, button: Str) {
+  while tab.is_visible(css("#question")) { press_each(tab, [button]) }
 }
 
 pub fn press_keys(tab: BrowserTab, keys: [Str]) {

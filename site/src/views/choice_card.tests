@@ -1,6 +1,6 @@
-import test_tabs { BrowserTab, css, open_tab }
+import test_tabs { BrowserTab, css }
 import ../helpers {
-  load, open_ticket, press_each, sample_turns, start_evening, text_of, ticket_name,
+  load, open_evening, open_ticket, press_each, sample_turns, text_of, ticket_name,
 }
 import ../rules/dilemma { weigh }
 import ../rules/running { Run }
@@ -10,8 +10,7 @@ with test_tabs
 // Holding Os 4809 makes 6 people miss the last train to Černá Skála. Another 6, 5 and 2 miss the
 // 19:46, the 20:01 and the 21:01, and lose an hour each.
 test "a group's line shows its stranded beside its minutes" {
-  tab = open_tab("/")
-  press_each(tab, ["Evenings", "Friday, going home", "Go", "Go", "Go", "Go"])
+  tab = open_evening(2, ["Go", "Go", "Go", "Go"])
   expect tab.texts(css(".choice.hold .who"))[1] == "19 with a connection farther on"
   expect tab.texts(css(".choice.hold .cost"))[1] == "6 stranded, {(6 + 5 + 2) * 60} min"
   expect tab.texts(css(".choice .stranded")) == ["6", "0"]
@@ -19,16 +18,14 @@ test "a group's line shows its stranded beside its minutes" {
 
 // The hold on Os 4807 is still being felt two hours later, so the 20:05 leaves 4 minutes late.
 test "the Go card names the time at which the next train really leaves" {
-  tab = open_tab("/")
-  press_each(tab, ["Evenings", "The first frost", "Go", "Go", "Hold", "Go", "Go", "Go"])
+  tab = open_evening(3, ["Go", "Go", "Hold", "Go", "Go", "Go"])
   expect text_of(tab, ".choice.go .notes")
     == "Those changing wait at Jasenec for Os 4811, at 20:09."
 }
 
 // Held for Ex 572, Os 4805 is 17, 17, 14 and 13 minutes late at its four stops.
 test "people off another late train are shown with their whole delay, on both cards" {
-  tab = open_tab("/")
-  press_each(tab, ["Evenings", "Friday, going home"])
+  tab = open_evening(2)
   open_ticket(tab, "Ex 572 → Os 4805")
   expect tab.texts(css(".choice.hold .who"))[2] == "36 off another late train"
   expect tab.texts(css(".choice.hold .cost"))[2] == "{8 * 17 + 5 * 17 + 9 * 14 + 14 * 13} min"
@@ -39,21 +36,15 @@ test "people off another late train are shown with their whole delay, on both ca
 // Ex 580 is told not to wait for Os 5310, but then waits for Os 4810, which saves both. Holding
 // Os 5311 would make Os 5310 too late again.
 test "the Hold card says that it threatens a connection that was let go, and has been saved since" {
-  tab = open_tab("/")
-  start_evening(tab, 5)
-  for (ticket, button) in [
-    ("Ex 576 → Os 5309", "Hold"),
-    ("Os 5308 → Ex 578", "Go"),
-    ("Os 5310 → Ex 580", "Go"),
-    ("Ex 576 → Os 4809", "Hold"),
-    ("Ex 577 → Os 5311", "Hold"),
-    ("Os 4809 → Os 7109", "Go"),
-    ("Os 4810 → Ex 580", "Hold"),
-  ] {
-    open_ticket(tab, ticket)
-    press_each(tab, [button])
-  }
-
+  tab = open_evening(5, [
+    "Ex 576 → Os 5309: Hold",
+    "Os 5308 → Ex 578: Go",
+    "Os 5310 → Ex 580: Go",
+    "Ex 576 → Os 4809: Hold",
+    "Ex 577 → Os 5311: Hold",
+    "Os 4809 → Os 7109: Go",
+    "Os 4810 → Ex 580: Hold",
+  ])
   open_ticket(tab, "Ex 578 → Os 5311")
   expect text_of(tab, ".choice.hold .notes")
     == "Threatens the 21:01 to Praha. Counted as missed, unless you hold again."
@@ -63,9 +54,7 @@ test "the Hold card says that it threatens a connection that was let go, and has
 
 // Both expresses are late for the last train to Lázně Vřesná, and Ex 580 comes in a minute later.
 test "both cards count those off another train whom this departure strands either way" {
-  tab = open_tab("/")
-  start_evening(tab, 384)
-  press_each(tab, ["Go", "Go"])
+  tab = open_evening(384, ["Go", "Go"])
   expect open_name(tab) == "Ex 579 → Os 5313"
   expect tab.texts(css(".choice .minutes")) == ["134", "0"]
   expect tab.texts(css(".choice .stranded")) == ["17", "34"]
@@ -82,11 +71,7 @@ test "both cards count those off another train whom this departure strands eithe
 }
 
 test "they're still counted once their own connection has been let go" {
-  tab = open_tab("/")
-  start_evening(tab, 384)
-  press_each(tab, ["Go", "Go"])
-  open_ticket(tab, "Ex 580 → Os 5313")
-  press_each(tab, ["Go"])
+  tab = open_evening(384, ["Go", "Go", "Ex 580 → Os 5313: Go"])
   expect open_name(tab) == "Ex 579 → Os 5313"
   expect tab.texts(css(".choice .stranded")) == ["17", "34"]
   expect costs_for(tab, "17 off Ex 580") == ["17 stranded", "17 stranded"]
@@ -95,9 +80,7 @@ test "they're still counted once their own connection has been let go" {
 
 // The 34 who missed Os 5313 are only in the total at the top.
 test "people who are stranded either way at another departure are on neither card" {
-  tab = open_tab("/")
-  start_evening(tab, 384)
-  press_each(tab, ["Go"; 4])
+  tab = open_evening(384, ["Go"; 4])
   expect open_name(tab) == "Ex 581 → Os 4815"
   expect tab.texts(css(".choice .stranded")) == ["13", "23"]
   expect still_short(tab) == ["Still 9 min short for 13 off Ex 582."]
@@ -105,9 +88,7 @@ test "people who are stranded either way at another departure are on neither car
 }
 
 test "those left behind are on a line apart from those whom the hold strands farther on" {
-  tab = open_tab("/")
-  start_evening(tab, 46)
-  press_each(tab, ["Go"; 6])
+  tab = open_evening(46, ["Go"; 6])
   expect open_name(tab) == "Ex 579 → Os 5313"
   expect tab.texts(css(".choice .minutes")) == ["1,231", "0"]
   expect tab.texts(css(".choice .stranded")) == ["25", "32"]
@@ -117,17 +98,14 @@ test "those left behind are on a line apart from those whom the hold strands far
 }
 
 test "the Hold card says who it would still leave behind, though there's a later train" {
-  tab = open_tab("/")
-  start_evening(tab, 2)
+  tab = open_evening(2)
   expect tab.texts(css(".choice .minutes")) == ["1,313", "2,160"]
   expect tab.texts(css(".choice .stranded")) == ["0", "0"]
   expect still_short(tab) == ["Still 8 min short for 14 off Ex 572."]
 }
 
 test "it says so too of a connection that was let go, and has a later train" {
-  tab = open_tab("/")
-  start_evening(tab, 4)
-  press_each(tab, ["Go", "Go"])
+  tab = open_evening(4, ["Go", "Go"])
   expect open_name(tab) == "Ex 575 → Os 4809"
   press_each(tab, ["Go"])
   expect open_name(tab) == "Ex 576 → Os 4809"
@@ -151,7 +129,7 @@ fn costs_for(tab: BrowserTab, who: Str) -> List<Text> {
 // The claims on `weigh` vouch for the figures, so this checks that they reach the screen.
 test "both cards show what was weighed, at every turn of a shift" {
   set_time_limit(120s)
-  tab = open_tab("/")
+  tab = open_evening(1)
   for turn in sample_turns(each(1..=12)) {
     load(tab, turn.before)
     open_ticket(tab, ticket_name(turn.order.connection))

@@ -1,22 +1,22 @@
-import test_tabs { BrowserTab, css, open_tab }
-import ../helpers { load, open_ticket, press_each, start_evening, text_of, ticket_name }
+import test_tabs { BrowserTab, css }
+import ../helpers { load, open_evening, open_ticket, press_each, text_of, ticket_name }
 import ../rules/chain { best_ticks }
 import ../rules/dilemma { weigh }
 import ../rules/evening { EveningNumber }
 import ../rules/helpers as rule_helpers { Pick, turns_of }
 import ../rules/running { Connection }
 
-test "each late express is put down to its own trouble" with test_tabs {
-  tab = open_tab("/")
-  press_each(tab, ["Evenings", "Friday, going home"])
+with test_tabs
+
+test "each late express is put down to its own trouble" {
+  tab = open_evening(2)
   expect tab.has_text(css(".situation"), "is 14 minutes late because of a door that wouldn't close")
   open_ticket(tab, "Ex 572 → Os 4805")
   expect tab.has_text(css(".situation"), "is 19 minutes late because of a late connection")
 }
 
-test "a train that was held itself is put down to that hold" with test_tabs {
-  tab = open_tab("/")
-  press_each(tab, ["Hold"])
+test "a train that was held itself is put down to that hold" {
+  tab = open_evening(1, ["Hold"])
   open_ticket(tab, "Os 4807 → Os 7107")
   expect text_of(tab, ".situation")
     == "Os 4807 from Jasenec is 7 minutes late because you held it at Jasenec, and reaches Dubová "
@@ -26,15 +26,8 @@ test "a train that was held itself is put down to that hold" with test_tabs {
 const hold_in_queue =
   "Os 5312 → Ex 582 is in the queue, where a hold of 1 min would also get its 4 home."
 
-fn at_the_2105_on_evening_651() -> BrowserTab {
-  tab = open_tab("/")
-  start_evening(tab, 651)
-  press_each(tab, ["Hold", "Go", "Go", "Hold"])
-  tab
-}
-
-test "a chain that gets queued people home says what their own hold would take" with test_tabs {
-  tab = at_the_2105_on_evening_651()
+test "a chain that gets queued people home says what their own hold would take" {
+  tab = open_evening(651, ["Hold", "Go", "Go", "Hold"])
   effect = "holding costs 4,658 passenger minutes more, but strands 4 fewer."
   expect text_of(tab, ".best-chain p") == "At best, with 1 further hold, {effect} {hold_in_queue}"
   expect text_of(tab, ".balance")
@@ -46,18 +39,15 @@ test "a chain that gets queued people home says what their own hold would take" 
   expect text_of(tab, ".balance") == "On balance, {effect} {hold_in_queue}"
 }
 
-test "a connection that was let go isn't said to be in the queue" with test_tabs {
-  tab = at_the_2105_on_evening_651()
-  open_ticket(tab, "Os 5312 → Ex 582")
-  press_each(tab, ["Go"])
+test "a connection that was let go isn't said to be in the queue" {
+  tab = open_evening(651, ["Hold", "Go", "Go", "Hold"])
+  press_each(tab, ["Os 5312 → Ex 582: Go"])
   expect text_of(tab, ".best-chain p")
     == "At best, with 1 further hold, holding costs 4,658 passenger minutes more, but strands 4 fewer."
 }
 
-test "another connection to the same departure gets no sentence" with test_tabs {
-  tab = open_tab("/")
-  for _ in 0..9 { press_each(tab, ["Hold"]) }
-
+test "another connection to the same departure gets no sentence" {
+  tab = open_evening(1, ["Hold"; 9])
   expect tab.count(css(".ticket")) == 2
   expect text_of(tab, ".balance")
     == "On balance, holding costs 640 passenger minutes more, but strands 12 fewer."
@@ -85,9 +75,9 @@ fn sentences_added(tab: BrowserTab, line: Str) -> Text {
 test "both lines name every queued hold for people whom their holding gets home, and no other" (
   number: EveningNumber,
   picks: List<Pick>,
-) with test_tabs {
+) {
   set_time_limit(120s)
-  tab = open_tab("/")
+  tab = open_evening(1)
   for turn in turns_of(number, picks) {
     (shift, question) = (turn.before, turn.order.connection)
     if shift.loss().stranded == 0 or shift.queue.size < 2 { continue }
@@ -106,11 +96,11 @@ test "both lines name every queued hold for people whom their holding gets home,
 }
 
 // Ex 582 is already held for Os 4812, so whatever makes that train later keeps it longer.
-test "a hold with no ticks can get queued people home too" with test_tabs {
+test "a hold with no ticks can get queued people home too" {
   picks = "0g 0g 0g 0g 1h 1h 0h 2h 3h 3g 0h 2g 2h 0g 0h 1h".words()
     .list()
     .map(word => Pick { position: word[0] - '0', choice: if word[1] == 'h' { :hold } else { :go } })
-  tab = open_tab("/")
+  tab = open_evening(1)
   load(tab, turns_of(3, picks)[picks.size].before)
   expect not tab.is_visible(css(".further-holds"))
   expect sentences_added(tab, ".balance")

@@ -1,7 +1,7 @@
 import test_tabs { BrowserTab, css, open_tab, wait }
 import ../helpers {
-  load, open_ticket, press_each, press_keys, rows_of, start_evening, text_of, ticket_name,
-  times_drawn,
+  load, open_evening, open_ticket, phone, press_each, press_keys, rows_of, start_evening, text_of,
+  ticket_name, times_drawn,
 }
 import ../rules/dilemma { weigh }
 import ../rules/helpers as rule_helpers { Pick, turns_of }
@@ -38,7 +38,7 @@ fn logged(tab: BrowserTab) -> List<Text> {
 }
 
 test "the cards weigh the hold with whatever is ticked, and a tick gives no order" {
-  tab = open_tab("/")
+  tab = open_evening(1)
   expect listed(tab) == ["Os 4807 → Os 7107", "Os 4806 → Ex 576"]
   expect tab.texts(css(".further-holds small"))
     == ["Dubová · 10 changing · 5 min short", "Jasenec · 4 changing · 1 min short"]
@@ -57,7 +57,7 @@ test "the cards weigh the hold with whatever is ticked, and a tick gives no orde
 }
 
 test "the notes, the balance and the trace take in the ticked holds" {
-  tab = open_tab("/")
+  tab = open_evening(1)
   alone = rows_of(tab, ".trace", 4)
   toggle(tab, "Os 4807 → Os 7107")
   toggle(tab, "Os 4806 → Ex 576")
@@ -72,8 +72,7 @@ test "the notes, the balance and the trace take in the ticked holds" {
 }
 
 test "a tick can add rows below it, or save one" {
-  tab = open_tab("/")
-  start_evening(tab, 5)
+  tab = open_evening(5)
   toggle(tab, "Os 4809 → Os 7109")
   expect listed(tab) == [
     "Os 4809 → Os 7109",
@@ -92,9 +91,7 @@ test "a tick can add rows below it, or save one" {
 }
 
 test "a ticked hold can keep a connection that's in the queue, whose people Go then counts" {
-  tab = open_tab("/")
-  start_evening(tab, 53)
-  press_each(tab, ["Go", "Hold"])
+  tab = open_evening(53, ["Go", "Hold"])
   expect text_of(tab, ".ticket[aria-current] strong") == "Ex 575 → Os 5309"
   expect tab.texts(css(".choice .minutes")) == ["1,475", "960"]
   expect listed(tab) == ["Os 5308 → Ex 578"] and queue(tab).has("Os 4808 → Ex 578")
@@ -105,7 +102,7 @@ test "a ticked hold can keep a connection that's in the queue, whose people Go t
 }
 
 test "Hold gives the ticked holds too, and one Undo takes them back after a reload" {
-  tab = open_tab("/")
+  tab = open_evening(1)
   toggle(tab, "Os 4807 → Os 7107")
   press_each(tab, ["Hold all 2"])
   expect logged(tab)
@@ -126,9 +123,7 @@ test "Hold gives the ticked holds too, and one Undo takes them back after a relo
 }
 
 test "a chain is given before the next delay is heard, though that would save a connection" {
-  tab = open_tab("/")
-  start_evening(tab, 5)
-  press_each(tab, ["Go"])
+  tab = open_evening(5, ["Go"])
   toggle(tab, "Os 5308 → Ex 578")
   expect hold_shows(tab) == ["4,240", "0"]
   press_each(tab, ["Hold all 2"])
@@ -139,9 +134,7 @@ test "a chain is given before the next delay is heard, though that would save a 
 }
 
 test "Go ignores the ticks" {
-  tab = open_tab("/")
-  start_evening(tab, 10)
-  press_each(tab, ["Go"])
+  tab = open_evening(10, ["Go"])
   expect listed(tab) == ["Os 5304 → Ex 574"] and hold_shows(tab) == ["3,817", "0"]
   toggle(tab, "Os 5304 → Ex 574")
   expect hold_shows(tab) == ["5,362", "0"]
@@ -153,7 +146,7 @@ test "Go ignores the ticks" {
 }
 
 test "H gives the chain while a tick box has the focus" {
-  tab = open_tab("/")
+  tab = open_evening(1)
   tab.press_in(box_of(tab, "Os 4806 → Ex 576"), "space")
   tab.press("h")
   wait(1s)
@@ -162,7 +155,7 @@ test "H gives the chain while a tick box has the focus" {
 }
 
 test "the ticks stay if the open connection is opened again" {
-  tab = open_tab("/")
+  tab = open_evening(1)
   toggle(tab, "Os 4806 → Ex 576")
   open_ticket(tab, "Ex 573 → Os 4807")
   expect ticked(tab) == ["Os 4806 → Ex 576"]
@@ -171,15 +164,14 @@ test "the ticks stay if the open connection is opened again" {
 type Interruption = reload | new_evening | order_in_other_tab
 
 test "the ticks are cleared even where the same question is open afterward" {
-  tab = open_tab("/")
+  tab = open_evening(1)
   toggle(tab, "Os 4806 → Ex 576")
   match each(Interruption.reload, Interruption.new_evening, Interruption.order_in_other_tab) {
     :reload => tab.reload()
     :new_evening => start_evening(tab, 1)
     :order_in_other_tab => {
       other = open_tab("/")
-      open_ticket(other, "Ex 573 → Os 5307")
-      press_each(other, ["Go"])
+      press_each(other, ["Ex 573 → Os 5307: Go"])
     }
   }
 
@@ -187,8 +179,7 @@ test "the ticks are cleared even where the same question is open afterward" {
 }
 
 test "an order clears the ticks, though the next question lists the same connection" {
-  tab = open_tab("/")
-  start_evening(tab, 2)
+  tab = open_evening(2)
   toggle(tab, "Os 4805 → Os 7105")
   press_each(tab, ["Go"])
   expect listed(tab).has("Os 4805 → Os 7105") and ticked(tab).is_empty()
@@ -197,8 +188,7 @@ test "an order clears the ticks, though the next question lists the same connect
 // Os 4811 reaches Dubová at 20:52. Os 7111 is due out at 20:46, and holding its coaches' earlier
 // trip makes that 20:55.
 test "a row's minutes short follow the ticks above it" {
-  tab = open_tab("/")
-  start_evening(tab, 5)
+  tab = open_evening(5)
   expect tab.texts(css(".further-holds small"))[2] == "Dubová · 7 changing · 10 min short"
   toggle(tab, "Os 4809 → Os 7109")
   expect tab.texts(css(".further-holds small"))[3] == "Dubová · 7 changing · 1 min short"
@@ -206,8 +196,7 @@ test "a row's minutes short follow the ticks above it" {
 
 // Os 7110's people are 2 minutes short of Os 4811 at Dubová.
 test "the train graph draws a ticked hold" {
-  tab = open_tab("/")
-  start_evening(tab, 5)
+  tab = open_evening(5)
   for (row, last_leg) in [
     ("Os 4809 → Os 7109", "20:53 21:05"), ("Os 7110 → Os 4811", "20:55 21:07"),
   ] {
@@ -220,7 +209,7 @@ test "the train graph draws a ticked hold" {
 fn best_line(tab: BrowserTab) -> Text { text_of(tab, ".best-chain p") }
 
 test "the best chain's line is the same whatever is ticked" {
-  tab = open_tab("/")
+  tab = open_evening(1)
   line = "At best, with 2 further holds, holding saves 262 passenger minutes."
   expect best_line(tab) == line
   toggle(tab, "Os 4806 → Ex 576")
@@ -230,8 +219,7 @@ test "the best chain's line is the same whatever is ticked" {
 }
 
 test "the best has no tick that it doesn't need, and a row that goes loses its tick" {
-  tab = open_tab("/")
-  start_evening(tab, 5)
+  tab = open_evening(5)
   rows: List<Text> = [
     "Os 4809 → Os 7109", "Os 4808 → Ex 578", "Os 4811 → Os 7111", "Os 4810 → Ex 580",
   ]
@@ -255,9 +243,7 @@ test "the best has no tick that it doesn't need, and a row that goes loses its t
 }
 
 test "where no further hold does better, there's no button and B does nothing" {
-  tab = open_tab("/")
-  start_evening(tab, 10)
-  press_each(tab, ["Go"])
+  tab = open_evening(10, ["Go"])
   expect best_line(tab) == "No further hold does better." and not tab.is_visible("Tick the best")
   tab.press("b")
   expect ticked(tab).is_empty()
@@ -268,8 +254,7 @@ test "where no further hold does better, there's no button and B does nothing" {
 
 // Ex 578 isn't reported late until 19:34.
 test "the best chain goes by the delays heard so far" {
-  tab = open_tab("/")
-  start_evening(tab, 5)
+  tab = open_evening(5)
   press_keys(tab, ["g", "b"])
   expect best_line(tab)
     == "At best, with 1 further hold, holding costs 2,533 passenger minutes more."
@@ -278,7 +263,7 @@ test "the best chain goes by the delays heard so far" {
 }
 
 test "an evening worked in chains has a row and a charge in the report for each hold" {
-  tab = open_tab("/")
+  tab = open_evening(1)
   press_keys(tab, ["b", "h", "g"])
   expect queue(tab)[0] == "Ex 578 → Os 4811" and hold_shows(tab) == ["792", "3"]
   press_keys(tab, ["b"])
@@ -292,12 +277,6 @@ test "an evening worked in chains has a row and a charge in the report for each 
     == "18:03 18:03 18:03 18:07 20:03 20:03 20:07 21:03 21:07 21:07"
   expect tab.texts(css(".orders tbody td:nth-child(7)")).join(" ")
     == "1,316 162 0 480 792 50 180 1,920 931 480"
-}
-
-fn open_sized(width: Int, height: Int) -> BrowserTab {
-  tab = open_tab("/")
-  tab.resize(width, height)
-  tab
 }
 
 fn row_at(position: Int) -> Text { css(".further-holds li:nth-child({position + 1})") }
@@ -317,31 +296,28 @@ fn stays_put(tab: BrowserTab, target: Str) -> Bool {
 }
 
 test "a second click on the spot where Tick the best was unticks nothing" {
-  tab = open_sized(1400, 900)
+  tab = open_evening(1, screen: (1400, 900))
   expect stays_put(tab, "Tick the best")
   click_here(tab)
   expect ticked(tab).size == 2 and hold_shows(tab) == ["1,478", "0"]
 }
 
 test "on a phone, each row stays where it was clicked" {
-  tab = open_sized(390, 800)
+  tab = open_evening(1, screen: phone)
   expect stays_put(tab, row_at(0))
   expect stays_put(tab, row_at(1))
   expect ticked(tab).size == 2
 }
 
 test "a row stays put though its tick adds lines to the cards" {
-  tab = open_sized(1400, 900)
-  start_evening(tab, 53)
-  press_each(tab, ["Go", "Hold"])
+  tab = open_evening(53, ["Go", "Hold"], screen: (1400, 900))
   expect stays_put(tab, row_at(0)) and ticked(tab).size == 1
   expect stays_put(tab, row_at(0)) and ticked(tab).is_empty()
 }
 
 // Unticking shortens the list, the cards and the trace, and so the page.
 test "a row stays put when a tall window is scrolled to the end of the page" {
-  tab = open_sized(1400, 1300)
-  start_evening(tab, 5)
+  tab = open_evening(5, screen: (1400, 1300))
   toggle(tab, "Os 4809 → Os 7109")
   tab.scroll_by(row_at(0), 0, 300)
   wait(1s)
@@ -350,7 +326,7 @@ test "a row stays put when a tall window is scrolled to the end of the page" {
 }
 
 test "a row stays put when only its top edge is on the screen" {
-  tab = open_sized(390, 800)
+  tab = open_evening(1, screen: phone)
 
   // Pointing would scroll the row into view, so the window is only cut short afterward.
   tab.point_at(row_at(1), 200.0, 6.0)
@@ -365,9 +341,7 @@ test "a row stays put when only its top edge is on the screen" {
 
 test "every row of a long list stays put, as ticks add and remove rows below it" {
   set_time_limit(120s)
-  (width, height) = each((1400, 900), (800, 1200), (390, 800))
-  tab = open_sized(width, height)
-  start_evening(tab, 5)
+  tab = open_evening(5, screen: each((1400, 900), (800, 1200), phone))
   var position = 0
   while position < listed(tab).size {
     expect stays_put(tab, row_at(position))
@@ -382,8 +356,7 @@ test "every row of a long list stays put, as ticks add and remove rows below it"
 }
 
 test "a double click on Go doesn't tick the row that the next question puts in its place" {
-  tab = open_sized(1400, 900)
-  start_evening(tab, 2)
+  tab = open_evening(2, screen: (1400, 900))
   button = tab.bounding_box("Go")
   tab.double_click("Go")
   wait(3s)
@@ -392,7 +365,7 @@ test "a double click on Go doesn't tick the row that the next question puts in i
 }
 
 test "Help explains chains, and lists their key" {
-  tab = open_tab("/")
+  tab = open_evening(1)
   tab.click("Help")
   expect tab.has_text(css(".help"), "one Undo takes back a whole chain")
   expect tab.has_text(css(".help"), "Tick the best further holds")
@@ -402,7 +375,7 @@ test "Help explains chains, and lists their key" {
 // longest lists.
 test "the page shows and gives the chain that was ticked, at every turn of a shift" {
   set_time_limit(120s)
-  tab = open_tab("/")
+  tab = open_evening(1)
   pick = Pick { position: 0, choice: :hold, ticks: each(0xffff, 0x5555) }
   turns = turns_of(each(2, 3, 12), List.filled(40, pick))
   load(tab, turns[0].before)

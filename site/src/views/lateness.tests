@@ -1,24 +1,17 @@
-import test_tabs { BrowserTab, css, open_tab, wait }
-import ../helpers { load, press_each, press_keys, sample_shift, start_evening, text_of, width_of }
-import ../rules/evening { Evening, EveningNumber }
+import test_tabs { BrowserTab, css }
+import ../helpers { load, open_evening, press_each, press_keys, sample_shift, text_of, width_of }
+import ../rules/evening { Evening }
 import ../rules/review { always }
-import ../rules/shift { Choice }
 
 with test_tabs
 
 fn own(tab: BrowserTab) -> Text { text_of(tab, ".lateness .own-plan") }
 fn best(tab: BrowserTab) -> Text { text_of(tab, ".lateness .best-plan") }
 
-fn report_after_always(choice: Choice, number: EveningNumber) -> BrowserTab {
-  tab = open_tab("/")
-  load(tab, always(choice, Evening(number)))
-  tab
-}
-
 const best_of_evening_7 = "2,355 67.0% | 636 18.1% | 473 13.5% | 49 1.4% | 0 0.0% | 5.7 min"
 
 test "the panel counts everyone, and those exactly 60 minutes late are in the last band" {
-  tab = open_tab("/")
+  tab = open_evening(1)
   press_keys(tab, ["b", "h", "g", "b", "h", "h", "g", "b", "h"])
   expect text_of(tab, ".total-minutes") == "12,378"
   expect tab.texts(css(".report h3"))[1..3] == ["How late people were", "Your orders"]
@@ -32,7 +25,8 @@ test "the panel counts everyone, and those exactly 60 minutes late are in the la
 }
 
 test "each column has its own plan's figures and bars" {
-  tab = report_after_always(:go, 7)
+  tab = open_evening(1)
+  load(tab, always(:go, Evening(7)))
   expect text_of(tab, ".lateness p") == "3,513 passengers travelled."
   expect own(tab) == "2,556 72.8% | 324 9.2% | 473 13.5% | 160 4.6% | 0 0.0% | 6.6 min"
   expect best(tab) == best_of_evening_7
@@ -41,7 +35,8 @@ test "each column has its own plan's figures and bars" {
 }
 
 test "on a phone, every figure can be read without scrolling sideways" {
-  tab = report_after_always(:go, 7)
+  tab = open_evening(1)
+  load(tab, always(:go, Evening(7)))
   width = each(390, 320)
   tab.resize(width, 800)
   expect best(tab) == best_of_evening_7
@@ -57,17 +52,15 @@ test "on a phone, every figure can be read without scrolling sideways" {
 
 // 71 people are exactly 5 minutes late, 74 are 6, 47 are 15 and 213 are 16.
 test "people at a band's edge are on the right side of it, and an empty band is shown" {
-  tab = report_after_always(:hold, 7)
+  tab = open_evening(1)
+  load(tab, always(:hold, Evening(7)))
   expect tab.texts(css(".report .figure"))[2] == "14"
   expect own(tab) == "1,464 41.7% | 1,254 35.7% | 795 22.6% | 0 0.0% | 0 0.0% | 8.9 min"
   expect best(tab) == best_of_evening_7
 }
 
 test "the panel follows an order that's changed, and is the same after a reload" {
-  tab = open_tab("/")
-  start_evening(tab, 21)
-  for _ in 0..8 { press_each(tab, ["Go"]) }
-
+  tab = open_evening(21, ["Go"; 8])
   best_plan = "2,239 65.5% | 1,159 33.9% | 0 0.0% | 21 0.6% | 0 0.0% | 3.8 min"
   expect text_of(tab, ".lateness p") == "3,419 passengers travelled."
   expect own(tab) == "2,417 70.7% | 799 23.4% | 0 0.0% | 203 5.9% | 0 0.0% | 5.8 min"
@@ -80,7 +73,8 @@ test "the panel follows an order that's changed, and is the same after a reload"
 }
 
 test "an average of exactly 8.35 is rounded up" {
-  tab = report_after_always(:hold, 294)
+  tab = open_evening(1)
+  load(tab, always(:hold, Evening(294)))
   expect tab.texts(css(".report .figure")) == ["29,893", "0", "17"]
   expect text_of(tab, ".lateness p") == "3,580 passengers travelled."
   expect text_of(tab, ".lateness .average") == "8.4 min | 6.1 min"
@@ -88,7 +82,8 @@ test "an average of exactly 8.35 is rounded up" {
 
 // The 98 are the 29, 8, 21, 8 and 32 who were left to wait an hour.
 test "the stranded have their own line, and aren't among those an hour late" {
-  tab = report_after_always(:go, 1)
+  tab = open_evening(1)
+  load(tab, always(:go, Evening(1)))
   expect own(tab) == "2,883 84.2% | 293 8.6% | 143 4.2% | 98 2.9% | 5 0.1% | 3.5 min"
   expect text_of(tab, ".lateness .alarming") == "5 0.1%"
   expect text_of(tab, ".lateness small").ends_with("the average is for those who got home.")
@@ -101,7 +96,7 @@ fn number_in(text: Str) -> Int {
 // Each shift takes the place of a finished one, so the panel stays on the screen throughout.
 test "each column counts everyone once, and agrees with the rest of the report" {
   set_time_limit(120s)
-  tab = open_tab("/")
+  tab = open_evening(1)
   for number in 1..=8 {
     shift = sample_shift(number)
     load(tab, shift)
@@ -120,7 +115,7 @@ test "each column counts everyone once, and agrees with the rest of the report" 
 }
 
 test "Help explains the panel" {
-  tab = open_tab("/")
+  tab = open_evening(1)
   tab.click("Help")
   expect tab.has_text(css(".help"), "How late people were")
 }

@@ -1,5 +1,8 @@
-import test_tabs { BrowserTab, css, open_tab }
-import ../helpers { load, open_ticket, press_each, rows_of, sample_turns, text_of, ticket_name }
+import test_tabs { css }
+import ../helpers {
+  load, open_evening, open_ticket, press_each, press_until_over, rows_of, sample_turns, text_of,
+  ticket_name,
+}
 
 with test_tabs
 
@@ -8,7 +11,7 @@ const last_trains: List<Text> = ["Os 4815", "Os 5313", "Os 7111", "Ex 582"]
 
 test "the desk shows the whole queue and both totals, at every turn of a shift" {
   set_time_limit(120s)
-  tab = open_tab("/")
+  tab = open_evening(1)
   for turn in sample_turns(each(1..=12)) {
     shift = turn.before
     load(tab, shift)
@@ -26,41 +29,32 @@ test "the desk shows the whole queue and both totals, at every turn of a shift" 
   }
 }
 
-// The last express is told not to wait for Os 4812, but then waits for Os 5312, which saves both.
-// Holding Os 4813 makes Os 4812 too late again, with 4 people on it who have no other way home.
-fn threaten_again(tab: BrowserTab) {
-  tab.click("Evenings")
-  tab.type("Or a number, 1 to 9999", "2038")
-  press_each(tab, ["Start", "Go", "Go"])
-  for (ticket, button) in [
-    ("Ex 579 → Os 5313", "Hold"),
-    ("Ex 579 → Os 4813", "Hold"),
-    ("Os 4812 → Ex 582", "Go"),
-    ("Os 5312 → Ex 582", "Hold"),
-    ("Ex 580 → Os 5313", "Hold"),
-  ] {
-    open_ticket(tab, ticket)
-    press_each(tab, [button])
-  }
+// On evening 2038, the last express is told not to wait for Os 4812, but then waits for Os 5312,
+// which saves both. Holding Os 4813 for Ex 580 would make Os 4812 too late again, with 4 people on
+// it who have no other way home.
+const let_go_and_saved = [
+  "Go",
+  "Go",
+  "Ex 579 → Os 5313: Hold",
+  "Ex 579 → Os 4813: Hold",
+  "Os 4812 → Ex 582: Go",
+  "Os 5312 → Ex 582: Hold",
+  "Ex 580 → Os 5313: Hold",
+]
 
+test "a connection that was let go, saved and then threatened again comes back to the queue" {
+  tab = open_evening(2038, let_go_and_saved)
   open_ticket(tab, "Ex 580 → Os 4813")
   expect text_of(tab, ".choice.hold .stranded") == "4"
   press_each(tab, ["Hold"])
-}
-
-test "a connection that was let go, saved and then threatened again comes back to the queue" {
-  tab = open_tab("/")
-  threaten_again(tab)
   expect tab.texts(css(".ticket strong")).has("Os 4812 → Ex 582")
-  while tab.is_visible(css("#question")) { press_each(tab, ["Hold"]) }
-
+  press_until_over(tab, "Hold")
   expect text_of(tab, "#headline") == "Everyone got home."
 }
 
 test "if it's let go again, both orders are listed and its people are stranded once" {
-  tab = open_tab("/")
-  threaten_again(tab)
-  press_each(tab, ["Go"])
+  tab = open_evening(2038, let_go_and_saved)
+  press_each(tab, ["Ex 580 → Os 4813: Hold", "Go"])
   tab.reload()
   expect tab.texts(css(".desk-log li > span"))
       .count(entry => entry == "Go Ex 582 won't wait for Os 4812.")

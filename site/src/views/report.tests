@@ -1,16 +1,15 @@
-import test_tabs { BrowserTab, css, open_tab }
+import test_tabs { BrowserTab, css }
 import ../helpers {
-  load, mixed_shift, number_of, press_each, rows_of, sample_shift, start_evening, text_of,
+  load, mixed_shift, number_of, open_evening, press_until_over, rows_of, sample_shift, text_of,
   times_drawn, width_of,
 }
-import ../rules/evening { Evening, EveningNumber }
+import ../rules/evening { Evening }
 import ../rules/timetable { at }
 
 with test_tabs
 
 test "the shift ends with a list of the orders, and what each one cost" {
-  tab = open_tab("/")
-  press_each(tab, mixed_shift)
+  tab = open_evening(1, mixed_shift)
   expect text_of(tab, "#headline") == "5 passengers didn't get home."
 
   // The three holds' minutes are each stop's passengers times the lateness there.
@@ -39,10 +38,9 @@ test "the shift ends with a list of the orders, and what each one cost" {
 }
 
 test "the report's comparison shows what the same buttons would really give" {
-  tab = open_tab("/")
+  tab = open_evening(1)
   (button, row) = each(("Hold", 2), ("Go", 3))
-  while tab.is_visible(css("#question")) { press_each(tab, [button]) }
-
+  press_until_over(tab, button)
   minutes = tab.texts(css(".comparison .minutes"))
   expect minutes[0] == minutes[row] and minutes[0] == "{text_of(tab, ".total-minutes")} min"
   expect minutes[3] == "{(6067 + (29 + 8 + 21 + 8 + 32) * 60).with_commas()} min"
@@ -50,16 +48,16 @@ test "the report's comparison shows what the same buttons would really give" {
 }
 
 test "the best plan can be matched from the desk" {
-  tab = open_tab("/")
-  press_each(tab, ["Hold", "Go", "Hold", "Hold", "Hold", "Hold", "Hold", "Go", "Hold", "Hold"])
+  tab = open_evening(1, [
+    "Hold", "Go", "Hold", "Hold", "Hold", "Hold", "Hold", "Go", "Hold", "Hold",
+  ])
   expect text_of(tab, "#headline") == "Everyone got home."
   expect text_of(tab, ".verdict") == "Even with hindsight, no better plan was found. Výborně!"
   expect tab.count(css(".agrees")) == 10
 }
 
 test "the report's graph draws each line as it ran" {
-  tab = open_tab("/")
-  press_each(tab, mixed_shift)
+  tab = open_evening(1, mixed_shift)
   tab.click("Mountain line")
   (start, end) = (at(16, 30), at(23, 10))
   expect times_drawn(tab, "[data-train='Os 7107'] .later", start, end, 1282.0)
@@ -74,27 +72,16 @@ test "the report's graph draws each line as it ran" {
 }
 
 test "the verdict says how many minutes better orders would have saved" {
-  tab = open_tab("/")
-
   // This is the best plan but for the second order, which costs 483 minutes in place of 480.
-  press_each(tab, ["Hold", "Hold", "Hold", "Hold", "Hold", "Hold", "Hold", "Go", "Hold", "Hold"])
+  tab = open_evening(1, [
+    "Hold", "Hold", "Hold", "Hold", "Hold", "Hold", "Hold", "Go", "Hold", "Hold",
+  ])
   expect text_of(tab, ".verdict")
     == "With hindsight, other orders would have saved 3 passenger minutes."
 }
 
-// Works an evening, with "h" for each Hold and "g" for each Go.
-fn report_after(number: EveningNumber, orders: Str) -> BrowserTab {
-  tab = open_tab("/")
-  start_evening(tab, number)
-  for order in orders.chars {
-    press_each(tab, [if order == 'h' { "Hold" } else { "Go" }])
-  }
-
-  tab
-}
-
 test "the whole report uses a best plan that's no worse than always holding" {
-  tab = report_after(7117, "hhhhhhhhhgghh")
+  tab = open_evening(7117, ["Hold"; 9] + ["Go", "Go", "Hold", "Hold"])
   expect tab.texts(css(".comparison .minutes"))[..3] == ["15,058 min", "14,906 min", "15,036 min"]
   expect tab.texts(css(".comparison .stranded"))[..3].all(cell => cell == "0 stranded")
   expect text_of(tab, ".verdict")
@@ -105,11 +92,11 @@ test "the whole report uses a best plan that's no worse than always holding" {
 
 test "the very best orders match the best plan" {
   (number, orders, minutes) = each(
-    (7117, "hhhhhhhhhghh", "14,906 min"),
-    (2833, "hhhhgghgggg", "21,297 min"),
-    (1625, "gggggghh", "19,461 min"),
+    (7117, "Hold Hold Hold Hold Hold Hold Hold Hold Hold Go Hold Hold", "14,906 min"),
+    (2833, "Hold Hold Hold Hold Go Go Hold Go Go Go Go", "21,297 min"),
+    (1625, "Go Go Go Go Go Go Hold Hold", "19,461 min"),
   )
-  tab = report_after(number, orders)
+  tab = open_evening(number, orders.words().list())
   expect tab.texts(css(".comparison .minutes"))[..2] == [minutes, minutes]
   expect text_of(tab, ".verdict") == "Even with hindsight, no better plan was found. Výborně!"
 }
@@ -121,7 +108,7 @@ fn column(tab: BrowserTab, position: Int) -> List<Text> {
 test "each order's row says what came of it, and has its stranded apart from its minutes" {
   set_time_limit(120s)
   shift = sample_shift(each(1..=12))
-  tab = open_tab("/")
+  tab = open_evening(1)
   load(tab, shift)
   (outcomes, minutes, stranded) = (column(tab, 5), column(tab, 7), column(tab, 8))
   expect outcomes.size == shift.log.size
@@ -152,7 +139,7 @@ fn fits(tab: BrowserTab, selector: Str, width: Int) -> Bool {
 }
 
 test "each order's best plan, minutes and stranded can be read without scrolling sideways" {
-  tab = open_tab("/")
+  tab = open_evening(1)
   load(tab, review.always(:go, Evening(1)))
   for width in [320, 769, 820, 1024, 1100] {
     tab.resize(width, 900)
@@ -171,7 +158,7 @@ test "each order's best plan, minutes and stranded can be read without scrolling
 // Evening 3 has the most orders, and these two shifts between them have the longest phrases.
 test "no table of the report needs scrolling sideways, at any width from 320" {
   set_time_limit(120s)
-  tab = open_tab("/")
+  tab = open_evening(1)
   load(tab, each(review.always(:hold, Evening(3)), sample_shift(3)))
 
   // Layouts change at multiples of 16 pixels, and each is tightest just above one.
@@ -187,7 +174,7 @@ test "no table of the report needs scrolling sideways, at any width from 320" {
 test "the report sets the shift beside the best plan, in both counts" {
   set_time_limit(120s)
   shift = sample_shift(each(1..=6))
-  tab = open_tab("/")
+  tab = open_evening(1)
   load(tab, shift)
   holds = review.best_holds(shift.evening)
   losses = [shift.loss(), review.loss_with(shift.evening, holds)]

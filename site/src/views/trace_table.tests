@@ -1,15 +1,12 @@
-import test_tabs { css, open_tab }
-import ../helpers {
-  load, open_ticket, press_each, rows_of, sample_turns, start_evening, ticket_name,
-}
+import test_tabs { css }
+import ../helpers { load, open_evening, open_ticket, rows_of, sample_turns, ticket_name }
 import ../rules/dilemma { weigh }
 
 with test_tabs
 
 // Os 4809 waits a minute at Mlýnce for Os 4808, and is on time again by Dubová.
 test "a train that's kept waiting is in the trace, though it makes that up by its next stop" {
-  tab = open_tab("/")
-  start_evening(tab, 12)
+  tab = open_evening(12)
   expect rows_of(tab, ".trace", 4) == [
     "Os 4805 leaves Jasenec | 17:05 | 17:26 +21 | on time",
     "Lipnička | 17:15 | 17:36 +21 | on time",
@@ -28,8 +25,7 @@ test "a train that's kept waiting is in the trace, though it makes that up by it
 }
 
 test "so is a train that sets out late, because its coaches came in late" {
-  tab = open_tab("/")
-  start_evening(tab, 33)
+  tab = open_evening(33)
   expect rows_of(tab, ".trace", 4)[9..] == [
     "Os 4804 reaches Jasenec | 17:49 | 18:06 +17 | on time",
     "Os 4807 reaches Kamenný Brod | 18:54 | 18:59 +5 | on time",
@@ -39,8 +35,7 @@ test "so is a train that sets out late, because its coaches came in late" {
 
 // Os 4807 meets Os 4806 on time, waits a minute at Dubová, and makes that up by Kamenný Brod.
 test "so is a train that's held for a minute, though it already has a row where it's on time" {
-  tab = open_tab("/")
-  start_evening(tab, 23)
+  tab = open_evening(23)
   tab.click(css(".further-holds strong", text: "Os 4805 → Os 7105"))
   before = rows_of(tab, ".trace", 4)
   expect before.size == 12
@@ -51,20 +46,14 @@ test "so is a train that's held for a minute, though it already has a row where 
 }
 
 test "a long trace is shown to its last row" {
-  tab = open_tab("/")
-  start_evening(tab, 48)
-  for (ticket, button) in [
-    ("Ex 572 → Os 5305", "Go"),
-    ("Ex 572 → Os 4805", "Hold"),
-    ("Os 4804 → Ex 574", "Hold"),
-    ("Ex 571 → Os 5305", "Go"),
-    ("Os 4805 → Os 7105", "Hold"),
-    ("Os 4806 → Ex 576", "Hold"),
-  ] {
-    open_ticket(tab, ticket)
-    press_each(tab, [button])
-  }
-
+  tab = open_evening(48, [
+    "Ex 572 → Os 5305: Go",
+    "Ex 572 → Os 4805: Hold",
+    "Os 4804 → Ex 574: Hold",
+    "Ex 571 → Os 5305: Go",
+    "Os 4805 → Os 7105: Hold",
+    "Os 4806 → Ex 576: Hold",
+  ])
   open_ticket(tab, "Ex 571 → Os 4805")
   rows = rows_of(tab, ".trace", 4)
   expect rows.size == 19
@@ -74,7 +63,7 @@ test "a long trace is shown to its last row" {
 // Of all the sample shifts, these three have the longest traces.
 test "every step of the trace has its row, at every turn of a shift" {
   set_time_limit(120s)
-  tab = open_tab("/")
+  tab = open_evening(1)
   for turn in sample_turns(each(1249, 2160, 3879)) {
     load(tab, turn.before)
     open_ticket(tab, ticket_name(turn.order.connection))

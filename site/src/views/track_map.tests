@@ -1,12 +1,13 @@
-import test_tabs { BrowserTab, css, open_blank_tab, open_tab, wait }
-import ../helpers { mixed_shift, open_ticket, press_each, start_evening, text_of }
+import test_tabs { BrowserTab, css, wait }
+import ../helpers {
+  mixed_shift, open_evening, open_ticket, phone, press_each, start_evening, text_of,
+}
 import ../rules/timetable { at }
 
 with test_tabs
 
 test "the map shows where each train is, and which single tracks are occupied" {
-  tab = open_tab("/")
-  press_each(tab, ["Hold", "Go"])
+  tab = open_evening(1, ["Hold", "Go"])
   expect text_of(tab, ".clock") == "18:44"
 
   // Os 4807 left Mlýnce at 18:37 and is due in Dubová at 18:47. They're at 800 and 920 on the map.
@@ -21,15 +22,14 @@ test "the map shows where each train is, and which single tracks are occupied" {
 }
 
 test "the map doesn't show a hold until it has been ordered" {
-  tab = open_tab("/")
+  tab = open_evening(1)
   expect text_of(tab, ".marker[data-train='Os 4807']") == "Os 4807"
   press_each(tab, ["Hold"])
   expect text_of(tab, ".marker[data-train='Os 4807']") == "4807 +10"
 }
 
 test "the clock runs on to the next decision, unless motion is reduced" {
-  tab = open_tab("/")
-  press_each(tab, ["Go"])
+  tab = open_evening(1, ["Go"])
   tab.click("Go")
   wait(1s)
   expect "18:07" < text_of(tab, ".clock") < "20:03"
@@ -41,8 +41,7 @@ test "the clock runs on to the next decision, unless motion is reduced" {
 }
 
 test "a finished shift can be replayed, paused and wound to any minute" {
-  tab = open_tab("/")
-  press_each(tab, mixed_shift)
+  tab = open_evening(1, mixed_shift)
   tab.type("Time of the replay", "{at(18, 30)}")
   expect text_of(tab, ".clock") == "18:30"
   expect text_of(tab, ".marker[data-train='Os 4806']") == "4806 +9"
@@ -59,8 +58,7 @@ test "a finished shift can be replayed, paused and wound to any minute" {
 }
 
 test "two trains that meet are drawn on the two sides of the loop" {
-  tab = open_tab("/")
-  press_each(tab, mixed_shift)
+  tab = open_evening(1, mixed_shift)
   tab.type("Time of the replay", "{at(17, 27)}")
   expect tab.attribute(css(".marker[data-train='Os 4805']"), "transform") == "translate(800.0 97)"
   expect tab.attribute(css(".marker[data-train='Os 4804']"), "transform") == "translate(800.0 79)"
@@ -72,15 +70,8 @@ fn shows(tab: BrowserTab, station: Str) -> Bool {
   map.x <= name.x and name.x + name.width <= map.x + map.width
 }
 
-fn open_phone() -> BrowserTab {
-  tab = open_blank_tab()
-  tab.resize(390, 800)
-  tab.visit("/")
-  tab
-}
-
 test "on a phone, the map shows each question's station" {
-  tab = open_phone()
+  tab = open_evening(1, screen: phone)
   expect shows(tab, "Jasenec") and not shows(tab, "Dubová")
   press_each(tab, ["Hold", "Go"])
   expect shows(tab, "Dubová") and not shows(tab, "Jasenec")
@@ -89,14 +80,14 @@ test "on a phone, the map shows each question's station" {
 }
 
 test "it shows the station on a screen that only becomes narrow after the page has opened" {
-  tab = open_tab("/")
+  tab = open_evening(1)
   tab.resize(390, 800)
   wait(100ms)
   expect shows(tab, "Jasenec")
 }
 
 test "the map stays where it's scrolled by hand, until there's a new question" {
-  tab = open_phone()
+  tab = open_evening(1, screen: phone)
   tab.scroll_by(css("#track-map"), 600, 0)
   tab.press("b")
 
