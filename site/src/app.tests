@@ -1,5 +1,8 @@
 import test_tabs { css, wait }
-import ./helpers { number_of, open_evening, press_each, rows_of, text_of, times_drawn, width_of }
+import ./helpers {
+  number_of, open_evening, open_name, open_ticket, press_each, queue, rows_of, text_of, times_drawn,
+  width_of,
+}
 import ./rules/timetable { at }
 
 with test_tabs
@@ -53,18 +56,17 @@ test "a hold puts the connections that it threatens in the queue" {
   expect text_of(tab, ".total-minutes") == "4,341"
   press_each(tab, ["Hold"])
   expect text_of(tab, ".total-minutes") == (4341 + 416).with_commas()
-  expect tab.texts(css(".ticket strong"))
-    == ["Ex 573 → Os 5307", "Os 4807 → Os 7107", "Os 4806 → Ex 576"]
+  expect queue(tab) == ["Ex 573 → Os 5307", "Os 4807 → Os 7107", "Os 4806 → Ex 576"]
   expect text_of(tab, "#queue-title") == "Threatened connections · 3"
   expect tab.texts(css(".ticket .badge")) == ["Knock-on", "Knock-on"]
 }
 
 test "any connection in the queue can be opened, and answered out of turn" {
   tab = open_evening(1, ["Hold"])
-  tab.click(css(".ticket strong", text: "Os 4806 → Ex 576"))
+  open_ticket(tab, "Os 4806 → Ex 576")
   expect tab.has_text(css(".situation"), "9 minutes late because you held Os 4807 at Jasenec")
   press_each(tab, ["Go"])
-  expect tab.texts(css(".ticket strong")) == ["Ex 573 → Os 5307", "Os 4807 → Os 7107"]
+  expect queue(tab) == ["Ex 573 → Os 5307", "Os 4807 → Os 7107"]
   expect text_of(tab, "#question") == "Does the 18:09 to Lázně Vřesná wait?"
 }
 
@@ -128,7 +130,7 @@ test "a double click gives one order" {
   tab = open_evening(1)
   tab.double_click("Go")
   wait(3s)
-  expect tab.texts(css(".ticket strong")) == ["Ex 573 → Os 5307"]
+  expect queue(tab) == ["Ex 573 → Os 5307"]
 }
 
 test "on a phone, nothing sticks out and each new question comes into view" {
@@ -154,13 +156,13 @@ test "the balance never nets stranded people against minutes" {
 
 test "a train that's held for one express is late under both choices for the next" {
   tab = open_evening(2)
-  tab.click(css(".ticket strong", text: "Ex 572 → Os 4805"))
+  open_ticket(tab, "Ex 572 → Os 4805")
   expect tab.has_text(css(".choice.hold .notes"), "Also keeps Ex 571 → Os 4805.")
-  tab.click(css(".ticket strong", text: "Ex 571 → Os 4805"))
+  open_ticket(tab, "Ex 571 → Os 4805")
   press_each(tab, ["Hold"])
 
   // The expresses come in at 17:10 and 17:18.
-  expect text_of(tab, ".ticket[aria-current] strong") == "Ex 572 → Os 4805"
+  expect open_name(tab) == "Ex 572 → Os 4805"
   expect tab.has_text(css(".ticket[aria-current]"), "· 8 min short")
   expect rows_of(tab, ".trace", 4)[0] == "Os 4805 leaves Jasenec | 17:05 | 17:22 +17 | 17:14 +9"
 }

@@ -1,5 +1,7 @@
 import test_tabs { css, open_blank_tab, open_tab, role, wait }
-import ./helpers { mixed_shift, open_evening, press_each, press_until_over, start_evening, text_of }
+import ./helpers {
+  mixed_shift, open_evening, press_each, press_until_over, queue, start_evening, text_of,
+}
 
 with test_tabs
 
@@ -10,7 +12,7 @@ test "Undo takes back a hold, with its knock-ons and its minutes" {
   expect tab.is_disabled("Undo")
   press_each(tab, ["Hold", "Undo"])
   expect text_of(tab, "#question") == first_question
-  expect tab.count(css(".ticket")) == 2 and text_of(tab, ".total-minutes") == "4,341"
+  expect queue(tab).size == 2 and text_of(tab, ".total-minutes") == "4,341"
   expect tab.is_disabled("Undo")
 }
 
@@ -44,7 +46,7 @@ test "Undo leads from a paused replay back to the desk" {
 test "a shift survives a reload, and a second tab follows it" {
   tab = open_evening(1, ["Hold"])
   tab.reload()
-  expect tab.count(css(".ticket")) == 3
+  expect queue(tab).size == 3
   other = open_tab("/")
   press_each(other, ["Go"])
   expect text_of(tab, "#question") == "Does the 18:46 to Černá Skála wait?"
@@ -84,14 +86,14 @@ test "orders are still taken when the browser's storage is full" {
   tab = open_evening(1)
   tab.set_storage_full(true)
   press_each(tab, ["Hold"])
-  expect tab.count(css(".ticket")) == 3
+  expect queue(tab).size == 3
 }
 
 test "choosing an evening warns about a shift under way, and Cancel keeps it" {
   tab = open_evening(1, ["Hold", "Evenings"])
   expect tab.is_visible("Starting an evening clears the orders of the shift you're on.")
   tab.click("Cancel")
-  expect tab.count(css(".ticket")) == 3
+  expect queue(tab).size == 3
   press_each(tab, ["Evenings", "Friday, going home"])
   expect not tab.is_visible(role(:dialog))
   expect text_of(tab, ".clock") == "17:03" and tab.is_disabled("Undo")
@@ -186,7 +188,7 @@ test "a shift can be worked from the keyboard" {
   tab.press("n")
   tab.press("h")
   wait(1s)
-  expect tab.count(css(".ticket")) == 3
+  expect queue(tab).size == 3
   tab.press("u")
   for _ in 0..6 {
     tab.press("g")

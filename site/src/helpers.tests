@@ -83,6 +83,43 @@ pub fn ticket_name(connection: Connection) -> Text {
 
 pub fn open_ticket(tab: BrowserTab, name: Str) { tab.click(css(".ticket strong", text: name)) }
 
+// The names of the queue's tickets, from the top down.
+pub fn queue(tab: BrowserTab) -> List<Text> { tab.texts(css(".ticket strong")) }
+
+// The name of the ticket that's open.
+pub fn open_name(tab: BrowserTab) -> Text { text_of(tab, ".ticket[aria-current] strong") }
+
+// The names of the rows that can be ticked, from the top down.
+pub fn further_holds(tab: BrowserTab) -> List<Text> { tab.texts(css(".further-holds li strong")) }
+
+pub fn box_of(tab: BrowserTab, name: Str) -> Text {
+  row = further_holds(tab).find(name) else panic("the list has no such row")
+  css(".further-holds li:nth-child({row + 1}) input")
+}
+
+pub fn toggle(tab: BrowserTab, name: Str) { tab.click(box_of(tab, name)) }
+
+pub fn ticked(tab: BrowserTab) -> List<Text> {
+  further_holds(tab).filter(name => tab.is_checked(box_of(tab, name)))
+}
+
+// The Hold card's minutes, and its stranded.
+pub fn hold_shows(tab: BrowserTab) -> List<Text> { tab.texts(css(".choice.hold .figures dd")) }
+
+// The desk log's orders, with the earliest first.
+pub fn logged(tab: BrowserTab) -> List<Text> {
+  (times, entries) = (tab.texts(css(".desk-log time")), tab.texts(css(".desk-log li > span")))
+  List
+    .filled_by(times.size, i => "{times[i]} {entries[i]}")
+    .filter(line => not line.contains("min late"))
+    .reversed()
+}
+
+// One column of the report's table of orders, counting from 1.
+pub fn order_column(tab: BrowserTab, position: Int) -> List<Text> {
+  tab.texts(css(".orders tbody td:nth-child({position})"))
+}
+
 pub fn text_of(tab: BrowserTab, selector: Str) -> Text { tab.texts(css(selector)).join(" | ") }
 
 pub fn rows_of(tab: BrowserTab, selector: Str, columns: Size) -> List<Text> {

@@ -1,6 +1,6 @@
 import test_tabs { BrowserTab, css }
 import ../helpers {
-  load, open_evening, open_ticket, press_each, sample_turns, text_of, ticket_name,
+  load, open_evening, open_name, open_ticket, press_each, queue, sample_turns, text_of, ticket_name,
 }
 import ../rules/dilemma { weigh }
 import ../rules/running { Run }
@@ -49,7 +49,7 @@ test "the Hold card says that it threatens a connection that was let go, and has
   expect text_of(tab, ".choice.hold .notes")
     == "Threatens the 21:01 to Praha. Counted as missed, unless you hold again."
   press_each(tab, ["Hold"])
-  expect tab.texts(css(".ticket strong")).has("Os 5310 → Ex 580")
+  expect queue(tab).has("Os 5310 → Ex 580")
 }
 
 // Both expresses are late for the last train to Lázně Vřesná, and Ex 580 comes in a minute later.
@@ -115,8 +115,6 @@ test "it says so too of a connection that was let go, and has a later train" {
 }
 
 fn still_short(tab: BrowserTab) -> List<Text> { tab.texts(css(".choice.hold .still-short")) }
-
-fn open_name(tab: BrowserTab) -> Text { text_of(tab, ".ticket[aria-current] strong") }
 
 // What the line with this name says on the Hold card, and then on the Go card.
 fn costs_for(tab: BrowserTab, who: Str) -> List<Text> {

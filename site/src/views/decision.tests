@@ -1,5 +1,7 @@
 import test_tabs { BrowserTab, css }
-import ../helpers { load, open_evening, open_ticket, press_each, text_of, ticket_name }
+import ../helpers {
+  load, open_evening, open_ticket, press_each, queue, text_of, ticket_name, toggle,
+}
 import ../rules/chain { best_ticks }
 import ../rules/dilemma { weigh }
 import ../rules/evening { EveningNumber }
@@ -48,7 +50,7 @@ test "a connection that was let go isn't said to be in the queue" {
 
 test "another connection to the same departure gets no sentence" {
   tab = open_evening(1, ["Hold"; 9])
-  expect tab.count(css(".ticket")) == 2
+  expect queue(tab).size == 2
   expect text_of(tab, ".balance")
     == "On balance, holding costs 640 passenger minutes more, but strands 12 fewer."
 }
@@ -83,9 +85,7 @@ test "both lines name every queued hold for people whom their holding gets home,
     if shift.loss().stranded == 0 or shift.queue.size < 2 { continue }
     load(tab, shift)
     open_ticket(tab, ticket_name(question))
-    for hold in turn.order.further {
-      tab.click(css(".further-holds strong", text: ticket_name(hold)))
-    }
+    for hold in turn.order.further { toggle(tab, ticket_name(hold)) }
 
     best = best_ticks(shift, question)
     expect sentences_added(tab, ".balance")

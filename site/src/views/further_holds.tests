@@ -1,7 +1,8 @@
 import test_tabs { BrowserTab, css, open_tab, wait }
 import ../helpers {
-  load, open_evening, open_ticket, phone, press_each, press_keys, rows_of, start_evening, text_of,
-  ticket_name, times_drawn,
+  box_of, further_holds, hold_shows, load, logged, open_evening, open_name, open_ticket,
+  order_column, phone, press_each, press_keys, queue, rows_of, start_evening, text_of, ticked,
+  ticket_name, times_drawn, toggle,
 }
 import ../rules/dilemma { weigh }
 import ../rules/helpers as rule_helpers { Pick, turns_of }
@@ -10,36 +11,9 @@ import ../rules/timetable { at }
 
 with test_tabs
 
-fn listed(tab: BrowserTab) -> List<Text> { tab.texts(css(".further-holds li strong")) }
-
-fn box_of(tab: BrowserTab, name: Str) -> Text {
-  row = listed(tab).find(name) else panic("the list has no such row")
-  css(".further-holds li:nth-child({row + 1}) input")
-}
-
-fn toggle(tab: BrowserTab, name: Str) { tab.click(box_of(tab, name)) }
-
-fn ticked(tab: BrowserTab) -> List<Text> {
-  listed(tab).filter(name => tab.is_checked(box_of(tab, name)))
-}
-
-// The Hold card's minutes, and its stranded.
-fn hold_shows(tab: BrowserTab) -> List<Text> { tab.texts(css(".choice.hold .figures dd")) }
-
-fn queue(tab: BrowserTab) -> List<Text> { tab.texts(css(".ticket strong")) }
-
-// The desk log's orders, with the earliest first.
-fn logged(tab: BrowserTab) -> List<Text> {
-  (times, entries) = (tab.texts(css(".desk-log time")), tab.texts(css(".desk-log li > span")))
-  List
-    .filled_by(times.size, i => "{times[i]} {entries[i]}")
-    .filter(line => not line.contains("min late"))
-    .reversed()
-}
-
 test "the cards weigh the hold with whatever is ticked, and a tick gives no order" {
   tab = open_evening(1)
-  expect listed(tab) == ["Os 4807 → Os 7107", "Os 4806 → Ex 576"]
+  expect further_holds(tab) == ["Os 4807 → Os 7107", "Os 4806 → Ex 576"]
   expect tab.texts(css(".further-holds small"))
     == ["Dubová · 10 changing · 5 min short", "Jasenec · 4 changing · 1 min short"]
   for (row, minutes, button) in [
@@ -54,6 +28,12 @@ test "the cards weigh the hold with whatever is ticked, and a tick gives no orde
     expect text_of(tab, ".total-minutes") == "4,341" and logged(tab).is_empty()
     expect queue(tab) == ["Ex 573 → Os 4807", "Ex 573 → Os 5307"]
   }
+}
+
+test "a click on a row's name ticks it, as one on its box does" {
+  tab = open_evening(1)
+  tab.click(css(".further-holds strong", text: "Os 4806 → Ex 576"))
+  expect ticked(tab) == ["Os 4806 → Ex 576"] and hold_shows(tab) == ["1,916", "0"]
 }
 
 test "the notes, the balance and the trace take in the ticked holds" {
@@ -74,7 +54,7 @@ test "the notes, the balance and the trace take in the ticked holds" {
 test "a tick can add rows below it, or save one" {
   tab = open_evening(5)
   toggle(tab, "Os 4809 → Os 7109")
-  expect listed(tab) == [
+  expect further_holds(tab) == [
     "Os 4809 → Os 7109",
     "Os 4808 → Ex 578",
     "Os 7110 → Os 4811",
@@ -85,16 +65,16 @@ test "a tick can add rows below it, or save one" {
   expect text_of(tab, ".further-holds .badge") == "Last train"
   expect tab.is_visible(css(".further-holds li:nth-child(4) .badge"))
   expect hold_shows(tab) == ["6,813", "7"]
-  before = listed(tab)
+  before = further_holds(tab)
   toggle(tab, "Os 7110 → Os 4811")
-  expect listed(tab) == before[..5] and hold_shows(tab) == ["6,793", "7"]
+  expect further_holds(tab) == before[..5] and hold_shows(tab) == ["6,793", "7"]
 }
 
 test "a ticked hold can keep a connection that's in the queue, whose people Go then counts" {
   tab = open_evening(53, ["Go", "Hold"])
-  expect text_of(tab, ".ticket[aria-current] strong") == "Ex 575 → Os 5309"
+  expect open_name(tab) == "Ex 575 → Os 5309"
   expect tab.texts(css(".choice .minutes")) == ["1,475", "960"]
-  expect listed(tab) == ["Os 5308 → Ex 578"] and queue(tab).has("Os 4808 → Ex 578")
+  expect further_holds(tab) == ["Os 5308 → Ex 578"] and queue(tab).has("Os 4808 → Ex 578")
   toggle(tab, "Os 5308 → Ex 578")
   expect tab.texts(css(".choice .minutes")) == ["1,587", "1,680"]
   expect tab.is_visible("Also keeps Os 4808 → Ex 578.")
@@ -114,12 +94,12 @@ test "Hold gives the ticked holds too, and one Undo takes them back after a relo
   tab.reload()
   tab.click("Undo")
   expect logged(tab).is_empty() and text_of(tab, ".total-minutes") == "4,341"
-  expect text_of(tab, ".ticket[aria-current] strong") == "Ex 573 → Os 4807"
+  expect open_name(tab) == "Ex 573 → Os 4807"
   expect ticked(tab) == ["Os 4807 → Os 7107"]
 
   open_ticket(tab, "Ex 573 → Os 5307")
   open_ticket(tab, "Ex 573 → Os 4807")
-  expect listed(tab).size == 2 and ticked(tab).is_empty()
+  expect further_holds(tab).size == 2 and ticked(tab).is_empty()
 }
 
 test "a chain is given before the next delay is heard, though that would save a connection" {
@@ -135,14 +115,14 @@ test "a chain is given before the next delay is heard, though that would save a 
 
 test "Go ignores the ticks" {
   tab = open_evening(10, ["Go"])
-  expect listed(tab) == ["Os 5304 → Ex 574"] and hold_shows(tab) == ["3,817", "0"]
+  expect further_holds(tab) == ["Os 5304 → Ex 574"] and hold_shows(tab) == ["3,817", "0"]
   toggle(tab, "Os 5304 → Ex 574")
   expect hold_shows(tab) == ["5,362", "0"]
   press_each(tab, ["Go"])
   expect tab.texts(css(".desk-log .stamp")) == ["Go", "Go"]
   expect text_of(tab, ".clock") == "19:03" and text_of(tab, ".total-minutes") == "9,268"
   tab.click("Undo")
-  expect listed(tab).size == 1 and ticked(tab).is_empty()
+  expect further_holds(tab).size == 1 and ticked(tab).is_empty()
 }
 
 test "H gives the chain while a tick box has the focus" {
@@ -175,14 +155,14 @@ test "the ticks are cleared even where the same question is open afterward" {
     }
   }
 
-  expect listed(tab).size == 2 and ticked(tab).is_empty()
+  expect further_holds(tab).size == 2 and ticked(tab).is_empty()
 }
 
 test "an order clears the ticks, though the next question lists the same connection" {
   tab = open_evening(2)
   toggle(tab, "Os 4805 → Os 7105")
   press_each(tab, ["Go"])
-  expect listed(tab).has("Os 4805 → Os 7105") and ticked(tab).is_empty()
+  expect further_holds(tab).has("Os 4805 → Os 7105") and ticked(tab).is_empty()
 }
 
 // Os 4811 reaches Dubová at 20:52. Os 7111 is due out at 20:46, and holding its coaches' earlier
@@ -223,12 +203,12 @@ test "the best has no tick that it doesn't need, and a row that goes loses its t
   rows: List<Text> = [
     "Os 4809 → Os 7109", "Os 4808 → Ex 578", "Os 4811 → Os 7111", "Os 4810 → Ex 580",
   ]
-  expect listed(tab) == rows and hold_shows(tab) == ["6,306", "7"]
+  expect further_holds(tab) == rows and hold_shows(tab) == ["6,306", "7"]
   expect best_line(tab)
     == "At best, with 2 further holds, holding costs 5,556 passenger minutes more."
   tab.click("Tick the best")
   best: List<Text> = ["Os 4811 → Os 7111", "Os 7112 → Os 4813"]
-  expect listed(tab) == rows + ["Os 7112 → Os 4813"]
+  expect further_holds(tab) == rows + ["Os 7112 → Os 4813"]
   expect ticked(tab) == best and hold_shows(tab) == ["6,696", "0"]
   toggle(tab, "Os 4810 → Ex 580")
   expect ticked(tab).size == 3 and hold_shows(tab) == ["6,696", "0"]
@@ -236,9 +216,9 @@ test "the best has no tick that it doesn't need, and a row that goes loses its t
   expect ticked(tab) == best
 
   toggle(tab, "Os 4811 → Os 7111")
-  expect listed(tab) == rows
+  expect further_holds(tab) == rows
   toggle(tab, "Os 4811 → Os 7111")
-  expect listed(tab) == rows + ["Os 7112 → Os 4813"]
+  expect further_holds(tab) == rows + ["Os 7112 → Os 4813"]
   expect ticked(tab) == ["Os 4811 → Os 7111"] and hold_shows(tab) == ["6,764", "0"]
 }
 
@@ -258,7 +238,7 @@ test "the best chain goes by the delays heard so far" {
   press_keys(tab, ["g", "b"])
   expect best_line(tab)
     == "At best, with 1 further hold, holding costs 2,533 passenger minutes more."
-  expect listed(tab) == ["Os 5308 → Ex 578", "Os 5310 → Ex 580"]
+  expect further_holds(tab) == ["Os 5308 → Ex 578", "Os 5310 → Ex 580"]
   expect ticked(tab) == ["Os 5310 → Ex 580"]
 }
 
@@ -273,10 +253,9 @@ test "an evening worked in chains has a row and a charge in the report for each 
     == "At best, with 1 further hold, holding costs 1,411 passenger minutes more, but strands 5 fewer."
   press_keys(tab, ["b", "h"])
   expect tab.texts(css(".report .figure")) == ["12,378", "0", "10"]
-  expect tab.texts(css(".orders tbody td:nth-child(2)")).join(" ")
+  expect order_column(tab, 2).join(" ")
     == "18:03 18:03 18:03 18:07 20:03 20:03 20:07 21:03 21:07 21:07"
-  expect tab.texts(css(".orders tbody td:nth-child(7)")).join(" ")
-    == "1,316 162 0 480 792 50 180 1,920 931 480"
+  expect order_column(tab, 7).join(" ") == "1,316 162 0 480 792 50 180 1,920 931 480"
 }
 
 fn row_at(position: Int) -> Text { css(".further-holds li:nth-child({position + 1})") }
@@ -343,7 +322,7 @@ test "every row of a long list stays put, as ticks add and remove rows below it"
   set_time_limit(120s)
   tab = open_evening(5, screen: each((1400, 900), (800, 1200), phone))
   var position = 0
-  while position < listed(tab).size {
+  while position < further_holds(tab).size {
     expect stays_put(tab, row_at(position))
     position += 1
   }
@@ -385,7 +364,7 @@ test "the page shows and gives the chain that was ticked, at every turn of a shi
 
     dilemma = weigh(turn.before, turn.order.connection, ticks: turn.order.further)
     loss = dilemma.loss(:hold)
-    expect listed(tab) == dilemma.rows.map(row => ticket_name(row.connection))
+    expect further_holds(tab) == dilemma.rows.map(row => ticket_name(row.connection))
     expect ticked(tab) == names
     expect hold_shows(tab) == [loss.minutes.with_commas(), "{loss.stranded}"]
     expect tab.count(css(".trace .event")) == follow(dilemma).size

@@ -1,7 +1,7 @@
 import test_tabs { css }
 import ../helpers {
-  load, open_evening, open_ticket, press_each, press_until_over, rows_of, sample_turns, text_of,
-  ticket_name,
+  load, open_evening, open_ticket, press_each, press_until_over, queue, rows_of, sample_turns,
+  text_of, ticket_name,
 }
 
 with test_tabs
@@ -16,7 +16,7 @@ test "the desk shows the whole queue and both totals, at every turn of a shift" 
     shift = turn.before
     load(tab, shift)
     onward = shift.queue.map(connection => timetable[connection.onward])
-    expect tab.texts(css(".ticket strong")) == shift.queue.map(ticket_name)
+    expect queue(tab) == shift.queue.map(ticket_name)
     expect tab.texts(css(".ticket time")) == onward.map(leg => clock_text(leg.departs))
     expect tab.count(css(".ticket .danger"))
       == onward.count(leg => last_trains.has(leg.train.name()))
@@ -47,7 +47,7 @@ test "a connection that was let go, saved and then threatened again comes back t
   open_ticket(tab, "Ex 580 → Os 4813")
   expect text_of(tab, ".choice.hold .stranded") == "4"
   press_each(tab, ["Hold"])
-  expect tab.texts(css(".ticket strong")).has("Os 4812 → Ex 582")
+  expect queue(tab).has("Os 4812 → Ex 582")
   press_until_over(tab, "Hold")
   expect text_of(tab, "#headline") == "Everyone got home."
 }

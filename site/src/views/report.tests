@@ -1,7 +1,7 @@
 import test_tabs { BrowserTab, css }
 import ../helpers {
-  load, mixed_shift, number_of, open_evening, press_until_over, rows_of, sample_shift, text_of,
-  times_drawn, width_of,
+  load, mixed_shift, number_of, open_evening, order_column, press_until_over, rows_of, sample_shift,
+  text_of, times_drawn, width_of,
 }
 import ../rules/evening { Evening }
 import ../rules/timetable { at }
@@ -101,16 +101,12 @@ test "the very best orders match the best plan" {
   expect text_of(tab, ".verdict") == "Even with hindsight, no better plan was found. Výborně!"
 }
 
-fn column(tab: BrowserTab, position: Int) -> List<Text> {
-  tab.texts(css(".orders tbody td:nth-child({position})"))
-}
-
 test "each order's row says what came of it, and has its stranded apart from its minutes" {
   set_time_limit(120s)
   shift = sample_shift(each(1..=12))
   tab = open_evening(1)
   load(tab, shift)
-  (outcomes, minutes, stranded) = (column(tab, 5), column(tab, 7), column(tab, 8))
+  (outcomes, minutes, stranded) = (order_column(tab, 5), order_column(tab, 7), order_column(tab, 8))
   expect outcomes.size == shift.log.size
   ledger = Ledger(shift)
   for row, order in shift.orders() {
@@ -144,7 +140,7 @@ test "each order's best plan, minutes and stranded can be read without scrolling
   for width in [320, 769, 820, 1024, 1100] {
     tab.resize(width, 900)
     expect fits(tab, ".orders td:nth-child(n + 6)", width)
-    (best, minutes, stranded) = (column(tab, 6), column(tab, 7), column(tab, 8))
+    (best, minutes, stranded) = (order_column(tab, 6), order_column(tab, 7), order_column(tab, 8))
     expect [best[0], minutes[0], stranded[0]] == ["Hold", "1,740", "0"]
     expect [best[5], minutes[5], stranded[5]] == ["Hold", "0", "5"]
   }
@@ -183,7 +179,7 @@ test "the report sets the shift beside the best plan, in both counts" {
   expect tab.texts(css(".comparison .stranded"))[..2]
     == losses.map(loss => "{loss.stranded} stranded")
   best_plan = review.plan_for(shift.evening, holds)
-  for row, advice in column(tab, 6) {
+  for row, advice in order_column(tab, 6) {
     connection = shift.log[row].order.connection
     expect (advice == "Hold") == holds.has(connection)
     expect (advice == "Go") == best_plan.breaks(connection)

@@ -1,5 +1,5 @@
 import test_tabs { css }
-import ../helpers { load, open_evening, open_ticket, rows_of, sample_turns, ticket_name }
+import ../helpers { load, open_evening, open_ticket, rows_of, sample_turns, ticket_name, toggle }
 import ../rules/dilemma { weigh }
 
 with test_tabs
@@ -36,11 +36,11 @@ test "so is a train that sets out late, because its coaches came in late" {
 // Os 4807 meets Os 4806 on time, waits a minute at Dubová, and makes that up by Kamenný Brod.
 test "so is a train that's held for a minute, though it already has a row where it's on time" {
   tab = open_evening(23)
-  tab.click(css(".further-holds strong", text: "Os 4805 → Os 7105"))
+  toggle(tab, "Os 4805 → Os 7105")
   before = rows_of(tab, ".trace", 4)
   expect before.size == 12
   expect before[7] == "Meets Os 4807, which leaves Mlýnce | 18:29 | on time | on time"
-  tab.click(css(".further-holds strong", text: "Os 7106 → Os 4807"))
+  toggle(tab, "Os 7106 → Os 4807")
   expect rows_of(tab, ".trace", 4)
     == before + ["Os 4807 leaves Dubová | 18:41 | 18:42 +1 | on time"]
 }
