@@ -3,7 +3,7 @@ import random
 import test_tabs { BrowserTab, css, open_blank_tab, wait }
 import ./rules/demand { connections }
 import ./rules/evening { EveningNumber }
-import ./rules/helpers { Pick, Turn, turns_of }
+import ./rules/helpers { Pick, Turn, finished_shift, turns_of }
 import ./rules/running { Connection }
 import ./rules/shift { Choice, Shift }
 import ./rules/timetable { Minute, clock_text, timetable }
@@ -55,21 +55,21 @@ pub fn start_evening(tab: BrowserTab, number: EveningNumber) {
   press_each(tab, ["Start"])
 }
 
-// An evening worked with a mix of orders, half of them given out of turn. Page tests take a dozen
-// of these, since a hundred generated ones would take over a minute.
-pub fn sample_turns(number: EveningNumber) -> List<Turn> {
+// A mix of orders, half of them given out of turn. Page tests take a dozen of these, since a
+// hundred generated ones would take over a minute.
+fn sample_picks(number: EveningNumber) -> List<Pick> {
   var rng = random.new(number), picks = List<Pick>()
   for _ in 0..connections.size {
     position = if rng.below(2) == 0 { 0 } else { rng.below(256) }
     picks.push(Pick { position: u8(position), choice: Choice.all[rng.below(2)] })
   }
 
-  turns_of(number, picks)
+  picks
 }
 
-pub fn sample_shift(number: EveningNumber) -> Shift {
-  sample_turns(number).last()?.after else panic("every evening needs an order")
-}
+pub fn sample_turns(number: EveningNumber) -> List<Turn> { turns_of(number, sample_picks(number)) }
+
+pub fn sample_shift(number: EveningNumber) -> Shift { finished_shift(number, sample_picks(number)) }
 
 // Puts a shift on the desk, as if another tab had saved it.
 pub fn load(tab: BrowserTab, shift: Shift) {

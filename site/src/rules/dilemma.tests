@@ -1,11 +1,10 @@
 import ./evening { Evening, EveningNumber, Report }
-import ./helpers { Pick, Turn, connection, late, reaching, turns_of }
-
-const from_express = connection("Ex 577", :jasenec, "Os 4811")
-const to_last_mountain_train = connection("Os 4811", :dubova, "Os 7111")
+import ./helpers {
+  Pick, Turn, connection, from_express, late, reaching, to_last_mountain_train, turns_of,
+}
 
 // The express is due at 19:56 and comes at 20:16, so a hold makes the 20:05 leave at 20:20.
-fn small_evening() -> Evening {
+fn evening_with_bystanders() -> Evening {
   parties: List<Party> = [
     Party { size: 100, last_leg: reaching("Ex 577", :brno) },
     Party { size: 10, last_leg: reaching("Os 4811", :lipnicka), change: from_express },
@@ -18,7 +17,7 @@ fn small_evening() -> Evening {
 }
 
 test "each group's loss is worked out for both choices" {
-  dilemma = weigh(Shift(small_evening()), from_express)
+  dilemma = weigh(Shift(evening_with_bystanders()), from_express)
   expect dilemma.wait() == 15
   expect dilemma.stakes == [
     Stake { group: :changing, people: 10, hold: Loss { minutes: 150 }, go: Loss { minutes: 600 } },
@@ -33,7 +32,7 @@ test "each group's loss is worked out for both choices" {
 
 // Os 4811 reaches Dubová at 20:52, so the last mountain train leaves 10 minutes late.
 test "a ticked hold gets its people home, and they're counted with the delay that it costs them" {
-  dilemma = weigh(Shift(small_evening()), from_express, ticks: [to_last_mountain_train])
+  dilemma = weigh(Shift(evening_with_bystanders()), from_express, ticks: [to_last_mountain_train])
   expect dilemma.wait() == 15
   expect dilemma.loss(:hold) == Loss { minutes: 265 + 7 * 10 }
   expect dilemma.loss(:go) == Loss { minutes: 600 }
@@ -51,20 +50,16 @@ test "a hold for the later express also saves the earlier one's connection" {
 
 test "the two sides differ by just what the order does to the whole evening" (
   number: EveningNumber,
-  choices: List<Choice>,
+  picks: List<Pick>,
 ) {
-  var shift = Shift(Evening(number))
-  for choice in choices {
-    next = copy (shift.queue.first() else break)
-    dilemma = weigh(shift, next)
-    held = total_loss(shift.evening.parties, dilemma.hold)
-    expect held.plus(dilemma.loss(:go)) == shift.loss().plus(dilemma.loss(:hold))
+  for Turn { before, order, after } in turns_of(number, picks) {
+    dilemma = weigh(before, order.connection, ticks: order.further)
+    held = total_loss(before.evening.parties, dilemma.hold)
+    expect held.plus(dilemma.loss(:go)) == before.loss().plus(dilemma.loss(:hold))
 
     // What's shown is what happens, unless another delay is reported.
-    reports_heard = shift.reports_heard
-    expect shift.give(Order { connection: next, choice })
-    if shift.reports_heard == reports_heard {
-      expect shift.plan == (if choice == :hold { dilemma.hold } else { dilemma.go })
+    if after.reports_heard == before.reports_heard {
+      expect after.plan == (if order.choice == :hold { dilemma.hold } else { dilemma.go })
     }
   }
 }

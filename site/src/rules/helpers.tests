@@ -1,6 +1,7 @@
 import ./chain { Chain }
-import ./evening { Evening, EveningNumber }
+import ./evening { Evening, EveningNumber, Report }
 import ./network { Station }
+import ./passengers { Party }
 import ./running { Connection, Delay }
 import ./shift { Choice, Order, Shift }
 import ./timetable { LegId, timetable }
@@ -26,11 +27,25 @@ pub fn late(express: Str, minutes: Size) -> Delay {
   Delay { leg: reaching(express, :jasenec), minutes }
 }
 
+pub const from_express = connection("Ex 577", :jasenec, "Os 4811")
+pub const to_last_mountain_train = connection("Os 4811", :dubova, "Os 7111")
+
+// Holding Os 4811 for 15 minutes helps ten people, and strands seven unless Os 7111 waits 10 too.
+pub fn evening_of_two_holds() -> Evening {
+  parties: List<Party> = [
+    Party { size: 100, last_leg: reaching("Ex 577", :jasenec) },
+    Party { size: 10, last_leg: reaching("Os 4811", :lipnicka), change: from_express },
+    Party { size: 7, last_leg: reaching("Os 7111", :hute), change: to_last_mountain_train },
+  ]
+
+  Evening.of(99, parties, [Report { delay: late("Ex 577", 20), trouble: :deer }])
+}
+
 // Which connection in the queue to answer, and how. Each bit of `ticks` ticks one row of its list.
 pub data Pick { position: u8, choice: Choice, ticks: u16 = 0 }
 
 // Goes down the list as the dispatcher would, and ticks the rows whose bits are set.
-pub fn tick_rows(shift: Shift, question: Connection, bits: u16) -> List<Connection> {
+fn tick_rows(shift: Shift, question: Connection, bits: u16) -> List<Connection> {
   var ticks = List<Connection>(), rows = Chain(shift, question, []).rows, position = 0
   while position < rows.size {
     if (bits >> position) & 1 == 1 {

@@ -2,21 +2,14 @@ import ./evening { Evening, EveningNumber, Report }
 import ./helpers { Pick, connection, finished_shift, late, reaching, turns_of }
 import ./review { loss_with }
 import ./running { forecast }
-import ./shift { Choice, Order, replay }
+import ./shift { Order, replay }
 import ./timetable { timetable }
 
 test "the orders' charges and the expresses' minutes add up to the whole loss" (
   number: EveningNumber,
-  choices: List<Choice>,
+  picks: List<Pick>,
 ) {
-  var shift = Shift(Evening(number))
-  while not shift.is_over() {
-    _ = shift.give(Order {
-      connection: shift.queue[0],
-      choice: choices.get(shift.log.size) else :hold,
-    })
-  }
-
+  shift = finished_shift(number, picks)
   ledger = Ledger(shift)
   charges = ledger.charges
   expect charges.all(charge => charge.minutes >= 0)

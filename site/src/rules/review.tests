@@ -1,34 +1,19 @@
-import ./evening { EveningNumber, Report }
-import ./helpers { connection, late, reaching }
+import ./evening { EveningNumber }
+import ./helpers { evening_of_two_holds, from_express, to_last_mountain_train }
 import ./ledger { Ledger }
-import ./passengers { Party }
 import ./shift { replay }
 
-const from_express = connection("Ex 577", :jasenec, "Os 4811")
-const to_mountain = connection("Os 4811", :dubova, "Os 7111")
-
-// Holding Os 4811 for 15 minutes helps ten people, and strands seven unless Os 7111 waits 10 too.
-fn small_evening() -> Evening {
-  parties: List<Party> = [
-    Party { size: 100, last_leg: reaching("Ex 577", :jasenec) },
-    Party { size: 10, last_leg: reaching("Os 4811", :lipnicka), change: from_express },
-    Party { size: 7, last_leg: reaching("Os 7111", :hute), change: to_mountain },
-  ]
-
-  Evening.of(99, parties, [Report { delay: late("Ex 577", 20), trouble: :deer }])
-}
-
 test "the search sees that one hold can call for another" {
-  evening = small_evening()
-  expect best_holds(evening) == [from_express, to_mountain]
+  evening = evening_of_two_holds()
+  expect best_holds(evening) == [from_express, to_last_mountain_train]
   expect loss_with(evening, best_holds(evening)) == Loss { minutes: 2000 + 150 + 70 }
   expect always(:go, evening).loss() == Loss { minutes: 2000 + 600 }
 }
 
 test "each loss is charged to the order that caused it" {
   hold = Order { connection: from_express, choice: :hold }
-  go = Order { connection: to_mountain, choice: :go }
-  ledger = Ledger(replay(small_evening(), [hold, go]))
+  go = Order { connection: to_last_mountain_train, choice: :go }
+  ledger = Ledger(replay(evening_of_two_holds(), [hold, go]))
   expect ledger.charges == [Loss { minutes: 150 }, Loss { stranded: 7 }]
   expect ledger.express_minutes == 2000
 }

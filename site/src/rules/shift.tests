@@ -1,5 +1,5 @@
 import ./evening { EveningNumber }
-import ./helpers { Pick, connection, late, tick_rows, turns_of }
+import ./helpers { Pick, Turn, connection, late, turns_of }
 import ./timetable { at }
 
 const first_connection = connection("Ex 573", :jasenec, "Os 4807")
@@ -75,25 +75,19 @@ test "a shift with no delays is over at once" {
 
 test "orders in any sequence never turn the clock back, or change a departure that has happened" (
   number: EveningNumber,
-  picks: List<(u8, Choice, u16)>,
+  picks: List<Pick>,
 ) {
-  var shift = Shift(Evening(number))
-  while not shift.is_over() {
-    (pick, choice, ticks) = picks.get(shift.orders().size) else (0, :hold, 0)
-    before = copy shift
-    question = before.queue[Int(pick) % before.queue.size]
-    further = tick_rows(before, question, ticks)
-    expect shift.give(Order { connection: question, choice, further })
-    expect shift.now() >= before.now()
-    expect shift.reports().all(report => report.time() <= shift.now())
-    expect shift.queue.all(open => timetable[open.onward].departs > shift.now())
-    expect shift.holds().all(hold => shift.plan.keeps(hold))
+  turns = turns_of(number, picks)
+  expect not turns.is_empty()
+  for Turn { before, after, .. } in turns {
+    expect after.now() >= before.now()
+    expect after.reports().all(report => report.time() <= after.now())
+    expect after.queue.all(open => timetable[open.onward].departs > after.now())
+    expect after.holds().all(hold => after.plan.keeps(hold))
     for id, run in before.plan.runs {
-      if run.departs <= before.now() { expect shift.plan.runs[id].departs == run.departs }
+      if run.departs <= before.now() { expect after.plan.runs[id].departs == run.departs }
     }
   }
-
-  expect shift.log.size > 0
 }
 
 // A reload and Undo both rely on this, since only the orders are saved.
