@@ -215,6 +215,13 @@ test "no sequence of clicks and keys breaks the page" {
   open_tab("/").run_random_steps(150)
 }
 
+test "a double click gives one order" {
+  tab = open_evening(1)
+  tab.double_click("Go")
+  wait(3s)
+  expect queue(tab) == ["Ex 573 → Os 5307"]
+}
+
 test "a double click on an evening doesn't answer its first question" {
   tab = open_evening(1)
   tab.click("Evenings")

@@ -1,9 +1,20 @@
 import ./evening { Evening, EveningNumber, Report }
-import ./helpers { Pick, connection, finished_shift, late, reaching, turns_of }
+import ./helpers {
+  Pick, connection, evening_of_two_holds, finished_shift, from_express, late, reaching,
+  to_last_mountain_train, turns_of,
+}
 import ./review { loss_with }
 import ./running { forecast }
 import ./shift { Order, replay }
 import ./timetable { timetable }
+
+test "each loss is charged to the order that caused it" {
+  hold = Order { connection: from_express, choice: :hold }
+  go = Order { connection: to_last_mountain_train, choice: :go }
+  ledger = Ledger(replay(evening_of_two_holds(), [hold, go]))
+  expect ledger.charges == [Loss { minutes: 150 }, Loss { stranded: 7 }]
+  expect ledger.express_minutes == 2000
+}
 
 test "the orders' charges and the expresses' minutes add up to the whole loss" (
   number: EveningNumber,

@@ -1,21 +1,11 @@
 import ./evening { EveningNumber }
 import ./helpers { evening_of_two_holds, from_express, to_last_mountain_train }
-import ./ledger { Ledger }
-import ./shift { replay }
 
 test "the search sees that one hold can call for another" {
   evening = evening_of_two_holds()
   expect best_holds(evening) == [from_express, to_last_mountain_train]
   expect loss_with(evening, best_holds(evening)) == Loss { minutes: 2000 + 150 + 70 }
   expect always(:go, evening).loss() == Loss { minutes: 2000 + 600 }
-}
-
-test "each loss is charged to the order that caused it" {
-  hold = Order { connection: from_express, choice: :hold }
-  go = Order { connection: to_last_mountain_train, choice: :go }
-  ledger = Ledger(replay(evening_of_two_holds(), [hold, go]))
-  expect ledger.charges == [Loss { minutes: 150 }, Loss { stranded: 7 }]
-  expect ledger.express_minutes == 2000
 }
 
 test "a dispatcher who always holds strands nobody" (number: EveningNumber) {

@@ -1,11 +1,61 @@
 import test_tabs { BrowserTab, css }
 import ../helpers {
   load, open_evening, open_name, open_ticket, press_each, queue, sample_turns, text_of, ticket_name,
+  width_of,
 }
 import ../rules/dilemma { weigh }
 import ../rules/running { Run }
 
 with test_tabs
+
+// Held, Os 4807 is 10, 10, 7 and 6 minutes late at its four stops. The train that it meets loses 9
+// minutes, and its own next trip is 1 minute late at the first stop.
+test "each choice shows who pays, and how much" {
+  tab = open_evening(1)
+  expect tab.texts(css(".choice .leaves"))
+    == ["Leaves at 18:15, 10 min late", "Leaves at 18:05, on time"]
+  expect tab.texts(css(".choice.hold .who")) == [
+    "29 changing from Ex 573",
+    "14 with a connection farther on",
+    "91 more riding Os 4807",
+    "43 on other trains",
+  ]
+  expect tab.texts(css(".choice.hold .cost")) == [
+    "{9 * 10 + 10 * 10 + 3 * 7 + 7 * 6} min",
+    "{(10 + 4) * 60} min",
+    "{18 * 10 + 20 * 10 + 18 * 7 + 35 * 6} min",
+    "{38 * 9 + 5 * 1} min",
+  ]
+  expect tab.texts(css(".choice.go .cost")) == ["1,740 min", "0 min", "0 min", "0 min"]
+  expect tab.texts(css(".choice .minutes")) == ["2,156", "1,740"]
+  expect tab.texts(css(".choice .notes")) == [
+    "Threatens the 18:46 to Černá Skála and the 19:01 to Praha. "
+      + "Counted as missed, unless you hold again.",
+    "Those changing wait at Jasenec for Os 4809, at 19:05.",
+  ]
+  expect text_of(tab, ".balance") == "On balance, holding costs 416 passenger minutes more."
+
+  // Both bars are on the scale of the heavier side, which is 2,156 minutes.
+  expect width_of(tab, ".choice.hold .bar .group-loses_connection") == 39
+  expect width_of(tab, ".choice.go .bar .group-changing") == 81
+}
+
+test "people who would lose the last train are counted apart from the minutes" {
+  tab = open_evening(1, ["Go", "Go", "Go", "Go", "Go"])
+  expect text_of(tab, "#question") == "Does the last train to Lázně Vřesná wait?"
+  expect text_of(tab, ".ticket small") == "Jasenec · 5 changing · 15 min short"
+  expect text_of(tab, ".ticket .badge") == "Last train"
+  expect text_of(tab, ".choice.go .stranded") == "5" and text_of(tab, ".choice.go .minutes") == "0"
+  expect tab.texts(css(".choice.go .cost"))[0] == "5 stranded"
+  expect text_of(tab, ".choice.go .notes") == "There's no later train to Lázně Vřesná tonight."
+  expect text_of(tab, ".total-stranded") == "5"
+
+  // Holding would make the opposing train miss the last express, which has six people for it.
+  expect text_of(tab, ".choice.hold .stranded") == "6"
+  expect tab.has_text(css(".choice.hold .notes"), "Threatens the last train to Praha.")
+  expect text_of(tab, ".balance")
+    == "On balance, holding costs 1,038 passenger minutes more, and strands 1 more."
+}
 
 // Holding Os 4809 makes 6 people miss the last train to Černá Skála. Another 6, 5 and 2 miss the
 // 19:46, the 20:01 and the 21:01, and lose an hour each.

@@ -25,6 +25,15 @@ test "a train that was held itself is put down to that hold" {
       + "at 18:47. It has 10 passengers for Os 7107, who need 4 minutes to change."
 }
 
+// Os 4811 reaches Dubová 5 minutes late, so Os 7111 would leave 3 late and win one back.
+test "the balance never nets stranded people against minutes" {
+  tab = open_evening(1, ["Go", "Go", "Hold", "Go"])
+  expect text_of(tab, "#question") == "Does the last train to Černá Skála wait?"
+  expect tab.texts(css(".choice .stranded")) == ["0", "3"]
+  expect text_of(tab, ".balance")
+    == "On balance, holding costs 50 passenger minutes more, but strands 3 fewer."
+}
+
 const hold_in_queue =
   "Os 5312 → Ex 582 is in the queue, where a hold of 1 min would also get its 4 home."
 

@@ -6,6 +6,25 @@ import ../helpers {
 
 with test_tabs
 
+test "a hold puts the connections that it threatens in the queue" {
+  tab = open_evening(1)
+  expect text_of(tab, ".total-minutes") == "4,341"
+  press_each(tab, ["Hold"])
+  expect text_of(tab, ".total-minutes") == (4341 + 416).with_commas()
+  expect queue(tab) == ["Ex 573 → Os 5307", "Os 4807 → Os 7107", "Os 4806 → Ex 576"]
+  expect text_of(tab, "#queue-title") == "Threatened connections · 3"
+  expect tab.texts(css(".ticket .badge")) == ["Knock-on", "Knock-on"]
+}
+
+test "any connection in the queue can be opened, and answered out of turn" {
+  tab = open_evening(1, ["Hold"])
+  open_ticket(tab, "Os 4806 → Ex 576")
+  expect tab.has_text(css(".situation"), "9 minutes late because you held Os 4807 at Jasenec")
+  press_each(tab, ["Go"])
+  expect queue(tab) == ["Ex 573 → Os 5307", "Os 4807 → Os 7107"]
+  expect text_of(tab, "#question") == "Does the 18:09 to Lázně Vřesná wait?"
+}
+
 // These are the last trains of the day, as the published timetable has them.
 const last_trains: List<Text> = ["Os 4815", "Os 5313", "Os 7111", "Ex 582"]
 

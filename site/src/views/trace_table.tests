@@ -1,8 +1,40 @@
 import test_tabs { css }
-import ../helpers { load, open_evening, open_ticket, rows_of, sample_turns, ticket_name, toggle }
+import ../helpers {
+  load, open_evening, open_name, open_ticket, press_each, rows_of, sample_turns, ticket_name,
+  toggle,
+}
 import ../rules/dilemma { weigh }
 
 with test_tabs
+
+test "the trace follows both choices through the stops, the meeting and the next trip" {
+  tab = open_evening(1)
+  expect rows_of(tab, ".trace", 4) == [
+    "Os 4807 leaves Jasenec | 18:05 | 18:15 +10 | on time",
+    "Lipnička | 18:15 | 18:25 +10 | on time",
+    "Mlýnce | 18:26 | 18:36 +10 | on time",
+    "Meets Os 4806, which leaves Mlýnce | 18:28 | 18:37 +9 | on time",
+    "Dubová | 18:40 | 18:47 +7 | on time",
+    "Kamenný Brod | 18:54 | 19:00 +6 | on time",
+    "Next trip: Os 4808 sets out | 19:02 | 19:04 +2 | on time",
+    "Meets Os 4809, which leaves Mlýnce | 19:29 | on time | on time",
+    "Jasenec | 19:49 | on time | on time",
+    "Os 4806 reaches Jasenec | 18:49 | 18:58 +9 | on time",
+  ]
+}
+
+test "a train that's held for one express is late under both choices for the next" {
+  tab = open_evening(2)
+  open_ticket(tab, "Ex 572 → Os 4805")
+  expect tab.has_text(css(".choice.hold .notes"), "Also keeps Ex 571 → Os 4805.")
+  open_ticket(tab, "Ex 571 → Os 4805")
+  press_each(tab, ["Hold"])
+
+  // The expresses come in at 17:10 and 17:18.
+  expect open_name(tab) == "Ex 572 → Os 4805"
+  expect tab.has_text(css(".ticket[aria-current]"), "· 8 min short")
+  expect rows_of(tab, ".trace", 4)[0] == "Os 4805 leaves Jasenec | 17:05 | 17:22 +17 | 17:14 +9"
+}
 
 // Os 4809 waits a minute at Mlýnce for Os 4808, and is on time again by Dubová.
 test "a train that's kept waiting is in the trace, though it makes that up by its next stop" {
