@@ -103,6 +103,8 @@ pub fn ticked(tab: BrowserTab) -> List<Text> {
   further_holds(tab).filter(name => tab.is_checked(box_of(tab, name)))
 }
 
+pub fn best_line(tab: BrowserTab) -> Text { text_of(tab, ".best-chain p") }
+
 // The Hold card's minutes, and its stranded.
 pub fn hold_shows(tab: BrowserTab) -> List<Text> { tab.texts(css(".choice.hold .figures dd")) }
 
@@ -125,6 +127,14 @@ pub fn text_of(tab: BrowserTab, selector: Str) -> Text { tab.texts(css(selector)
 pub fn rows_of(tab: BrowserTab, selector: Str, columns: Size) -> List<Text> {
   cells = tab.texts(css("{selector} tbody td"))
   List.filled_by(cells.size / columns, row => cells[row * columns..][..columns].join(" | "))
+}
+
+// Whether every match is wholly within the screen's width, with nothing to scroll sideways.
+pub fn fits(tab: BrowserTab, selector: Str, width: Int) -> Bool {
+  boxes = tab.bounding_boxes(css(selector))
+  not boxes.is_empty()
+    and boxes.all(box => box.width > 0.0 and box.x >= 0.0 and box.x + box.width <= F64(width))
+    and not tab.overflows_horizontally(css("html, .orders .framed"))
 }
 
 // Reads a line of a train graph back into times, given the minutes that the plot spans.

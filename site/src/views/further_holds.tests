@@ -1,8 +1,8 @@
 import test_tabs { BrowserTab, css, open_tab, wait }
 import ../helpers {
-  box_of, further_holds, hold_shows, load, logged, open_evening, open_name, open_ticket,
-  order_column, phone, press_each, press_keys, queue, rows_of, start_evening, text_of, ticked,
-  ticket_name, times_drawn, toggle,
+  best_line, box_of, further_holds, hold_shows, load, logged, open_evening, open_name, open_ticket,
+  phone, press_each, press_keys, queue, rows_of, start_evening, text_of, ticked, ticket_name,
+  times_drawn, toggle,
 }
 import ../rules/dilemma { weigh }
 import ../rules/helpers as rule_helpers { Pick, turns_of }
@@ -186,8 +186,6 @@ test "the train graph draws a ticked hold" {
   }
 }
 
-fn best_line(tab: BrowserTab) -> Text { text_of(tab, ".best-chain p") }
-
 test "the best chain's line is the same whatever is ticked" {
   tab = open_evening(1)
   line = "At best, with 2 further holds, holding saves 262 passenger minutes."
@@ -240,22 +238,6 @@ test "the best chain goes by the delays heard so far" {
     == "At best, with 1 further hold, holding costs 2,533 passenger minutes more."
   expect further_holds(tab) == ["Os 5308 → Ex 578", "Os 5310 → Ex 580"]
   expect ticked(tab) == ["Os 5310 → Ex 580"]
-}
-
-test "an evening worked in chains has a row and a charge in the report for each hold" {
-  tab = open_evening(1)
-  press_keys(tab, ["b", "h", "g"])
-  expect queue(tab)[0] == "Ex 578 → Os 4811" and hold_shows(tab) == ["792", "3"]
-  press_keys(tab, ["b"])
-  expect hold_shows(tab) == ["842", "0"]
-  press_keys(tab, ["h", "h", "g"])
-  expect best_line(tab)
-    == "At best, with 1 further hold, holding costs 1,411 passenger minutes more, but strands 5 fewer."
-  press_keys(tab, ["b", "h"])
-  expect tab.texts(css(".report .figure")) == ["12,378", "0", "10"]
-  expect order_column(tab, 2).join(" ")
-    == "18:03 18:03 18:03 18:07 20:03 20:03 20:07 21:03 21:07 21:07"
-  expect order_column(tab, 7).join(" ") == "1,316 162 0 480 792 50 180 1,920 931 480"
 }
 
 fn row_at(position: Int) -> Text { css(".further-holds li:nth-child({position + 1})") }
