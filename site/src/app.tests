@@ -1,4 +1,4 @@
-import test_tabs { css }
+import test_tabs { css, open_tab }
 import ./helpers { open_evening, press_each, text_of }
 
 with test_tabs
@@ -25,4 +25,9 @@ test "on a phone, nothing sticks out and each new question comes into view" {
   }
 
   expect not tab.overflows_horizontally(css("html"))
+}
+
+test "no sequence of clicks and keys breaks the page" {
+  set_time_limit(120s)
+  open_tab("/").run_random_steps(150)
 }

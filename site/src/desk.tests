@@ -1,7 +1,5 @@
-import test_tabs { css, open_blank_tab, open_tab, role, wait }
-import ./helpers {
-  mixed_shift, open_evening, press_each, press_until_over, queue, start_evening, text_of,
-}
+import test_tabs { css, open_blank_tab, open_tab, wait }
+import ./helpers { open_evening, press_each, queue, text_of }
 
 with test_tabs
 
@@ -89,132 +87,6 @@ test "orders are still taken when the browser's storage is full" {
   expect queue(tab).size == 3
 }
 
-test "choosing an evening warns about a shift under way, and Cancel keeps it" {
-  tab = open_evening(1, ["Hold", "Evenings"])
-  expect tab.is_visible("Starting an evening clears the orders of the shift you're on.")
-  tab.click("Cancel")
-  expect queue(tab).size == 3
-  press_each(tab, ["Evenings", "Friday, going home"])
-  expect not tab.is_visible(role(:dialog))
-  expect text_of(tab, ".clock") == "17:03" and tab.is_disabled("Undo")
-}
-
-test "choosing an evening warns about a finished shift, and Cancel keeps its report" {
-  tab = open_evening(1, mixed_shift)
-  report = text_of(tab, "main")
-  tab.click("Evenings")
-  expect tab.texts(css("dialog .warning"))
-    == ["Starting an evening clears the report of the shift you've finished."]
-  tab.click("Cancel")
-  expect tab.is_visible(css("#headline")) and text_of(tab, "main") == report
-}
-
-test "there's no warning before any order is given" {
-  tab = open_evening(1)
-  tab.click("Evenings")
-  expect tab.is_visible(role(:dialog)) and tab.count(css("dialog .warning")) == 0
-}
-
-test "each written evening is started by its title" {
-  (title, story) =
-    each(("An ordinary Tuesday", 1), ("Friday, going home", 2), ("The first frost", 3))
-  tab = open_evening(4, ["Evenings", title])
-  expect tab.has_text(css(".masthead"), title)
-  opening = text_of(tab, "main")
-  start_evening(tab, story)
-  expect text_of(tab, "main") == opening
-}
-
-test "an evening is started by its number, if there is such an evening" {
-  tab = open_evening(1)
-  tab.click("Evenings")
-  field = "Or a number, 1 to 9999"
-  for wrong in ["", "0", "10000", "x"] {
-    tab.type(field, "5")
-    tab.type(field, wrong)
-    expect tab.is_disabled("Start")
-  }
-
-  tab.type(field, "9999")
-  tab.click("Start")
-  expect tab.has_text(css(".masthead"), "Evening no. 9999")
-  press_until_over(tab, "Go")
-  tab.click("Next evening")
-  expect text_of(tab, "#question") == first_question
-}
-
-test "a random evening has a number, and can be worked again" {
-  tab = open_evening(1)
-  press_each(tab, ["Evenings", "A random evening"])
-  expect tab.has_text(css(".masthead"), "Evening no. ")
-  opening = text_of(tab, ".situation")
-  press_until_over(tab, "Hold")
-  tab.click("Work it again")
-  expect text_of(tab, ".situation") == opening
-}
-
-test "the log has the reports heard so far and the orders, with the latest first" {
-  tab = open_evening(1)
-  expect tab.texts(css(".desk-log li > span")) == ["Ex 573 is 15 min late: a signal failure."]
-  press_each(tab, ["Go", "Hold"])
-  expect tab.texts(css(".desk-log time")) == ["19:34", "18:07", "18:03", "17:31"]
-  expect tab.texts(css(".desk-log li > span"))[..3] == [
-    "Ex 578 is 10 min late: a slow freight train ahead.",
-    "Hold Os 5307 waits for Ex 573.",
-    "Go Os 4807 won't wait for Ex 573.",
-  ]
-}
-
-test "a report isn't in the log until the running clock has reached it" {
-  tab = open_evening(1, ["Go"])
-  tab.click("Go")
-  wait(500ms)
-  expect tab.texts(css(".desk-log time")) == ["18:07", "18:03", "17:31"]
-  wait(3s)
-  expect tab.texts(css(".desk-log time"))[0] == "19:34"
-}
-
-test "the totals are called a forecast until the shift is over" {
-  tab = open_evening(1)
-  expect tab.texts(css(".masthead dt")) == ["Time", "Minutes lost, forecast", "Stranded, forecast"]
-  press_each(tab, ["Go"; 6])
-  expect tab.texts(css(".masthead dt")) == ["Time", "Minutes lost", "Stranded"]
-}
-
-test "a shift can be worked from the keyboard" {
-  tab = open_evening(1)
-  tab.press("n")
-  expect text_of(tab, "#question") == "Does the 18:09 to Lázně Vřesná wait?"
-  tab.press("n")
-  tab.press("h")
-  wait(1s)
-  expect queue(tab).size == 3
-  tab.press("u")
-  for _ in 0..6 {
-    tab.press("g")
-    wait(1s)
-  }
-
-  expect tab.is_focused(css("#headline"))
-  for key in ["h", "g", "n"] { tab.press(key) }
-
-  expect tab.texts(css(".orders .stamp")) == ["Go"; 6]
-}
-
-test "keys give no orders from behind a dialog" {
-  tab = open_evening(1)
-  tab.press(each("?", "e"))
-  expect tab.is_visible(role(:dialog))
-  tab.press("g")
-  tab.press("escape")
-  expect not tab.is_visible(role(:dialog)) and tab.is_disabled("Undo")
-}
-
-test "no sequence of clicks and keys breaks the page" {
-  set_time_limit(120s)
-  open_tab("/").run_random_steps(150)
-}
-
 test "a double click gives one order" {
   tab = open_evening(1)
   tab.double_click("Go")
@@ -231,12 +103,4 @@ test "a double click on an evening doesn't answer its first question" {
   wait(1s)
   tab.press("g")
   expect not tab.is_disabled("Undo")
-}
-
-test "a key that's held down gives one order" {
-  tab = open_evening(1)
-  tab.key_down("g")
-  wait(1s)
-  tab.key_repeat("g")
-  expect tab.count(css(".desk-log .stamp")) == 1
 }

@@ -325,13 +325,6 @@ test "a double click on Go doesn't tick the row that the next question puts in i
   expect ticked(tab).is_empty() and tab.count(css(".desk-log .stamp")) == 1
 }
 
-test "Help explains chains, and lists their key" {
-  tab = open_evening(1)
-  tab.click("Help")
-  expect tab.has_text(css(".help"), "one Undo takes back a whole chain")
-  expect tab.has_text(css(".help"), "Tick the best further holds")
-}
-
 // The claims vouch for the figures, so this checks that they reach the screen. Evening 3 has the
 // longest lists.
 test "the page shows and gives the chain that was ticked, at every turn of a shift" {

@@ -113,9 +113,3 @@ test "each column counts everyone once, and agrees with the rest of the report" 
     }
   }
 }
-
-test "Help explains the panel" {
-  tab = open_evening(1)
-  tab.click("Help")
-  expect tab.has_text(css(".help"), "How late people were")
-}

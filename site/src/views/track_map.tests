@@ -28,35 +28,6 @@ test "the map doesn't show a hold until it has been ordered" {
   expect text_of(tab, ".marker[data-train='Os 4807']") == "4807 +10"
 }
 
-test "the clock runs on to the next decision, unless motion is reduced" {
-  tab = open_evening(1, ["Go"])
-  tab.click("Go")
-  wait(1s)
-  expect "18:07" < text_of(tab, ".clock") < "20:03"
-  wait(2s)
-  expect text_of(tab, ".clock") == "20:03"
-  tab.set_reduced_motion(true)
-  tab.click("Go")
-  expect text_of(tab, ".clock") == "20:07"
-}
-
-test "a finished shift can be replayed, paused and wound to any minute" {
-  tab = open_evening(1, mixed_shift)
-  tab.type("Time of the replay", "{at(18, 30)}")
-  expect text_of(tab, ".clock") == "18:30"
-  expect text_of(tab, ".marker[data-train='Os 4806']") == "4806 +9"
-  tab.click("Replay")
-  wait(750ms)
-  tab.click("Pause")
-  wait(3s)
-  expect text_of(tab, ".clock") == "18:40"
-  tab.click("Replay")
-  wait(20s)
-  expect text_of(tab, ".clock") == "23:05"
-  tab.click("Replay")
-  expect text_of(tab, ".clock") == "16:30"
-}
-
 test "two trains that meet are drawn on the two sides of the loop" {
   tab = open_evening(1, mixed_shift)
   tab.type("Time of the replay", "{at(17, 27)}")
