@@ -1,5 +1,5 @@
 import test_tabs { css, role, wait }
-import ./helpers { open_evening, queue, text_of }
+import ./helpers { box_of, open_evening, queue, text_of }
 
 with test_tabs
 
@@ -21,6 +21,15 @@ test "a shift can be worked from the keyboard" {
   for key in ["h", "g", "n"] { tab.press(key) }
 
   expect tab.texts(css(".orders .stamp")) == ["Go"; 6]
+}
+
+test "H gives the chain while a tick box has the focus" {
+  tab = open_evening(1)
+  tab.press_in(box_of(tab, "Os 4806 → Ex 576"), "space")
+  tab.press("h")
+  wait(1s)
+  tab.press("g")
+  expect tab.texts(css(".desk-log .stamp")) == ["Go", "Hold", "Hold"]
 }
 
 test "keys give no orders from behind a dialog" {

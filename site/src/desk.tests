@@ -1,5 +1,8 @@
 import test_tabs { css, open_blank_tab, open_tab, wait }
-import ./helpers { open_evening, press_each, queue, text_of }
+import ./helpers {
+  further_holds, hold_shows, logged, open_evening, open_name, open_ticket, press_each, queue,
+  start_evening, text_of, ticked, toggle,
+}
 
 with test_tabs
 
@@ -39,6 +42,81 @@ test "Undo leads from a paused replay back to the desk" {
   tab.type("Time of the replay", "1100")
   tab.click("Undo")
   expect text_of(tab, ".clock") == "21:07" and tab.is_visible("Hold")
+}
+
+test "Hold gives the ticked holds too, and one Undo takes them back after a reload" {
+  tab = open_evening(1)
+  toggle(tab, "Os 4807 → Os 7107")
+  press_each(tab, ["Hold all 2"])
+  expect logged(tab)
+    == ["18:03 Hold Os 4807 waits for Ex 573.", "18:03 Hold Os 7107 waits for Os 4807."]
+  expect text_of(tab, ".total-minutes") == "4,319"
+  expect queue(tab) == ["Ex 573 → Os 5307", "Os 4806 → Ex 576"]
+  expect not tab.is_visible(css(".further-holds"))
+
+  tab.reload()
+  tab.click("Undo")
+  expect logged(tab).is_empty() and text_of(tab, ".total-minutes") == "4,341"
+  expect open_name(tab) == "Ex 573 → Os 4807"
+  expect ticked(tab) == ["Os 4807 → Os 7107"]
+
+  open_ticket(tab, "Ex 573 → Os 5307")
+  open_ticket(tab, "Ex 573 → Os 4807")
+  expect further_holds(tab).size == 2 and ticked(tab).is_empty()
+}
+
+test "a chain is given before the next delay is heard, though that would save a connection" {
+  tab = open_evening(5, ["Go"])
+  toggle(tab, "Os 5308 → Ex 578")
+  expect hold_shows(tab) == ["4,240", "0"]
+  press_each(tab, ["Hold all 2"])
+  expect logged(tab)[1..]
+    == ["19:07 Hold Os 5309 waits for Ex 576.", "19:07 Hold Ex 578 waits for Os 5308."]
+  expect text_of(tab, ".clock") == "20:03" and text_of(tab, ".total-minutes") == "17,766"
+  expect queue(tab).size == 5 and queue(tab)[4] == "Os 5310 → Ex 580"
+}
+
+test "Go ignores the ticks" {
+  tab = open_evening(10, ["Go"])
+  expect further_holds(tab) == ["Os 5304 → Ex 574"] and hold_shows(tab) == ["3,817", "0"]
+  toggle(tab, "Os 5304 → Ex 574")
+  expect hold_shows(tab) == ["5,362", "0"]
+  press_each(tab, ["Go"])
+  expect tab.texts(css(".desk-log .stamp")) == ["Go", "Go"]
+  expect text_of(tab, ".clock") == "19:03" and text_of(tab, ".total-minutes") == "9,268"
+  tab.click("Undo")
+  expect further_holds(tab).size == 1 and ticked(tab).is_empty()
+}
+
+test "the ticks stay if the open connection is opened again" {
+  tab = open_evening(1)
+  toggle(tab, "Os 4806 → Ex 576")
+  open_ticket(tab, "Ex 573 → Os 4807")
+  expect ticked(tab) == ["Os 4806 → Ex 576"]
+}
+
+type Interruption = reload | new_evening | order_in_other_tab
+
+test "the ticks are cleared even where the same question is open afterward" {
+  tab = open_evening(1)
+  toggle(tab, "Os 4806 → Ex 576")
+  match each(Interruption.reload, Interruption.new_evening, Interruption.order_in_other_tab) {
+    :reload => tab.reload()
+    :new_evening => start_evening(tab, 1)
+    :order_in_other_tab => {
+      other = open_tab("/")
+      press_each(other, ["Ex 573 → Os 5307: Go"])
+    }
+  }
+
+  expect further_holds(tab).size == 2 and ticked(tab).is_empty()
+}
+
+test "an order clears the ticks, though the next question lists the same connection" {
+  tab = open_evening(2)
+  toggle(tab, "Os 4805 → Os 7105")
+  press_each(tab, ["Go"])
+  expect further_holds(tab).has("Os 4805 → Os 7105") and ticked(tab).is_empty()
 }
 
 test "a shift survives a reload, and a second tab follows it" {

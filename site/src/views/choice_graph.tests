@@ -1,5 +1,5 @@
 import test_tabs { css }
-import ../helpers { number_of, open_evening, text_of, times_drawn }
+import ../helpers { number_of, open_evening, text_of, times_drawn, toggle }
 import ../rules/timetable { at }
 
 with test_tabs
@@ -25,4 +25,16 @@ test "the train graph draws both choices for each train that they change" {
   points = tab.attribute(css("[data-train='Os 4807'] .later"), "points") else ""
   expect points.words().list().map(point => point.cut(',').1 else "")
     == ["44.0", "105.8", "105.8", "167.6", "167.6", "235.6", "235.6", "316.0"]
+}
+
+// Os 7110's people are 2 minutes short of Os 4811 at Dubová.
+test "the train graph draws a ticked hold" {
+  tab = open_evening(5)
+  for (row, last_leg) in [
+    ("Os 4809 → Os 7109", "20:53 21:05"), ("Os 7110 → Os 4811", "20:55 21:07"),
+  ] {
+    toggle(tab, row)
+    expect times_drawn(tab, "[data-train='Os 4811'] .later", at(18, 50), at(21, 5), 502.0)
+      == "20:16 20:26 20:27 20:37 20:42 20:52 {last_leg}"
+  }
 }

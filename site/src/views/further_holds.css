@@ -1,7 +1,3 @@
-.best-chain { display: flex; flex-wrap: wrap; align-items: center; gap: 0.4rem 0.9rem; margin-bottom: 0.6rem }
-p { margin: 0 }
-button { border: 1px solid var(--input) }
-
 ol { margin: 0; padding: 0; overflow: hidden; list-style: none }
 li { margin: 0 }
 li + li { border-top: 1px solid var(--border) }

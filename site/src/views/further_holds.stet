@@ -5,7 +5,8 @@ import ../desk
 import ../rules/chain { Row }
 import ../rules/dilemma { Dilemma }
 import ../rules/timetable { is_last_of_day }
-import ./words { connection_name, particulars, summing_up }
+import ./best_chain { BestChain }
+import ./words { connection_name, particulars }
 
 pub view FurtherHolds(dilemma: Dilemma) {
   <section class="further-holds" aria-labelledby="further-title">
@@ -17,20 +18,6 @@ pub view FurtherHolds(dilemma: Dilemma) {
       }
     </ol>
   </section>
-}
-
-view BestChain(best: Dilemma) {
-  <div class="best-chain">
-    if best.ticked.is_empty() {
-      <p>"No further hold does better."</p>
-    } else {
-      <p>
-        "At best, with {best.ticked.size.with_noun("further hold", "further holds")}, "
-        {summing_up(best, desk.shift)}
-      </p>
-      <button class="small" on.click={desk.tick_best()}>"Tick the best"</button>
-    }
-  </div>
 }
 
 view FurtherHold(row: Row, is_ticked: Bool) {
