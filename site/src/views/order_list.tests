@@ -1,4 +1,4 @@
-import test_tabs { css }
+import test_tabs { BrowserTab, css }
 import ../helpers {
   best_line, fits, hold_shows, load, mixed_shift, open_evening, order_column, press_keys, queue,
   rows_of, sample_shift, text_of,
@@ -41,6 +41,47 @@ test "an evening worked in chains has a row and a charge in the report for each 
   expect order_column(tab, 2).join(" ")
     == "18:03 18:03 18:03 18:07 20:03 20:03 20:07 21:03 21:07 21:07"
   expect order_column(tab, 7).join(" ") == "1,316 162 0 480 792 50 180 1,920 931 480"
+}
+
+// Whether each order has a tick beside its "Best plan".
+fn agreements(tab: BrowserTab) -> List<Bool> {
+  List.filled_by(
+    order_column(tab, 6).size,
+    row => tab.count(css(".orders tbody tr:nth-child({row + 1}) .agrees")) == 1,
+  )
+}
+
+test "a connection that the best plan never threatens needs no order, and gets no tick" {
+  tab = open_evening(1, ["Hold"; 10])
+  expect text_of(tab, ".verdict")
+    == "With hindsight, other orders would have saved 664 passenger minutes."
+  expect rows_of(tab, ".orders", 8)[9..] == [
+    "Os 4812 → Ex 582 at Jasenec | 21:59 | Hold | 6 | Kept, leaving 10 min late at 22:11 | No order needed | 640 | 0",
+  ]
+  expect not agreements(tab)[9]
+}
+
+// Os 4813 waits for Ex 580, which is long enough for the people off Ex 579 too.
+test "an order that differs from the best plan gets no tick, though it cost nothing" {
+  tab = open_evening(66, ["Go", "Hold", "Go", "Go", "Go", "Hold", "Hold"])
+  expect tab.texts(css(".comparison .minutes"))[..2] == ["12,848 min", "12,848 min"]
+  expect text_of(tab, ".verdict") == "Even with hindsight, no better plan was found. Výborně!"
+  expect rows_of(tab, ".orders", 8)[4]
+    == "Ex 579 → Os 4813 at Jasenec | 21:03 | Go | 7 | Kept, leaving 6 min late at 21:11 | Hold | 0 | 0"
+  expect agreements(tab) == [true, true, true, true, false, true, true]
+}
+
+test "the orders are sorted by their minutes as numbers, either way up" {
+  tab = open_evening(1, ["Go"; 6])
+  expect text_of(tab, ".verdict") == "Other orders would have stranded fewer people."
+  tab.click("Minutes lost")
+  expect order_column(tab, 7) == ["0", "480", "480", "1,260", "1,740", "1,920"]
+  tab.click("Minutes lost")
+  rows = rows_of(tab, ".orders", 8)
+  expect [rows[0], rows[5]] == [
+    "Ex 579 → Os 4813 at Jasenec | 21:03 | Go | 32 | Missed, took Os 4815 at 22:05 | Go | 1,920 | 0",
+    "Ex 579 → Os 5313 at Jasenec | 21:07 | Go | 5 | Missed, with no later train | Hold | 0 | 5",
+  ]
 }
 
 test "each order's row says what came of it, and has its stranded apart from its minutes" {

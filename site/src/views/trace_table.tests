@@ -1,7 +1,7 @@
 import test_tabs { css }
 import ../helpers {
-  load, open_evening, open_name, open_ticket, press_each, rows_of, sample_turns, ticket_name,
-  toggle,
+  load, open_evening, open_name, open_ticket, press_each, rows_of, sample_turns, text_of,
+  ticket_name, toggle,
 }
 import ../rules/dilemma { weigh }
 
@@ -21,6 +21,27 @@ test "the trace follows both choices through the stops, the meeting and the next
     "Jasenec | 19:49 | on time | on time",
     "Os 4806 reaches Jasenec | 18:49 | 18:58 +9 | on time",
   ]
+}
+
+test "a next trip that's the same under both choices has one row, where it sets out" {
+  tab = open_evening(1)
+  open_ticket(tab, "Ex 573 → Os 5307")
+  rows = rows_of(tab, ".trace", 4)
+  expect rows.size == 8
+  expect rows[6..] == [
+    "Next trip: Os 5308 sets out | 19:05 | on time | on time",
+    "Os 5306 reaches Jasenec | 18:52 | 18:56 +4 | on time",
+  ]
+  expect rows.count(row => row.contains("Os 5308")) == 1
+}
+
+test "a held express has no meeting and no next trip" {
+  tab = open_evening(1, ["Hold", "Go", "Hold"])
+  expect text_of(tab, "#question") == "Does the 19:01 to Praha wait?"
+  expect text_of(tab, "#graph-title") == "Train graph · Main line, double track"
+  expect rows_of(tab, ".trace", 4)
+    == ["Ex 576 leaves Jasenec | 19:01 | 19:02 +1 | on time", "Praha | 20:05 | on time | on time"]
+  expect tab.texts(css(".choice .minutes")) == ["0", "240"]
 }
 
 test "a train that's held for one express is late under both choices for the next" {
