@@ -1,7 +1,7 @@
 import test_tabs { css, open_blank_tab, open_tab, wait }
 import ./helpers {
-  further_holds, hold_shows, logged, open_evening, open_name, open_ticket, press_each, queue,
-  start_evening, text_of, ticked, toggle,
+  further_holds, hold_shows, logged, open_evening, open_name, open_ticket, press_each, press_keys,
+  queue, start_evening, text_of, ticked, toggle,
 }
 
 with test_tabs
@@ -126,6 +126,37 @@ test "a shift survives a reload, and a second tab follows it" {
   other = open_tab("/")
   press_each(other, ["Go"])
   expect text_of(tab, "#question") == "Does the 18:46 to Černá Skála wait?"
+}
+
+// A chain of three holds, a Go, and a Go that was pressed with a row ticked.
+const saved_with_chains = `{"evening":1,"orders":[`
+  + `{"connection":{"feeder":2,"onward":28},"choice":"hold",`
+  + `"further":[{"feeder":39,"onward":46},{"feeder":42,"onward":50}]},`
+  + `{"connection":{"feeder":2,"onward":31},"choice":"go","further":[]},`
+  + `{"connection":{"feeder":54,"onward":76},"choice":"go","further":[{"feeder":87,"onward":94}]}]}`
+
+test "a chain is saved as one order" {
+  tab = open_evening(1)
+  press_keys(tab, ["b", "h", "g", "b", "g"])
+  expect tab.stored(:local, "shift") == saved_with_chains
+}
+
+test "a saved shift opens with its chains, and only a hold's ticks come back with Undo" {
+  tab = open_blank_tab()
+  tab.store(:local, "shift", saved_with_chains)
+  tab.visit("/")
+  expect logged(tab) == [
+    "18:03 Hold Os 4807 waits for Ex 573.",
+    "18:03 Hold Os 7107 waits for Os 4807.",
+    "18:03 Hold Ex 576 waits for Os 4806.",
+    "18:07 Go Os 5307 won't wait for Ex 573.",
+    "20:03 Go Os 4811 won't wait for Ex 578.",
+  ]
+  expect text_of(tab, ".total-minutes") == "6,717"
+  tab.click("Undo")
+  expect further_holds(tab) == ["Os 4811 → Os 7111"] and ticked(tab).is_empty()
+  press_each(tab, ["Undo", "Undo"])
+  expect logged(tab).is_empty() and ticked(tab) == ["Os 4807 → Os 7107", "Os 4806 → Ex 576"]
 }
 
 test "a shift that was saved before there were chains opens as it was, and is undone hold by hold" {
