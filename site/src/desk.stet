@@ -85,7 +85,7 @@ pub fn undo() {
   last = orders.pop() else return
   @saved.set(Saved { evening: @number, orders })
   @picked = last.connection
-  @ticks = last.further
+  @ticks = last.ticks
   clock.reset()
 }
 

@@ -293,7 +293,7 @@ pub fn Dilemma.loss(self, choice: Choice) -> Loss {
 
 // The order that a card's button gives.
 pub fn Dilemma.order(self, choice: Choice) -> Order {
-  Order { connection: @connection, choice, further: @ticked }
+  Order { connection: @connection, choice, ticks: @ticked }
 }
 
 // This is the harm that ordering a chain could do: the evening isn't the one on the card, or a
@@ -305,7 +305,7 @@ pub proof fn hold_gives_what_was_weighed(
 ) {
   claim if weigh(shift, connection, ticks: ticks) returns dilemma
       and dilemma.order(:hold) returns order
-      and Chain(shift, order.connection, order.further) returns given {
+      and Chain(shift, order.connection, order.ticks) returns given {
     order.connection == connection
       and order.choice == :hold
       and given.ticked == dilemma.ticked

@@ -53,7 +53,7 @@ test "the two sides differ by just what the order does to the whole evening" (
   picks: List<Pick>,
 ) {
   for Turn { before, order, after } in turns_of(number, picks) {
-    dilemma = weigh(before, order.connection, ticks: order.further)
+    dilemma = weigh(before, order.connection, ticks: order.ticks)
     held = total_loss(before.evening.parties, dilemma.hold)
     expect held.plus(dilemma.loss(:go)) == before.loss().plus(dilemma.loss(:hold))
 
@@ -73,7 +73,7 @@ test "the connections that a hold is said to threaten are just the ones that joi
     joined = after.queue.filter(other => not before.queue.has(other))
     expect joined
       == if order.choice == :hold {
-        weigh(before, order.connection, ticks: order.further).threatened()
+        weigh(before, order.connection, ticks: order.ticks).threatened()
       } else {
         []
       }
@@ -101,7 +101,7 @@ test "a hold for those who are still short would keep the train just that much l
   picks: List<Pick>,
 ) {
   for Turn { before, order, .. } in turns_of(number, picks) {
-    dilemma = weigh(before, order.connection, ticks: order.further)
+    dilemma = weigh(before, order.connection, ticks: order.ticks)
     for missed in dilemma.still_missed() {
       expect weigh(before, missed).wait() == dilemma.wait() + dilemma.hold.minutes_short(missed)
     }

@@ -69,8 +69,8 @@ pub fn turns_of(number: EveningNumber, picks: [Pick]) -> List<Turn> {
     pick = picks.get(turns.size) else Pick { position: 0, choice: :hold }
     before = copy shift
     question = before.queue[Int(pick.position) % before.queue.size]
-    further = tick_rows(before, question, pick.ticks)
-    order = Order { connection: question, choice: pick.choice, further }
+    ticks = tick_rows(before, question, pick.ticks)
+    order = Order { connection: question, choice: pick.choice, ticks }
 
     if not shift.give(order) { panic("an order for a connection in the queue was refused") }
     turns.push(Turn { before, order, after: shift })

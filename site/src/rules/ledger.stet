@@ -45,7 +45,7 @@ pub fn Ledger.new(shift: Shift) -> Ledger {
 
   // A hold is charged with just the delay that it added.
   claim every row, entry in shift.log {
-    if entry.order.choice == :hold { result.charges[row].minutes == delay_added_by(row, shift) }
+    if entry.choice == :hold { result.charges[row].minutes == delay_added_by(row, shift) }
   }
 
   // The expresses' own minutes are those that would have been lost with no holds at all.

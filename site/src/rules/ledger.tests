@@ -96,7 +96,7 @@ test "each order is charged with what it added to the evening's total" (
       continue
     }
 
-    for hold in [turn.order.connection] + turn.order.further {
+    for hold in [turn.order.connection] + turn.order.ticks {
       added.push(loss_with(evening, holds + [hold]).minus(loss_with(evening, holds)))
       holds.push(hold)
     }

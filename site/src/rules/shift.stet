@@ -12,12 +12,19 @@ const notice_minutes = 2
 
 pub type Choice = hold | go
 
-// `further` has the holds that are given together with a hold. An order to go ignores them.
-pub data Order { connection: Connection, choice: Choice, further: List<Connection> = [] }
-pub Order is Json
+// What the dispatcher asks for: a choice, and the further holds that were ticked at the time.
+// `give` decides which of those ticks count.
+pub data Order { connection: Connection, choice: Choice, ticks: List<Connection> = [] }
+pub Order is Json { ticks as "further" }
 
-// Each of an order's further holds follows it in the log, as a hold like any other.
-pub data LoggedOrder { order: Order, time: Minute, is_further: Bool = false }
+// What was ordered for one connection. A chain is an entry for the hold in question, and then one
+// with `is_further` for each hold that was given with it.
+pub data LoggedOrder {
+  connection: Connection,
+  choice: Choice,
+  time: Minute,
+  is_further: Bool = false,
+}
 
 pub type Shift {
   pub readonly evening: Evening,
@@ -47,7 +54,7 @@ pub type Shift {
   }
   // Every hold that was ordered is obeyed, and no train is held without that order.
   claim every entry in @log {
-    if entry.order.choice == :hold { not is_missed(entry.order.connection, @plan) }
+    if entry.choice == :hold { not is_missed(entry.connection, @plan) }
   }
   claim every id, run in @plan.runs {
     if run.cause is :held(feeder) { is_ordered_to_wait(id, feeder, @log) }
@@ -61,11 +68,10 @@ pub type Shift {
   claim @queue == connections.filter(connection => @queue.has(connection))
   claim every open in @queue { leaves_no_later(@queue[0], open) }
   // Orders are only for advertised connections, and a hold is never followed by another order.
-  claim every entry in @log { connections.has(entry.order.connection) }
+  claim every entry in @log { connections.has(entry.connection) }
   claim every later in 0..@log.size {
     every earlier in 0..later {
-      @log[earlier].order.connection != @log[later].order.connection
-        or @log[earlier].order.choice == :go
+      @log[earlier].connection != @log[later].connection or @log[earlier].choice == :go
     }
   }
 
@@ -74,14 +80,14 @@ pub spec fn is_missed(connection: Connection, plan: Plan) -> Bool {
 }
 
 pub spec fn has_order(connection: Connection, log: [LoggedOrder]) -> Bool {
-  any entry in log { entry.order.connection == connection }
+  any entry in log { entry.connection == connection }
 }
 
 pub spec fn is_ordered_to_wait(onward: Int, feeder: Int, log: [LoggedOrder]) -> Bool {
   any entry in log {
-    entry.order.choice == :hold
-      and entry.order.connection.onward == onward
-      and entry.order.connection.feeder == feeder
+    entry.choice == :hold
+      and entry.connection.onward == onward
+      and entry.connection.feeder == feeder
   }
 }
 
@@ -137,7 +143,7 @@ pub fn replay(take evening: Evening, orders: [Order]) -> Shift {
 
 // Returns false, and changes nothing, if the connection isn't waiting for an order.
 pub fn Shift.give(edit self, order: Order) -> Bool {
-  spec chain = Chain(old self, order.connection, order.further)
+  spec chain = Chain(old self, order.connection, order.ticks)
   claim result == (old @queue).has(order.connection)
   claim if not result { identical(self, old self) }
 
@@ -146,7 +152,8 @@ pub fn Shift.give(edit self, order: Order) -> Bool {
     @log[..old @log.size] == old @log
       and are_entries_for(
         @log[old @log.size..],
-        Order { ..order, further: if order.choice == :hold { chain.ticked } else { [] } },
+        order,
+        if order.choice == :hold { chain.ticked } else { [] },
         old @now(),
       )
   }
@@ -176,12 +183,12 @@ pub fn Shift.give(edit self, order: Order) -> Bool {
 
   if not @queue.has(order.connection) { return false }
   further = if order.choice == :hold {
-    Chain(self, order.connection, order.further).ticked
+    Chain(self, order.connection, order.ticks).ticked
   } else {
     []
   }
 
-  log = @log + entries_for(Order { ..order, further }, @now())
+  log = @log + entries_for(order, further, @now())
   prove holds_in(log)
     == if order.choice == :hold {
       holds_in(@log) + [order.connection] + chain.ticked
@@ -197,21 +204,27 @@ pub fn Shift.give(edit self, order: Order) -> Bool {
   true
 }
 
-spec fn are_entries_for(entries: [LoggedOrder], order: Order, time: Minute) -> Bool {
-  entries.size == 1 + order.further.size
-    and entries[0] == LoggedOrder { order, time }
-    and (every i, connection in order.further {
-      entries[i + 1]
-        == LoggedOrder { order: Order { connection, choice: :hold }, time, is_further: true }
+spec fn are_entries_for(
+  entries: [LoggedOrder],
+  order: Order,
+  further: [Connection],
+  time: Minute,
+) -> Bool {
+  entries.size == 1 + further.size
+    and entries[0] == LoggedOrder { connection: order.connection, choice: order.choice, time }
+    and (every i, connection in further {
+      entries[i + 1] == LoggedOrder { connection, choice: :hold, time, is_further: true }
     })
 }
 
-fn entries_for(order: Order, time: Minute) -> List<LoggedOrder> {
-  claim are_entries_for(result, order, time)
+fn entries_for(order: Order, further: [Connection], time: Minute) -> List<LoggedOrder> {
+  claim are_entries_for(result, order, further, time)
 
-  var entries: List<LoggedOrder> = [LoggedOrder { order, time }]
-  for connection in order.further {
-    entries.push(LoggedOrder { order: Order { connection, choice: :hold }, time, is_further: true })
+  var entries: List<LoggedOrder> = [
+    LoggedOrder { connection: order.connection, choice: order.choice, time },
+  ]
+  for connection in further {
+    entries.push(LoggedOrder { connection, choice: :hold, time, is_further: true })
   }
 
   entries
@@ -226,11 +239,10 @@ fn run_until_order_is_due(
   heard: Size,
 ) -> Shift {
   require heard <= evening.reports.size
-  proved require every entry in log { connections.has(entry.order.connection) }
+  proved require every entry in log { connections.has(entry.connection) }
   proved require every later in 0..log.size {
     every earlier in 0..later {
-      log[earlier].order.connection != log[later].order.connection
-        or log[earlier].order.choice == :go
+      log[earlier].connection != log[later].connection or log[earlier].choice == :go
     }
   }
 
@@ -265,12 +277,12 @@ fn deadline(connection: Connection) -> Minute {
 
 fn holds_in(log: [LoggedOrder]) -> List<Connection> {
   claim every entry in log {
-    if entry.order.choice == :hold { result.has(entry.order.connection) }
+    if entry.choice == :hold { result.has(entry.connection) }
   }
 
   claim every hold in result { is_ordered_to_wait(hold.onward, hold.feeder, log) }
 
-  log.filter(entry => entry.order.choice == :hold).map(entry => entry.order.connection)
+  log.filter(entry => entry.choice == :hold).map(entry => entry.connection)
 }
 
 fn delays_in(reports: [Report]) -> List<Delay> {
@@ -294,9 +306,27 @@ pub fn Shift.now(self) -> Minute {
   @plan.runs.map(run => run.arrives).max() else panic("the timetable has trains")
 }
 
-// The orders as they were given, so a chain of holds is one of them.
+// The orders that would give this log again, for saving and for Undo. A chain is one of them.
 pub fn Shift.orders(self) -> List<Order> {
-  @log.filter(entry => not entry.is_further).map(entry => entry.order)
+  // Each begins at an entry that isn't a further hold, and no entry is lost or moved.
+  claim result.map(order => (order.connection, order.choice))
+    == @log.filter(entry => not entry.is_further).map(entry => (entry.connection, entry.choice))
+  claim result.flat_map(order => [order.connection] + order.ticks)
+    == @log.map(entry => entry.connection)
+
+  var orders = List<Order>()
+  for done, entry in @log {
+    invariant orders.flat_map(order => [order.connection] + order.ticks)
+      == @log[..done].map(seen => seen.connection)
+
+    if entry.is_further {
+      orders[orders.size - 1].ticks.push(entry.connection)
+    } else {
+      orders.push(Order { connection: entry.connection, choice: entry.choice })
+    }
+  }
+
+  orders
 }
 
 pub fn Shift.holds(self) -> List<Connection> { holds_in(@log) }
@@ -306,10 +336,10 @@ pub fn Shift.reports(self) -> [Report] { @evening.reports[..@reports_heard] }
 pub fn Shift.last_order_for(self, connection: Connection) -> Size? {
   claim (result is not none) == has_order(connection, @log)
   claim if result is some(row) {
-    @log[row].order.connection == connection and not has_order(connection, @log[row + 1..])
+    @log[row].connection == connection and not has_order(connection, @log[row + 1..])
   }
 
-  @log.find_last_where(entry => entry.order.connection == connection)
+  @log.find_last_where(entry => entry.connection == connection)
 }
 
 pub fn Shift.loss(self) -> Loss {
@@ -328,7 +358,7 @@ pub fn Shift.plan_after(self, count: Size) -> Plan {
 
   // Those orders' holds are obeyed, and no later one is.
   claim every entry in @log[..count] {
-    if entry.order.choice == :hold { not is_missed(entry.order.connection, result) }
+    if entry.choice == :hold { not is_missed(entry.connection, result) }
   }
 
   claim every id, run in result.runs {

@@ -27,21 +27,21 @@ test "a chain is logged at one time, with the hold in question first and then do
   order = Order {
     connection: first_connection,
     choice: :hold,
-    further: [to_express, to_mountain_train],
+    ticks: [to_express, to_mountain_train],
   }
 
   shift = replay(Evening(1), [order])
   expect shift.holds() == [first_connection, to_mountain_train, to_express]
   expect shift.log.map(entry => entry.time) == [at(18, 3); 3]
   expect shift.queue == [connection("Ex 573", :jasenec, "Os 5307")]
-  expect shift.orders() == [Order { ..order, further: [to_mountain_train, to_express] }]
+  expect shift.orders() == [Order { ..order, ticks: [to_mountain_train, to_express] }]
 }
 
 test "go ignores the ticks, and a hold ignores any that has no row" {
   (choice, tick) =
     each((Choice.go, to_express), (Choice.hold, connection("Ex 573", :jasenec, "Os 5307")))
   order = Order { connection: first_connection, choice }
-  expect replay(Evening(1), [Order { ..order, further: [tick] }]) == replay(Evening(1), [order])
+  expect replay(Evening(1), [Order { ..order, ticks: [tick] }]) == replay(Evening(1), [order])
 }
 
 test "go threatens nothing else" {

@@ -15,7 +15,7 @@ test "every train that a hold makes later has a row where Hold and Go differ" (
   picks: List<Pick>,
 ) {
   for turn in turns_of(number, picks) {
-    dilemma = weigh(turn.before, turn.order.connection, ticks: turn.order.further)
+    dilemma = weigh(turn.before, turn.order.connection, ticks: turn.order.ticks)
     traced = follow(dilemma)
       .filter(step => step.time(dilemma.hold) != step.time(dilemma.go))
       .map(step => timetable[step.leg].train)
@@ -31,7 +31,7 @@ test "the trace has every later stop, and each meeting that the hold puts back o
   picks: List<Pick>,
 ) {
   for turn in turns_of(number, picks) {
-    dilemma = weigh(turn.before, turn.order.connection, ticks: turn.order.further)
+    dilemma = weigh(turn.before, turn.order.connection, ticks: turn.order.ticks)
     (steps, held) = (follow(dilemma), timetable[dilemma.connection.onward])
     expect steps.filter(step => step.kind == :stop).map(step => timetable[step.leg])
       == timetable.filter(leg => leg.train == held.train and leg.departs >= held.departs)
@@ -51,7 +51,7 @@ test "a train whose other rows show no change gets one, for its first changed de
   picks: List<Pick>,
 ) {
   for turn in turns_of(number, picks) {
-    dilemma = weigh(turn.before, turn.order.connection, ticks: turn.order.further)
+    dilemma = weigh(turn.before, turn.order.connection, ticks: turn.order.ticks)
     steps = follow(dilemma)
     for step in steps.filter(step => step.kind == :other_departure) {
       train = timetable[step.leg].train

@@ -1,7 +1,5 @@
 import test_tabs
 import ../helpers { best_line, further_holds, hold_shows, open_evening, press_keys, ticked, toggle }
-import test_tabs
-import test_tabs
 
 with test_tabs
 

@@ -94,11 +94,11 @@ test "both lines name every queued hold for people whom their holding gets home,
     if shift.loss().stranded == 0 or shift.queue.size < 2 { continue }
     load(tab, shift)
     open_ticket(tab, ticket_name(question))
-    for hold in turn.order.further { toggle(tab, ticket_name(hold)) }
+    for hold in turn.order.ticks { toggle(tab, ticket_name(hold)) }
 
     best = best_ticks(shift, question)
     expect sentences_added(tab, ".balance")
-      == sentences_due(shift, question, turn.order.further).join(" ")
+      == sentences_due(shift, question, turn.order.ticks).join(" ")
     expect sentences_added(tab, ".best-chain p")
       == if best.is_empty() { "" } else { sentences_due(shift, question, best).join(" ") }
   }

@@ -48,12 +48,12 @@ fn entries_of(shift: Shift) -> List<Entry> {
 
   orders = List.filled_by(shift.log.size, row => {
     entry = shift.log[row]
-    connection = entry.order.connection
-    link = if entry.order.choice == :hold { "waits for" } else { "won't wait for" }
+    connection = entry.connection
+    link = if entry.choice == :hold { "waits for" } else { "won't wait for" }
     Entry {
       id: "order {row}",
       time: entry.time,
-      choice: entry.order.choice,
+      choice: entry.choice,
       text: "{train_name(connection.onward)} {link} {train_name(connection.feeder)}.",
     }
   })

@@ -97,10 +97,10 @@ test "the page shows and gives the chain that was ticked, at every turn of a shi
   turns = turns_of(each(2, 3, 12), List.filled(40, pick))
   load(tab, turns[0].before)
   for turn in turns {
-    names = turn.order.further.map(ticket_name)
+    names = turn.order.ticks.map(ticket_name)
     for name in names { toggle(tab, name) }
 
-    dilemma = weigh(turn.before, turn.order.connection, ticks: turn.order.further)
+    dilemma = weigh(turn.before, turn.order.connection, ticks: turn.order.ticks)
     loss = dilemma.loss(:hold)
     expect further_holds(tab) == dilemma.rows.map(row => ticket_name(row.connection))
     expect ticked(tab) == names

@@ -31,13 +31,13 @@ pub view OrderList(ledger: Ledger, best_holds: List<Connection>) {
   live best_plan = plan_for(desk.evening, best_holds)
   live rows = List.filled_by(desk.shift.log.size, position => {
     entry = desk.shift.log[position]
-    connection = entry.order.connection
+    connection = entry.connection
     Row {
       position,
       connection: connection_name(connection),
       station: station_of(connection).title,
       time: clock_text(entry.time),
-      choice: entry.order.choice,
+      choice: entry.choice,
       people: desk.evening.people_on(connection),
       outcome: outcome(position, desk.shift),
       best: advice(connection, best_holds, @best_plan),
@@ -91,7 +91,7 @@ fn advice(connection: Connection, best_holds: [Connection], best_plan: Plan) -> 
 }
 
 fn outcome(position: Size, shift: Shift) -> Text {
-  connection = shift.log[position].order.connection
+  connection = shift.log[position].connection
   if shift.last_order_for(connection) != position { return "Saved, and then threatened again" }
   plan = shift.plan
   run = plan.runs[connection.onward]

@@ -117,7 +117,7 @@ test "each order's row says what the best plan does with its connection" {
   holds = review.best_holds(shift.evening)
   best_plan = review.plan_for(shift.evening, holds)
   for row, advice in order_column(tab, 6) {
-    connection = shift.log[row].order.connection
+    connection = shift.log[row].connection
     expect (advice == "Hold") == holds.has(connection)
     expect (advice == "Go") == best_plan.breaks(connection)
   }
