@@ -196,12 +196,18 @@ pub fn Shift.give(edit self, order: Order) -> Bool {
       holds_in(@log)
     }
 
-  // An order to go only stands while its connection is missed. One that has been saved since can be
-  // threatened afresh.
-  let_go = connections.filter(other => @plan.breaks(other) and not @queue.has(other))
-  self = run_until_order_is_due(@evening, log, let_go + [order.connection], @reports_heard)
+  self = run_until_order_is_due(@evening, log, @still_let_go() + [order.connection], @reports_heard)
 
   true
+}
+
+// The connections whose order to go still stands. Such an order lapses once something else saves
+// its connection, so the dispatcher is asked again if that's threatened afresh.
+fn Shift.still_let_go(self) -> List<Connection> {
+  claim every connection in result { is_missed(connection, @plan) and has_order(connection, @log) }
+  claim every entry in @log { entry.choice == :go or not result.has(entry.connection) }
+
+  connections.filter(connection => @plan.breaks(connection) and not @queue.has(connection))
 }
 
 spec fn are_entries_for(
