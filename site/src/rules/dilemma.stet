@@ -11,12 +11,12 @@ import ./timetable { timetable }
 part proofs/dilemma
 
 // The ways in which an order can reach someone. Each passenger is in the first that fits.
-// The `left_behind` are changing to the same departure off another train, and stranded either way.
+// The `stranded_either_way` are changing to the same departure, off another train.
 pub type Group =
   | changing
   | loses_connection
   | gains_connection
-  | left_behind
+  | stranded_either_way
   | aboard
   | other_trains
 
@@ -61,7 +61,7 @@ spec fn is_affected(party: Party, connection: Connection, hold: Plan, go: Plan) 
 // What a card's line has to say about the people on it. People off a late train are shown with
 // their whole delay, and bystanders with what the choice adds. The stranded add no minutes.
 spec fn Stake.is_true_of(self, members: [Party], hold: Plan, go: Plan) -> Bool {
-  is_whole = @group is :changing | :gains_connection | :left_behind
+  is_whole = @group is :changing | :gains_connection | :stranded_either_way
   @people == members.sum(party => party.size)
     and @hold.stranded == members.sum(party => stranded_in(party, hold))
     and @go.stranded == members.sum(party => stranded_in(party, go))
@@ -151,9 +151,9 @@ pub fn weigh(shift: Shift, connection: Connection, ticks: [Connection] = []) -> 
   claim result.counts_the_stranded_among(parties)
   claim result.hides_nothing_about(parties)
 
-  // All of those who are left behind are stranded on both cards, and add no minutes to either.
+  // Those who are stranded either way are in both cards' stranded, and add no minutes to either.
   claim every stake in result.stakes {
-    if stake.group == :left_behind { stake.is_all_stranded() }
+    if stake.group == :stranded_either_way { stake.is_all_stranded() }
   }
 
   chain = Chain(shift, connection, ticks)
@@ -183,12 +183,12 @@ fn affected_among(parties: [Party], connection: Connection, hold: Plan, go: Plan
   parties.filter(
     party => party.change == connection
       or party.loss_under(hold) != party.loss_under(go)
-      or (party.change is some(change) and is_left_behind(change, connection, hold, go))
+      or (party.change is some(change) and strands_either_way(change, connection, hold, go))
   )
 }
 
 // Whether it's another connection to the same departure, whose people can't get home either way.
-fn is_left_behind(other: Connection, connection: Connection, hold: Plan, go: Plan) -> Bool {
+fn strands_either_way(other: Connection, connection: Connection, hold: Plan, go: Plan) -> Bool {
   other != connection
     and other.onward == connection.onward
     and next_departure(hold, other) is none
@@ -198,7 +198,7 @@ fn is_left_behind(other: Connection, connection: Connection, hold: Plan, go: Pla
 fn stakes_of(affected: [Party], connection: Connection, hold: Plan, go: Plan) -> List<Stake> {
   claim are_lines_for(result, affected, connection, hold, go)
   claim every stake in result {
-    if stake.group == :left_behind { stake.is_all_stranded() }
+    if stake.group == :stranded_either_way { stake.is_all_stranded() }
   }
 
   var stakes = List<Stake>()
@@ -230,11 +230,12 @@ fn stakes_of(affected: [Party], connection: Connection, hold: Plan, go: Plan) ->
 // this order adds, since they may be late already because of an earlier one.
 fn stake_of(group: Group, members: [Party], hold: Plan, go: Plan) -> Stake {
   claim result.group == group and result.is_true_of(members, hold, go)
-  claim if group == :left_behind and members.all(party => is_stranded_either_way(party, hold, go)) {
+  claim if group == :stranded_either_way
+      and members.all(party => is_stranded_either_way(party, hold, go)) {
     result.is_all_stranded()
   }
 
-  lost_either_way = if group is :changing | :gains_connection | :left_behind {
+  lost_either_way = if group is :changing | :gains_connection | :stranded_either_way {
     0
   } else {
     members.sum(party => min(party.loss_under(hold).minutes, party.loss_under(go).minutes))
@@ -262,7 +263,7 @@ fn group_of(party: Party, connection: Connection, hold: Plan, go: Plan) -> Group
       and change != connection
       and is_missed(change, hold)
       and not is_missed(change, go))
-  claim (result == :left_behind)
+  claim (result == :stranded_either_way)
     == (party.change != connection
       and is_changing_to(party, connection)
       and is_stranded_either_way(party, hold, go))
@@ -271,7 +272,7 @@ fn group_of(party: Party, connection: Connection, hold: Plan, go: Plan) -> Group
     if change == connection { return :changing }
     if hold.breaks(change) and go.keeps(change) { return :loses_connection }
     if go.breaks(change) and hold.keeps(change) { return :gains_connection }
-    if is_left_behind(change, connection, hold, go) { return :left_behind }
+    if strands_either_way(change, connection, hold, go) { return :stranded_either_way }
   }
 
   held_train = timetable[connection.onward].train
@@ -312,11 +313,6 @@ pub proof fn hold_gives_what_was_weighed(
       and given.plan == dilemma.hold
       and (every hold in given.ticked { ticks.has(hold) })
   }
-}
-
-// How much later the train leaves if it's held.
-pub fn Dilemma.wait(self) -> Int {
-  @hold.runs[@connection.onward].departs - @go.runs[@connection.onward].departs
 }
 
 // The connections that are safe now, and that the hold would put in the queue.
@@ -366,8 +362,8 @@ pub fn Dilemma.still_missed(self) -> List<Connection> {
 }
 
 // The other connections to this departure whose people are stranded under both choices.
-pub fn Dilemma.left_behind(self) -> List<Connection> {
-  connections.filter(other => is_left_behind(other, @connection, @hold, @go))
+pub fn Dilemma.stranded_either_way(self) -> List<Connection> {
+  connections.filter(other => strands_either_way(other, @connection, @hold, @go))
 }
 
 pub fn Dilemma.plan(self, choice: Choice) -> read Plan {

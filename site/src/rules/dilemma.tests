@@ -16,9 +16,15 @@ fn evening_with_bystanders() -> Evening {
   Evening.of(99, parties, [Report { delay: late("Ex 577", 20), trouble: :deer }])
 }
 
+// How much later the train leaves if it's held.
+fn wait_in(dilemma: Dilemma) -> Int {
+  onward = dilemma.connection.onward
+  dilemma.hold.runs[onward].departs - dilemma.go.runs[onward].departs
+}
+
 test "each group's loss is worked out for both choices" {
   dilemma = weigh(Shift(evening_with_bystanders()), from_express)
-  expect dilemma.wait() == 15
+  expect wait_in(dilemma) == 15
   expect dilemma.stakes == [
     Stake { group: :changing, people: 10, hold: Loss { minutes: 150 }, go: Loss { minutes: 600 } },
     Stake { group: :loses_connection, people: 7, hold: Loss { stranded: 7 }, go: Loss {} },
@@ -33,7 +39,7 @@ test "each group's loss is worked out for both choices" {
 // Os 4811 reaches Dubová at 20:52, so the last mountain train leaves 10 minutes late.
 test "a ticked hold gets its people home, and they're counted with the delay that it costs them" {
   dilemma = weigh(Shift(evening_with_bystanders()), from_express, ticks: [to_last_mountain_train])
-  expect dilemma.wait() == 15
+  expect wait_in(dilemma) == 15
   expect dilemma.loss(:hold) == Loss { minutes: 265 + 7 * 10 }
   expect dilemma.loss(:go) == Loss { minutes: 600 }
 
@@ -103,7 +109,7 @@ test "a hold for those who are still short would keep the train just that much l
   for Turn { before, order, .. } in turns_of(number, picks) {
     dilemma = weigh(before, order.connection, ticks: order.ticks)
     for missed in dilemma.still_missed() {
-      expect weigh(before, missed).wait() == dilemma.wait() + dilemma.hold.minutes_short(missed)
+      expect wait_in(weigh(before, missed)) == wait_in(dilemma) + dilemma.hold.minutes_short(missed)
     }
   }
 }

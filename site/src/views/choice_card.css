@@ -40,7 +40,7 @@ button:hover { filter: brightness(1.08) }
 .group-changing { background: light-dark(#1f4f8f, #8db8f5) }
 .group-loses_connection { background: light-dark(#9a5bb8, #c99be0) }
 .group-gains_connection { background: light-dark(#2a9bb0, #5fcfe0) }
-.group-left_behind { background: var(--destructive) }
+.group-stranded_either_way { background: var(--destructive) }
 .group-aboard { background: light-dark(#7ea6dc, #4f7fc0) }
 .group-other_trains { background: light-dark(#aab2be, #737d8c) }
 

@@ -74,8 +74,8 @@ fn who(stake: Stake, dilemma: Dilemma) -> Text {
     :changing => "{stake.people} changing from {train_name(connection.feeder)}"
     :loses_connection => "{stake.people} with a connection farther on"
     :gains_connection => "{stake.people} off another late train"
-    :left_behind => {
-      feeders = dilemma.left_behind().map(other => train_name(other.feeder))
+    :stranded_either_way => {
+      feeders = dilemma.stranded_either_way().map(other => train_name(other.feeder))
       "{stake.people} off {listed(feeders)}"
     }
     :aboard => "{stake.people} more riding {train_name(connection.onward)}"

@@ -137,7 +137,7 @@ test "people who are stranded either way at another departure are on neither car
   expect text_of(tab, ".total-stranded") == "{34 + 23}"
 }
 
-test "those left behind are on a line apart from those whom the hold strands farther on" {
+test "those stranded either way are on a line apart from those whom the hold strands farther on" {
   tab = open_evening(46, ["Go"; 6])
   expect open_name(tab) == "Ex 579 → Os 5313"
   expect tab.texts(css(".choice .minutes")) == ["1,231", "0"]
@@ -147,7 +147,7 @@ test "those left behind are on a line apart from those whom the hold strands far
   expect still_short(tab) == ["Still 3 min short for 18 off Ex 580."]
 }
 
-test "the Hold card says who it would still leave behind, though there's a later train" {
+test "the Hold card says who would still miss the train, though there's a later train" {
   tab = open_evening(2)
   expect tab.texts(css(".choice .minutes")) == ["1,313", "2,160"]
   expect tab.texts(css(".choice .stranded")) == ["0", "0"]
