@@ -1,8 +1,7 @@
 // Weighs holding a train against letting it go.
 import ./chain { Chain, Row }
-import ./demand { connections }
 import ./passengers {
-  Loss, Party, has_way_on, is_stranded, minutes_lost_by, next_departure, stranded_in, total_loss,
+  Loss, Party, is_stranded, minutes_lost_by, next_departure, stranded_in, total_loss,
 }
 import ./running { Connection, Plan }
 import ./shift { Choice, Order, Shift, is_missed }
@@ -41,7 +40,7 @@ pub type Dilemma {
   claim @hold.differs_only_by_waits(@go)
 
 // Whether they're changing to the departure in question, off any train.
-spec fn is_changing_to(party: Party, connection: Connection) -> Bool {
+pub spec fn is_changing_to(party: Party, connection: Connection) -> Bool {
   party.change is some(change) and change.onward == connection.onward
 }
 
@@ -188,7 +187,7 @@ fn affected_among(parties: [Party], connection: Connection, hold: Plan, go: Plan
 }
 
 // Whether it's another connection to the same departure, whose people can't get home either way.
-fn strands_either_way(other: Connection, connection: Connection, hold: Plan, go: Plan) -> Bool {
+pub fn strands_either_way(other: Connection, connection: Connection, hold: Plan, go: Plan) -> Bool {
   other != connection
     and other.onward == connection.onward
     and next_departure(hold, other) is none
@@ -313,57 +312,6 @@ pub proof fn hold_gives_what_was_weighed(
       and given.plan == dilemma.hold
       and (every hold in given.ticked { ticks.has(hold) })
   }
-}
-
-// The connections that are safe now, and that the hold would put in the queue.
-pub fn Dilemma.threatened(self) -> List<Connection> {
-  claim result == connections.filter(other => is_missed(other, @hold) and not is_missed(other, @go))
-
-  connections.filter(other => @go.keeps(other) and @hold.breaks(other))
-}
-
-// The other connections that the hold would save.
-pub fn Dilemma.also_saved(self) -> List<Connection> {
-  claim result == connections.filter(
-    other => other != @connection and is_missed(other, @go) and not is_missed(other, @hold)
-  )
-
-  connections.filter(other => other != @connection and @go.breaks(other) and @hold.keeps(other))
-}
-
-// The queued connections to other departures whose people Go strands, and the hold gets home.
-pub fn Dilemma.rescued_from(self, queue: [Connection]) -> List<Connection> {
-  claim result == queue.filter(
-    other => other.onward != @connection.onward
-      and not has_way_on(@go, other)
-      and has_way_on(@hold, other)
-  )
-
-  // The hold never looks like the only way home for people who can still have one of their own.
-  claim every party: Party {
-    if is_stranded(party, @go) and not is_stranded(party, @hold) and party.change is some(change) {
-      result.has(change) or not queue.has(change) or is_changing_to(party, @connection)
-    }
-  }
-
-  queue.filter(
-    other => other.onward != @connection.onward
-      and next_departure(@go, other) is none
-      and next_departure(@hold, other) is not none
-  )
-}
-
-// The connections to this departure that the hold wouldn't save.
-pub fn Dilemma.still_missed(self) -> List<Connection> {
-  claim result
-    == connections.filter(other => other.onward == @connection.onward and is_missed(other, @hold))
-
-  connections.filter(other => other.onward == @connection.onward and @hold.breaks(other))
-}
-
-// The other connections to this departure whose people are stranded under both choices.
-pub fn Dilemma.stranded_either_way(self) -> List<Connection> {
-  connections.filter(other => strands_either_way(other, @connection, @hold, @go))
 }
 
 pub fn Dilemma.plan(self, choice: Choice) -> read Plan {

@@ -1,7 +1,8 @@
 import ./evening { Evening, EveningNumber, Report }
 import ./helpers {
-  Pick, Turn, connection, from_express, late, reaching, to_last_mountain_train, turns_of,
+  Pick, Turn, connection, from_express, late, reaching, to_last_mountain_train, turns_of, wait_in,
 }
+import ./notes
 
 // The express is due at 19:56 and comes at 20:16, so a hold makes the 20:05 leave at 20:20.
 fn evening_with_bystanders() -> Evening {
@@ -16,12 +17,6 @@ fn evening_with_bystanders() -> Evening {
   Evening.of(99, parties, [Report { delay: late("Ex 577", 20), trouble: :deer }])
 }
 
-// How much later the train leaves if it's held.
-fn wait_in(dilemma: Dilemma) -> Int {
-  onward = dilemma.connection.onward
-  dilemma.hold.runs[onward].departs - dilemma.go.runs[onward].departs
-}
-
 test "each group's loss is worked out for both choices" {
   dilemma = weigh(Shift(evening_with_bystanders()), from_express)
   expect wait_in(dilemma) == 15
@@ -33,7 +28,8 @@ test "each group's loss is worked out for both choices" {
   ]
   expect dilemma.loss(:hold) == Loss { minutes: 265, stranded: 7 }
   expect dilemma.loss(:go) == Loss { minutes: 600 }
-  expect dilemma.threatened() == [to_last_mountain_train, connection("Os 4810", :jasenec, "Ex 580")]
+  expect notes.threatened(dilemma)
+    == [to_last_mountain_train, connection("Os 4810", :jasenec, "Ex 580")]
 }
 
 // Os 4811 reaches Dubová at 20:52, so the last mountain train leaves 10 minutes late.
@@ -44,14 +40,8 @@ test "a ticked hold gets its people home, and they're counted with the delay tha
   expect dilemma.loss(:go) == Loss { minutes: 600 }
 
   // Its coaches then get back to Dubová at 21:42, a minute after Os 4813 has left.
-  expect dilemma.threatened()
+  expect notes.threatened(dilemma)
     == [connection("Os 4810", :jasenec, "Ex 580"), connection("Os 7112", :dubova, "Os 4813")]
-}
-
-test "a hold for the later express also saves the earlier one's connection" {
-  dilemma = weigh(Shift(Evening(2)), connection("Ex 572", :jasenec, "Os 4805"))
-  expect dilemma.also_saved() == [connection("Ex 571", :jasenec, "Os 4805")]
-  expect dilemma.stakes.any(stake => stake.group == :gains_connection)
 }
 
 test "the two sides differ by just what the order does to the whole evening" (
@@ -70,22 +60,6 @@ test "the two sides differ by just what the order does to the whole evening" (
   }
 }
 
-test "the connections that a hold is said to threaten are just the ones that join the queue" (
-  number: EveningNumber,
-  picks: List<Pick>,
-) {
-  for Turn { before, order, after } in turns_of(number, picks) {
-    if after.reports_heard > before.reports_heard { continue }
-    joined = after.queue.filter(other => not before.queue.has(other))
-    expect joined
-      == if order.choice == :hold {
-        weigh(before, order.connection, ticks: order.ticks).threatened()
-      } else {
-        []
-      }
-  }
-}
-
 // They missed the 19:05, so they're on the 20:05 when it's held for 15 minutes.
 test "people who missed an earlier train are among those riding the held one" {
   missed = connection("Ex 575", :jasenec, "Os 4809")
@@ -100,16 +74,4 @@ test "people who missed an earlier train are among those riding the held one" {
 
   expect weigh(shift, from_express).stakes
     == [Stake { group: :aboard, people: 4, hold: Loss { minutes: 4 * 15 }, go: Loss {} }]
-}
-
-test "a hold for those who are still short would keep the train just that much longer" (
-  number: EveningNumber,
-  picks: List<Pick>,
-) {
-  for Turn { before, order, .. } in turns_of(number, picks) {
-    dilemma = weigh(before, order.connection, ticks: order.ticks)
-    for missed in dilemma.still_missed() {
-      expect wait_in(weigh(before, missed)) == wait_in(dilemma) + dilemma.hold.minutes_short(missed)
-    }
-  }
 }

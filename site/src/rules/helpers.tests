@@ -1,4 +1,5 @@
 import ./chain { Chain }
+import ./dilemma { Dilemma }
 import ./evening { Evening, EveningNumber, Report }
 import ./network { Station }
 import ./passengers { Party }
@@ -39,6 +40,12 @@ pub fn evening_of_two_holds() -> Evening {
   ]
 
   Evening.of(99, parties, [Report { delay: late("Ex 577", 20), trouble: :deer }])
+}
+
+// How much later the train leaves if it's held.
+pub fn wait_in(dilemma: Dilemma) -> Int {
+  onward = dilemma.connection.onward
+  dilemma.hold.runs[onward].departs - dilemma.go.runs[onward].departs
 }
 
 // Which connection in the queue to answer, and how. Each bit of `ticks` ticks one row of its list.

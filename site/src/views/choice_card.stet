@@ -2,6 +2,7 @@
 import icons { Icon }
 import ../desk
 import ../rules/dilemma { Dilemma, Group, Stake }
+import ../rules/notes
 import ../rules/passengers { Loss, next_departure }
 import ../rules/running { Connection }
 import ../rules/shift { Choice }
@@ -75,7 +76,7 @@ fn who(stake: Stake, dilemma: Dilemma) -> Text {
     :loses_connection => "{stake.people} with a connection farther on"
     :gains_connection => "{stake.people} off another late train"
     :stranded_either_way => {
-      feeders = dilemma.stranded_either_way().map(other => train_name(other.feeder))
+      feeders = notes.stranded_either_way(dilemma).map(other => train_name(other.feeder))
       "{stake.people} off {listed(feeders)}"
     }
     :aboard => "{stake.people} more riding {train_name(connection.onward)}"
@@ -93,12 +94,12 @@ view Cost(loss: Loss) {
 
 view HoldNotes(dilemma: Dilemma) {
   // Two late trains may feed the same departure, which is only named once.
-  live threatened = Set.of(dilemma.threatened().map(describe)).into_list()
+  live threatened = Set.of(notes.threatened(dilemma).map(describe)).into_list()
 
-  for saved in dilemma.also_saved() key (saved.feeder, saved.onward) {
+  for saved in notes.also_saved(dilemma) key (saved.feeder, saved.onward) {
     <li><Icon name={icons.link}/><span>"Also keeps {connection_name(saved)}."</span></li>
   }
-  for missed in dilemma.still_missed() key (missed.feeder, missed.onward) {
+  for missed in notes.still_missed(dilemma) key (missed.feeder, missed.onward) {
     <li class="still-short">
       <Icon name={icons.hourglass}/>
       <span>

@@ -188,8 +188,8 @@ test "both cards show what was weighed, at every turn of a shift" {
       == dilemma.stakes.map(stake => some(stake.people))
     expect tab.texts(css(".choice .leaves"))
       == [dilemma.hold, dilemma.go].map(plan => leaving_text(plan.runs[dilemma.connection.onward]))
-    expect tab.is_visible("Threatens no other connection.") == dilemma.threatened().is_empty()
-    expect still_short(tab).size == dilemma.still_missed().size
+    expect tab.is_visible("Threatens no other connection.") == notes.threatened(dilemma).is_empty()
+    expect still_short(tab).size == notes.still_missed(dilemma).size
     note = text_of(tab, ".choice.go .notes")
     if next_departure(turn.before.plan, dilemma.connection) is some(next) {
       run = turn.before.plan.runs[next]

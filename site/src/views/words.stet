@@ -2,6 +2,7 @@
 import ../rules/dilemma { Dilemma }
 import ../rules/evening { Evening }
 import ../rules/network { Station }
+import ../rules/notes
 import ../rules/passengers { Loss }
 import ../rules/running { Connection }
 import ../rules/shift { Choice, Shift }
@@ -31,7 +32,7 @@ pub fn choice_name(choice: Choice) -> Str {
 // What holding does, and which of the people whom it gets home could have their own hold instead.
 pub fn summing_up(dilemma: Dilemma, shift: Shift) -> Text {
   var text = effect_of_holding(dilemma.loss(:hold), dilemma.loss(:go))
-  for queued in dilemma.rescued_from(shift.queue) {
+  for queued in notes.rescued_from(dilemma, shift.queue) {
     (short, people) = (shift.plan.minutes_short(queued), shift.evening.people_on(queued))
     text.add(" {connection_name(queued)} is in the queue, ")
     text.add("where a hold of {short} min would also get its {people} home.")
