@@ -1,9 +1,10 @@
 // The other connections that a holding touches, for the cards and the balance to name.
 import ./demand { connections }
-import ./dilemma { Dilemma, is_changing_to, strands_either_way }
+import ./dilemma { Dilemma }
 import ./passengers { Party, has_way_on, is_stranded, next_departure }
 import ./running { Connection }
 import ./shift { is_missed }
+import ./stakes { is_changing_to, strands_either_way }
 
 // The connections that are safe now, and that the hold would put in the queue.
 pub fn threatened(dilemma: Dilemma) -> List<Connection> {

@@ -1,11 +1,12 @@
 // One side of the scales: what a choice costs, who pays, and the button that orders it.
 import icons { Icon }
 import ../desk
-import ../rules/dilemma { Dilemma, Group, Stake }
+import ../rules/dilemma { Dilemma }
 import ../rules/notes
 import ../rules/passengers { Loss, next_departure }
 import ../rules/running { Connection }
 import ../rules/shift { Choice }
+import ../rules/stakes { Stake }
 import ../rules/timetable { clock_text, is_last_of_day, timetable }
 import ./words { choice_name, connection_name, listed, station_of, train_name }
 

@@ -1,5 +1,5 @@
 // Lemmas that add a card's lines up to its totals.
-part of dilemma
+part of stakes
 
 proof fn extra_is_the_rest(members: [Party], hold: Plan, go: Plan) {
   spec either_way =
