@@ -23,6 +23,8 @@ fn Step.is_departure(self) -> Bool {
   @kind is :departure | :meeting | :next_trip | :other_departure
 }
 
+fn Step.train(self) -> Train { timetable[@leg].train }
+
 pub fn Step.station(self) -> Station {
   if @is_departure() { timetable[@leg].from() } else { timetable[@leg].to() }
 }
@@ -34,6 +36,8 @@ pub fn Step.published(self) -> Minute {
 pub fn Step.time(self, plan: Plan) -> Minute {
   if @is_departure() { plan.runs[@leg].departs } else { plan.runs[@leg].arrives }
 }
+
+fn Step.shows_change(self, dilemma: Dilemma) -> Bool { @time(dilemma.hold) != @time(dilemma.go) }
 
 // The opposing leg that's timetabled to wait for this one to clear the single track.
 pub fn meeting_after(id: LegId) -> LegId? {
@@ -58,7 +62,16 @@ spec fn shows_change_to(train: Train, steps: [Step], dilemma: Dilemma) -> Bool {
   }
 }
 
-// The rest of the train's trip, its next trip, and every other train that the hold makes later.
+spec fn are_changed_legs_of(train: Train, legs: [LegId], dilemma: Dilemma) -> Bool {
+  legs.size > 0
+    and (every leg in legs {
+      leg < timetable.size
+        and timetable[leg].train == train
+        and not has_same_times(dilemma.hold.runs[leg], dilemma.go.runs[leg])
+    })
+}
+
+// The rest of the train's trip, its next trip, and every other train whose times the hold changes.
 pub fn follow(dilemma: Dilemma) -> List<Step> {
   // Every train whose times the hold changes has a row that shows a change.
   claim every id, leg in timetable {
@@ -75,20 +88,15 @@ pub fn follow(dilemma: Dilemma) -> List<Step> {
     if meeting_after(leg) is some(opposing) { steps.push(Step { kind: :meeting, leg: opposing }) }
   }
 
-  var followed: List<Train> = [train]
-  if train.next_trip() is some(next) {
-    steps.append(next_trip_steps(next, dilemma))
-    followed.push(next)
-  }
-
-  steps + other_train_steps(dilemma, followed, steps)
+  if train.next_trip() is some(next) { steps.append(next_trip_steps(next, dilemma)) }
+  steps + other_train_steps(steps, dilemma)
 }
 
-// A trip that sets out on time under both choices needs no more than its first step.
+// A trip whose arrivals are all the same under both choices needs no more than its first step.
 fn next_trip_steps(train: Train, dilemma: Dilemma) -> List<Step> {
   legs = train.legs()
   var steps: List<Step> = [Step { kind: :next_trip, leg: legs[0] }]
-  if legs.all(leg => not arrives_later(leg, dilemma)) { return steps }
+  if legs.all(leg => not arrival_differs(leg, dilemma)) { return steps }
   for leg in legs {
     if meeting_after(leg) is some(opposing) { steps.push(Step { kind: :meeting, leg: opposing }) }
   }
@@ -96,46 +104,64 @@ fn next_trip_steps(train: Train, dilemma: Dilemma) -> List<Step> {
   steps + [Step { kind: :next_trip_end, leg: legs[legs.size - 1] }]
 }
 
-// Each train that isn't `followed` is shown at the last station that the hold makes it reach later.
-// If neither that nor an `earlier` step shows a train's change, it's shown where it first waits.
-fn other_train_steps(dilemma: Dilemma, followed: [Train], earlier: [Step]) -> List<Step> {
+// The rows that go under those of the held train and its next trip, which are the `own` steps.
+fn other_train_steps(own: [Step], dilemma: Dilemma) -> List<Step> {
   claim every id, leg in timetable {
     has_same_times(dilemma.hold.runs[id], dilemma.go.runs[id])
-      or shows_change_to(leg.train, earlier, dilemma)
+      or shows_change_to(leg.train, own, dilemma)
       or shows_change_to(leg.train, result, dilemma)
   }
 
-  shown = earlier
-    .filter(step => step.time(dilemma.hold) != step.time(dilemma.go))
-    .map(step => timetable[step.leg].train)
-  var steps = Map<Train, Step>()
+  var changed = Map<Train, List<LegId>>()
   for id, leg in timetable {
-    invariant every train, step in steps {
-      step.leg < timetable.size
-        and timetable[step.leg].train == train
-        and step.time(dilemma.hold) != step.time(dilemma.go)
-    }
-
+    invariant every train, legs in changed { are_changed_legs_of(train, legs, dilemma) }
     invariant every done in 0..id {
       has_same_times(dilemma.hold.runs[done], dilemma.go.runs[done])
-        or shown.has(timetable[done].train)
-        or steps.has(timetable[done].train)
+        or changed.has(timetable[done].train)
     }
 
-    if arrives_later(id, dilemma) and not followed.has(leg.train) {
-      steps[leg.train] = Step { kind: :other_arrival, leg: id }
-    } else if leaves_later(id, dilemma) and not shown.has(leg.train) and not steps.has(leg.train) {
-      steps[leg.train] = Step { kind: :other_departure, leg: id }
+    if departure_differs(id, dilemma) or arrival_differs(id, dilemma) {
+      changed.get_or_insert(leg.train, []).push(id)
     }
   }
 
-  steps.values().sorted_by(step => step.leg)
+  var steps = List<Step>()
+  for train, legs in changed {
+    invariant every other, _ in changed {
+      _rest.has(other)
+        or shows_change_to(other, own, dilemma)
+        or shows_change_to(other, steps, dilemma)
+    }
+
+    if extra_step(train, legs, own, dilemma) is some(step) { steps.push(step) }
+  }
+
+  steps.sorted_by(step => step.leg)
 }
 
-fn arrives_later(leg: LegId, dilemma: Dilemma) -> Bool {
+// The one row, if any, that a train with these changed legs gains under the `own` steps.
+fn extra_step(train: Train, legs: [LegId], own: [Step], dilemma: Dilemma) -> Step? {
+  proved require are_changed_legs_of(train, legs, dilemma)
+  claim shows_change_to(train, if result is some(step) { [step] } else { own }, dilemma)
+
+  rows = own.filter(step => step.train() == train)
+
+  // A train that's at most met on the way is shown at its last changed arrival.
+  is_followed = rows.any(row => row.kind != :meeting)
+  if not is_followed and legs.last_where(leg => arrival_differs(leg, dilemma)) is some(leg) {
+    return Step { kind: :other_arrival, leg }
+  }
+
+  // Any train that still has no row to show a change is shown at its first changed departure.
+  if rows.any(row => row.shows_change(dilemma)) { return none }
+  leg = try legs.first_where(leg => departure_differs(leg, dilemma))
+  Step { kind: :other_departure, leg }
+}
+
+fn arrival_differs(leg: LegId, dilemma: Dilemma) -> Bool {
   dilemma.hold.runs[leg].arrives != dilemma.go.runs[leg].arrives
 }
 
-fn leaves_later(leg: LegId, dilemma: Dilemma) -> Bool {
+fn departure_differs(leg: LegId, dilemma: Dilemma) -> Bool {
   dilemma.hold.runs[leg].departs != dilemma.go.runs[leg].departs
 }
