@@ -37,7 +37,7 @@ pub fn Step.time(self, plan: Plan) -> Minute {
   if @is_departure() { plan.runs[@leg].departs } else { plan.runs[@leg].arrives }
 }
 
-fn Step.shows_change(self, dilemma: Dilemma) -> Bool { @time(dilemma.hold) != @time(dilemma.go) }
+fn Step.differs(self, dilemma: Dilemma) -> Bool { @time(dilemma.hold) != @time(dilemma.go) }
 
 // The opposing leg that's timetabled to wait for this one to clear the single track.
 pub fn meeting_after(id: LegId) -> LegId? {
@@ -62,6 +62,12 @@ spec fn shows_change_to(train: Train, steps: [Step], dilemma: Dilemma) -> Bool {
   }
 }
 
+spec fn shows_setting_out(train: Train, steps: [Step]) -> Bool {
+  any step in steps {
+    step.kind == :next_trip and step.leg < timetable.size and timetable[step.leg].train == train
+  }
+}
+
 spec fn are_changed_legs_of(train: Train, legs: [LegId], dilemma: Dilemma) -> Bool {
   legs.size > 0
     and (every leg in legs {
@@ -79,6 +85,11 @@ pub fn follow(dilemma: Dilemma) -> List<Step> {
       or shows_change_to(leg.train, result, dilemma)
   }
 
+  // The next trip has a row, even if it's the same under both choices.
+  claim if timetable[dilemma.connection.onward].train.next_trip() is some(next) {
+    shows_setting_out(next, result)
+  }
+
   first = dilemma.connection.onward
   train = timetable[first].train
   var steps: List<Step> = [Step { kind: :departure, leg: first }]
@@ -94,6 +105,8 @@ pub fn follow(dilemma: Dilemma) -> List<Step> {
 
 // A trip whose arrivals are all the same under both choices needs no more than its first step.
 fn next_trip_steps(train: Train, dilemma: Dilemma) -> List<Step> {
+  claim shows_setting_out(train, result)
+
   legs = train.legs()
   var steps: List<Step> = [Step { kind: :next_trip, leg: legs[0] }]
   if legs.all(leg => not arrival_differs(leg, dilemma)) { return steps }
@@ -153,7 +166,7 @@ fn extra_step(train: Train, legs: [LegId], own: [Step], dilemma: Dilemma) -> Ste
   }
 
   // Any train that still has no row to show a change is shown at its first changed departure.
-  if rows.any(row => row.shows_change(dilemma)) { return none }
+  if rows.any(row => row.differs(dilemma)) { return none }
   leg = try legs.first_where(leg => departure_differs(leg, dilemma))
   Step { kind: :other_departure, leg }
 }
