@@ -1,6 +1,6 @@
 // The further holds that can be given together with the hold in question.
 import ./demand { connection_is_listed_once, connections }
-import ./passengers { minutes_lost_by, stranded_in, total_loss }
+import ./passengers { rank_of, total_loss }
 import ./running { Connection, Plan }
 import ./shift { Shift, is_missed }
 
@@ -114,14 +114,10 @@ fn is_threatened(connection: Connection, shift: Shift, plan: Plan) -> Bool {
 // One way of ticking the list.
 data Way { ticked: List<Connection>, plan: Plan }
 
-// Lower is better: the evening's stranded, then its minutes, and then the number of ticks.
-spec fn rank_of(ticked: [Connection], shift: Shift, question: Connection) -> (Int, Int, Int) {
-  plan = shift.plan_holding(question, ticked)
-  (
-    shift.evening.parties.sum(party => stranded_in(party, plan)),
-    shift.evening.parties.sum(party => minutes_lost_by(party, plan)),
-    ticked.size,
-  )
+// Lower is better: the evening's two totals, and then the number of ticks.
+spec fn rank_of_ticks(ticked: [Connection], shift: Shift, question: Connection) -> (Int, Int, Int) {
+  (stranded, minutes) = rank_of(shift.evening.parties, shift.plan_holding(question, ticked))
+  (stranded, minutes, ticked.size)
 }
 
 // The best way of ticking. The whole evening's loss decides, since a tick can change who's counted
@@ -129,8 +125,8 @@ spec fn rank_of(ticked: [Connection], shift: Shift, question: Connection) -> (In
 pub fn best_ticks(shift: Shift, question: Connection) -> List<Connection> {
   // No way of ticking does better.
   claim every ticks: List<Connection> {
-    rank_of(result, shift, question)
-      <= rank_of(ticked_among(connections.size, shift, question, ticks), shift, question)
+    rank_of_ticks(result, shift, question)
+      <= rank_of_ticks(ticked_among(connections.size, shift, question, ticks), shift, question)
   }
 
   // Each of these ticks has a row once they're all set, so none is dropped.
@@ -148,6 +144,7 @@ fn Way.rank(self, shift: Shift) -> (Int, Int, Int) {
 
 spec fn Way.is_way_through(self, count: Int, shift: Shift, question: Connection) -> Bool {
   @ticked == ticked_among(count, shift, question, @ticked)
+    and shift.plan_holding(question, @ticked) returns _
     and @plan == shift.plan_holding(question, @ticked)
 }
 

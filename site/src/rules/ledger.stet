@@ -1,5 +1,5 @@
 // Charges the evening's losses to the orders that caused them.
-import ./passengers { Loss, Party, minutes_lost_by, stranded_in }
+import ./passengers { Loss, Party, all_minutes, all_stranded }
 import ./running { Connection, Plan }
 import ./shift { Shift, is_missed, nothing_is_left_open }
 
@@ -33,9 +33,8 @@ spec fn is_left_behind_by(row: Int, party: Party, shift: Shift) -> Bool {
 
 spec fn is_charge_for(charge: Loss, row: Int, parties: [Party], shift: Shift) -> Bool {
   left_behind = parties.filter(party => is_left_behind_by(row, party, shift))
-  charge.stranded == left_behind.sum(party => stranded_in(party, shift.plan))
-    and charge.minutes
-      == delay_added_by(row, shift) + left_behind.sum(party => minutes_lost_by(party, shift.plan))
+  charge.stranded == all_stranded(left_behind, shift.plan)
+    and charge.minutes == delay_added_by(row, shift) + all_minutes(left_behind, shift.plan)
 }
 
 pub fn Ledger.new(shift: Shift) -> Ledger {
@@ -54,10 +53,9 @@ pub fn Ledger.new(shift: Shift) -> Ledger {
 
   // Nobody is lost from the report, or counted twice.
   claim if shift.is_over() {
-    result.charges.sum(charge => charge.stranded)
-        == parties.sum(party => stranded_in(party, shift.plan))
+    result.charges.sum(charge => charge.stranded) == all_stranded(parties, shift.plan)
       and result.charges.sum(charge => charge.minutes) + result.express_minutes
-        == parties.sum(party => minutes_lost_by(party, shift.plan))
+        == all_minutes(parties, shift.plan)
   }
 
   // First, each order gets the delay that it added, which is none for a go.
@@ -84,13 +82,12 @@ pub fn Ledger.new(shift: Shift) -> Ledger {
     invariant charges.size == shift.log.size
     invariant every row, charge in charges { is_charge_for(charge, row, parties[..done], shift) }
     invariant if shift.is_over() {
-      charges.sum(charge => charge.stranded)
-        == parties[..done].sum(party => stranded_in(party, shift.plan))
+      charges.sum(charge => charge.stranded) == all_stranded(parties[..done], shift.plan)
     }
 
     invariant if shift.is_over() {
       charges.sum(charge => charge.minutes) + express_minutes - delay_so_far
-        == parties[..done].sum(party => minutes_lost_by(party, shift.plan))
+        == all_minutes(parties[..done], shift.plan)
           - parties[..done].sum(party => minutes_aboard(party, shift, shift.plan))
     }
 

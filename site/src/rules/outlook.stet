@@ -2,7 +2,8 @@
 import ./demand { connections, is_advertised }
 import ./evening { Evening }
 import ./passengers {
-  Party, boards, can_board, has_way_on, minutes_lost_by, next_departure, stranded_in,
+  Party, all_minutes, all_stranded, boards, can_board, has_way_on, minutes_lost_by, next_departure,
+  stranded_in,
 }
 import ./running { Connection, Plan, change_minutes }
 import ./timetable { LegId, Minute, timetable, timetable_is_in_order }

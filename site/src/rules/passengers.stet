@@ -145,10 +145,24 @@ pub fn Party.loss_under(self, plan: Plan) -> Loss {
   @loss(@fate(plan))
 }
 
+// A plan's two totals, which every claim about a whole evening goes by.
+pub spec fn all_stranded(parties: [Party], plan: Plan) -> Int {
+  parties.sum(party => stranded_in(party, plan))
+}
+
+pub spec fn all_minutes(parties: [Party], plan: Plan) -> Int {
+  parties.sum(party => minutes_lost_by(party, plan))
+}
+
+// Lower is better: the stranded, and then the minutes.
+pub spec fn rank_of(parties: [Party], plan: Plan) -> (Int, Int) {
+  (all_stranded(parties, plan), all_minutes(parties, plan))
+}
+
 pub fn total_loss(parties: [Party], plan: Plan) -> Loss {
   // Everyone who loses the last service is in one count, and only the others are in the minutes.
-  claim result.stranded == parties.sum(party => stranded_in(party, plan))
-  claim result.minutes == parties.sum(party => minutes_lost_by(party, plan))
+  claim result.stranded == all_stranded(parties, plan)
+  claim result.minutes == all_minutes(parties, plan)
   claim if parties.all(party => is_stranded(party, plan)) { result.minutes == 0 }
   claim every party in parties { party.fate(plan) returns _ }
 

@@ -1,5 +1,5 @@
 // Sorts an evening's passengers by how late they were.
-import ./passengers { Fate, Party, minutes_lost_by, stranded_in }
+import ./passengers { Fate, Party, all_minutes, all_stranded }
 import ./running { Plan }
 
 // The stranded have no lateness, so they're never in a band with the delayed.
@@ -44,14 +44,17 @@ pub fn Punctuality.new(parties: [Party], plan: Plan) -> Punctuality {
   claim result.counts.sum() == result.travelled
 
   // These are the two sums that `total_loss` gives the rest of the report.
-  claim result.people(:stranded) == parties.sum(party => stranded_in(party, plan))
-  claim result.minutes == parties.sum(party => minutes_lost_by(party, plan))
+  claim result.people(:stranded) == all_stranded(parties, plan)
+  claim result.minutes == all_minutes(parties, plan)
 
   var tally = Punctuality {}
   for done, party in parties {
     invariant tally.people(:late) == parties[..done].sum(other => arriving(other, plan, 16, 59))
     invariant tally.people(:an_hour_late)
       == parties[..done].sum(other => arriving(other, plan, 60, none))
+
+    // The proof is much quicker with this one.
+    invariant tally.minutes == all_minutes(parties[..done], plan)
 
     tally.travelled += party.size
     tally.counts[Int(band_of(party.fate(plan)))] += party.size

@@ -2,7 +2,7 @@
 import ./demand { connections }
 import ./evening { Evening }
 import ./outlook { Outlook, is_possible }
-import ./passengers { Loss, minutes_lost_by, stranded_in, total_loss }
+import ./passengers { Loss, rank_of, total_loss }
 import ./running { Connection, Plan, forecast, more_holds_explain }
 import ./shift { Choice, Order, Shift, is_explained_once_over }
 import ./timetable { LegId, timetable }
@@ -59,13 +59,6 @@ fn Candidate.new(evening: Evening, take holds: List<Connection>) -> Candidate {
 // Lower is better. A tie goes to the one with fewer holds.
 fn Candidate.rank(self) -> ((Int, Int), Int) { (@loss.rank(), @holds.size) }
 
-spec fn rank_of(plan: Plan, evening: Evening) -> (Int, Int) {
-  (
-    evening.parties.sum(party => stranded_in(party, plan)),
-    evening.parties.sum(party => minutes_lost_by(party, plan)),
-  )
-}
-
 // The very best holds, knowing every delay in advance. An evening can have a million plans, but
 // delays die away, so most half-made ones have the same outlook as a better one and are dropped.
 pub fn best_holds(evening: Evening) -> List<Connection> {
@@ -74,7 +67,7 @@ pub fn best_holds(evening: Evening) -> List<Connection> {
   // No way of running the evening does better, whichever connections it holds.
   claim every rival: Plan {
     if is_possible(rival, evening) {
-      rank_of(plan_for(evening, result), evening) <= rank_of(rival, evening)
+      rank_of(evening.parties, plan_for(evening, result)) <= rank_of(evening.parties, rival)
     }
   }
 

@@ -3,7 +3,7 @@ import json { Json }
 import ./chain { Chain }
 import ./demand { connections, connections_are_in_order, leaves_no_later }
 import ./evening { Evening, Report }
-import ./passengers { Loss, minutes_lost_by, stranded_in, total_loss }
+import ./passengers { Loss, all_minutes, all_stranded, total_loss }
 import ./running { Connection, Delay, Plan, forecast, more_holds_explain }
 import ./timetable { Minute, timetable }
 
@@ -350,8 +350,8 @@ pub fn Shift.last_order_for(self, connection: Connection) -> Size? {
 
 pub fn Shift.loss(self) -> Loss {
   claim every party in @evening.parties { party.fate(@plan) returns _ }
-  claim result.stranded == @evening.parties.sum(party => stranded_in(party, @plan))
-  claim result.minutes == @evening.parties.sum(party => minutes_lost_by(party, @plan))
+  claim result.stranded == all_stranded(@evening.parties, @plan)
+  claim result.minutes == all_minutes(@evening.parties, @plan)
 
   total_loss(@evening.parties, @plan)
 }

@@ -255,23 +255,15 @@ proof fn party_ends_alike(party: Party, a: Plan, b: Plan) {
   }
 }
 
-spec fn all_stranded(plan: Plan, evening: Evening) -> Int {
-  evening.parties.sum(party => stranded_in(party, plan))
-}
-
-spec fn all_minutes(plan: Plan, evening: Evening) -> Int {
-  evening.parties.sum(party => minutes_lost_by(party, plan))
-}
-
 // Plans that are level at the end differ only by what has been lost so far.
 pub proof fn end_alike(a: Plan, b: Plan, evening: Evening) {
   spec end = timetable.size
 
   require is_possible(a, evening) and is_possible(b, evening) and are_level(a, b, end, evening)
 
-  claim all_stranded(a, evening) == all_stranded(b, evening)
-  claim all_minutes(a, evening) - lost_so_far(a, end, evening)
-    == all_minutes(b, evening) - lost_so_far(b, end, evening)
+  claim all_stranded(evening.parties, a) == all_stranded(evening.parties, b)
+  claim all_minutes(evening.parties, a) - lost_so_far(a, end, evening)
+    == all_minutes(evening.parties, b) - lost_so_far(b, end, evening)
 
   prove every party in evening.parties {
     stranded_in(party, a) == stranded_in(party, b)

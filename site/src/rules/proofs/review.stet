@@ -7,7 +7,7 @@ import ../outlook {
 
 spec fn Candidate.is_for(self, evening: Evening) -> Bool {
   @plan == plan_for(evening, @holds)
-    and (@loss.stranded, @loss.minutes) == rank_of(@plan, evening)
+    and (@loss.stranded, @loss.minutes) == rank_of(evening.parties, @plan)
     and is_possible(@plan, evening)
     and @plan.runs.size == timetable.size
     and (every hold in @holds {
@@ -206,7 +206,7 @@ proof fn end_covers(candidates: [Candidate], best: Candidate, evening: Evening) 
 
   claim every rival: Plan {
     if is_possible(rival, evening) {
-      (best.loss.stranded, best.loss.minutes) <= rank_of(rival, evening)
+      (best.loss.stranded, best.loss.minutes) <= rank_of(evening.parties, rival)
     }
   } by {
     if candidates.find_where(candidate => leads(candidate.plan, rival, end, evening)) is some(i) {
