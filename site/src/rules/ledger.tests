@@ -3,7 +3,7 @@ import ./helpers {
   Pick, connection, evening_of_two_holds, finished_shift, from_express, late, reaching,
   to_last_mountain_train, turns_of,
 }
-import ./review { loss_with }
+import ./best_plan { loss_with }
 import ./running { forecast }
 import ./shift { Order, replay }
 import ./timetable { timetable }

@@ -141,6 +141,14 @@ pub fn replay(take evening: Evening, orders: [Order]) -> Shift {
   shift
 }
 
+// The shift of a dispatcher who gives the same answer every time.
+pub fn always(choice: Choice, take evening: Evening) -> Shift {
+  var shift = Shift(evening)
+  while not shift.is_over() { _ = shift.give(Order { connection: shift.queue[0], choice }) }
+
+  shift
+}
+
 // Returns false, and changes nothing, if the connection isn't waiting for an order.
 pub fn Shift.give(edit self, order: Order) -> Bool {
   spec chain = Chain(old self, order.connection, order.ticks)

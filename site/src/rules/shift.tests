@@ -73,6 +73,10 @@ test "a shift with no delays is over at once" {
   expect shift.is_over() and shift.loss() == Loss {} and shift.now() == at(23, 5)
 }
 
+test "a dispatcher who always holds strands nobody" (number: EveningNumber) {
+  expect always(:hold, Evening(number)).loss().stranded == 0
+}
+
 test "orders in any sequence never turn the clock back, or change a departure that has happened" (
   number: EveningNumber,
   picks: List<Pick>,

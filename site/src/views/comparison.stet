@@ -1,7 +1,7 @@
 // The dispatcher's result beside three other ways of working the same evening.
 import ../desk
 import ../rules/passengers { Loss }
-import ../rules/review
+import ../rules/shift { always }
 
 data Entry { key name: Text, loss: Loss, is_own: Bool = false }
 
@@ -9,8 +9,8 @@ pub view Comparison(own: Loss, best: Loss, express_minutes: Int) {
   live entries: List<Entry> = [
     Entry { name: "Your orders", loss: own, is_own: true },
     Entry { name: "Best plan found", loss: best },
-    Entry { name: "Always hold", loss: review.always(:hold, desk.evening).loss() },
-    Entry { name: "Never hold", loss: review.always(:go, desk.evening).loss() },
+    Entry { name: "Always hold", loss: always(:hold, desk.evening).loss() },
+    Entry { name: "Never hold", loss: always(:go, desk.evening).loss() },
   ]
   live longest = max(1, @entries.map(entry => entry.loss.minutes).max() else 0)
 

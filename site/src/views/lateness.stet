@@ -3,7 +3,7 @@ import fields
 import extra/data_table
 import ../desk
 import ../rules/punctuality { Band, Punctuality, Tenths }
-import ../rules/review { plan_for }
+import ../rules/best_plan { plan_for }
 import ../rules/running { Connection }
 import ./words { passenger_count }
 

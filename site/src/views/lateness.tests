@@ -1,7 +1,7 @@
 import test_tabs { BrowserTab, css }
 import ../helpers { load, open_evening, press_each, press_keys, sample_shift, text_of, width_of }
 import ../rules/evening { Evening }
-import ../rules/review { always }
+import ../rules/shift { always }
 
 with test_tabs
 

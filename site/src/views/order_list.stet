@@ -4,7 +4,7 @@ import extra/data_table
 import ../desk
 import ../rules/ledger { Ledger }
 import ../rules/passengers { next_departure }
-import ../rules/review { plan_for }
+import ../rules/best_plan { plan_for }
 import ../rules/running { Connection, Plan }
 import ../rules/shift { Choice, Shift }
 import ../rules/timetable { clock_text }

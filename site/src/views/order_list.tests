@@ -3,8 +3,9 @@ import ../helpers {
   best_line, fits, hold_shows, load, mixed_shift, open_evening, order_column, press_keys, queue,
   rows_of, sample_shift, text_of,
 }
+import ../rules/best_plan as search
 import ../rules/evening { Evening }
-import ../rules/review
+import ../rules/shift { always }
 
 with test_tabs
 
@@ -114,8 +115,8 @@ test "each order's row says what the best plan does with its connection" {
   shift = sample_shift(each(1..=6))
   tab = open_evening(1)
   load(tab, shift)
-  holds = review.best_holds(shift.evening)
-  best_plan = review.plan_for(shift.evening, holds)
+  holds = search.best_holds(shift.evening)
+  best_plan = search.plan_for(shift.evening, holds)
   for row, advice in order_column(tab, 6) {
     connection = shift.log[row].connection
     expect (advice == "Hold") == holds.has(connection)
@@ -125,7 +126,7 @@ test "each order's row says what the best plan does with its connection" {
 
 test "each order's best plan, minutes and stranded can be read without scrolling sideways" {
   tab = open_evening(1)
-  load(tab, review.always(:go, Evening(1)))
+  load(tab, always(:go, Evening(1)))
   for width in [320, 769, 820, 1024, 1100] {
     tab.resize(width, 900)
     expect fits(tab, ".orders td:nth-child(n + 6)", width)

@@ -3,7 +3,7 @@ import ../desk
 import ../rules/evening { last_evening }
 import ../rules/ledger { Ledger }
 import ../rules/passengers { Loss }
-import ../rules/review
+import ../rules/best_plan
 import ./comparison { Comparison }
 import ./evening_graph { EveningGraph }
 import ./lateness { Lateness }
@@ -13,8 +13,8 @@ import ./words { passenger_count }
 pub view Report() {
   live number = desk.evening.number
   live loss = desk.shift.loss()
-  live best_holds = review.best_holds(desk.evening)
-  live best = review.loss_with(desk.evening, @best_holds)
+  live best_holds = best_plan.best_holds(desk.evening)
+  live best = best_plan.loss_with(desk.evening, @best_holds)
   live ledger = Ledger(desk.shift)
   live holds = desk.shift.holds().size
 

@@ -1,6 +1,7 @@
 import test_tabs { css }
 import ../helpers { fits, load, mixed_shift, open_evening, sample_shift, text_of }
 import ../rules/evening { Evening }
+import ../rules/shift { always }
 
 with test_tabs
 
@@ -59,7 +60,7 @@ test "the very best orders match the best plan" {
 test "no table of the report needs scrolling sideways, at any width from 320" {
   set_time_limit(120s)
   tab = open_evening(1)
-  load(tab, each(review.always(:hold, Evening(3)), sample_shift(3)))
+  load(tab, each(always(:hold, Evening(3)), sample_shift(3)))
 
   // Layouts change at multiples of 16 pixels, and each is tightest just above one.
   for step in 20..=90 {

@@ -1,15 +1,12 @@
 import ./evening { EveningNumber }
 import ./helpers { evening_of_two_holds, from_express, to_last_mountain_train }
+import ./shift { Order, always }
 
 test "the search sees that one hold can call for another" {
   evening = evening_of_two_holds()
   expect best_holds(evening) == [from_express, to_last_mountain_train]
   expect loss_with(evening, best_holds(evening)) == Loss { minutes: 2000 + 150 + 70 }
   expect always(:go, evening).loss() == Loss { minutes: 2000 + 600 }
-}
-
-test "a dispatcher who always holds strands nobody" (number: EveningNumber) {
-  expect always(:hold, Evening(number)).loss().stranded == 0
 }
 
 fn least_loss_of_all(shift: Shift) -> (Int, Int) {

@@ -1,13 +1,23 @@
-// Looks back at a finished shift, and at what other orders would have cost.
+// Searches for the best plan of an evening, knowing every delay in advance.
+//
+// The search goes through the departures in order, with a list of half-made plans. Each branches
+// wherever its next train could go or wait. An evening can have a million plans, but delays die
+// away, so most half-made ones have the same outlook as a better one, and are dropped.
+//
+// The proof that this never drops the best uses two words:
+// - One plan *leads* another, at some departure, if their trains and passengers stand alike there
+//   and it has lost no more minutes so far. Whatever the other goes on to do, it can do as well.
+// - The half-made plans *cover* the evening, at some departure, if every possible plan is led by
+//   one of them. That holds at the start and each step keeps it, so at the end they include a best.
 import ./demand { connections }
 import ./evening { Evening }
 import ./outlook { Outlook, is_possible }
 import ./passengers { Loss, rank_of, total_loss }
 import ./running { Connection, Plan, forecast, more_holds_explain }
-import ./shift { Choice, Order, Shift, is_explained_once_over }
+import ./shift { Choice, Shift, is_explained_once_over }
 import ./timetable { LegId, timetable }
 
-part proofs/review
+part proofs/best_plan
 
 pub fn plan_for(evening: Evening, holds: [Connection]) -> Plan {
   forecast(timetable, evening.reports.map(report => report.delay), holds)
@@ -28,14 +38,6 @@ pub proof fn no_orders_beat_the_best(shift: Shift) {
   }
 
   if shift.is_over() { is_explained_once_over(shift) }
-}
-
-// The shift of a dispatcher who gives the same answer every time.
-pub fn always(choice: Choice, take evening: Evening) -> Shift {
-  var shift = Shift(evening)
-  while not shift.is_over() { _ = shift.give(Order { connection: shift.queue[0], choice }) }
-
-  shift
 }
 
 // A half-made plan, whose holds are for the departures that the search has come to so far.
@@ -59,8 +61,6 @@ fn Candidate.new(evening: Evening, take holds: List<Connection>) -> Candidate {
 // Lower is better. A tie goes to the one with fewer holds.
 fn Candidate.rank(self) -> ((Int, Int), Int) { (@loss.rank(), @holds.size) }
 
-// The very best holds, knowing every delay in advance. An evening can have a million plans, but
-// delays die away, so most half-made ones have the same outlook as a better one and are dropped.
 pub fn best_holds(evening: Evening) -> List<Connection> {
   claim every hold in result { connections.has(hold) }
 

@@ -1,5 +1,5 @@
 // Why the search loses no plan: at each leg, some candidate leads every possible one.
-part of review
+part of best_plan
 
 import ../outlook {
   are_level, end_alike, lost_so_far, same_outlook_is_level, start_level, stay_level, waits_as_long,
@@ -41,11 +41,13 @@ spec fn Candidate.waits_for(self, last: Connection, parent: Candidate) -> Bool {
     })
 }
 
+// Whether it stands as its rival does before the `next` leg, and has lost no more so far.
 spec fn leads(plan: Plan, rival: Plan, next: Int, evening: Evening) -> Bool {
   are_level(plan, rival, next, evening)
     and lost_so_far(plan, next, evening) <= lost_so_far(rival, next, evening)
 }
 
+// Whether every possible plan is led by one of these.
 spec fn cover(candidates: [Candidate], next: Int, evening: Evening) -> Bool {
   every rival: Plan {
     if is_possible(rival, evening) {
