@@ -19,25 +19,61 @@ import ./timetable { LegId, timetable }
 
 part proofs/best_plan
 
-pub fn plan_for(evening: Evening, holds: [Connection]) -> Plan {
-  forecast(timetable, evening.reports.map(report => report.delay), holds)
+pub type BestPlan {
+  pub readonly holds: List<Connection>,
+  pub readonly plan: Plan,
+  pub readonly loss: Loss,
 }
 
-pub fn loss_with(evening: Evening, holds: [Connection]) -> Loss {
-  total_loss(evening.parties, plan_for(evening, holds))
+pub fn BestPlan.new(evening: Evening) -> BestPlan {
+  // The plan is the one that those holds give, and the loss is that plan's.
+  claim every hold in result.holds { connections.has(hold) }
+  claim result.plan == plan_for(evening, result.holds)
+  claim (result.loss.stranded, result.loss.minutes) == rank_of(evening.parties, result.plan)
+
+  // No way of running the evening does better, whichever connections it holds.
+  claim every rival: Plan {
+    if is_possible(rival, evening) {
+      rank_of(evening.parties, result.plan) <= rank_of(evening.parties, rival)
+    }
+  }
+
+  var candidates: List<Candidate> = [Candidate(evening, [])]
+  proof start_covers(candidates, evening)
+  for next in 0..timetable.size {
+    invariant are_half_made(candidates, next, evening) and cover(candidates, next, evening)
+
+    if connections.any(connection => connection.onward == next) {
+      candidates = branches_of(best_of_each_outlook(candidates, next, evening), next, evening)
+    } else {
+      proof going_covers(candidates, next, evening)
+    }
+  }
+
+  best =
+    candidates.min_by(candidate => candidate.rank()) else panic("the search always keeps a plan")
+  proof end_covers(candidates, best, evening)
+  BestPlan { holds: best.holds, plan: best.plan, loss: best.loss }
+}
+
+// It's none where the connection is kept without any order of its own.
+pub fn BestPlan.choice_for(self, connection: Connection) -> Choice? {
+  if @holds.has(connection) { return :hold }
+  if @plan.breaks(connection) { :go } else { none }
 }
 
 // This is the harm that a search could do: the report calls a plan the best, and a dispatcher's
 // orders strand fewer, or strand as few and lose fewer minutes.
 pub proof fn no_orders_beat_the_best(shift: Shift) {
-  claim if shift.is_over()
-      and shift.loss() returns own
-      and best_holds(shift.evening) returns holds
-      and loss_with(shift.evening, holds) returns best {
-    (best.stranded, best.minutes) <= (own.stranded, own.minutes)
+  claim if shift.is_over() and shift.loss() returns own and BestPlan(shift.evening) returns best {
+    (best.loss.stranded, best.loss.minutes) <= (own.stranded, own.minutes)
   }
 
   if shift.is_over() { is_explained_once_over(shift) }
+}
+
+fn plan_for(evening: Evening, holds: [Connection]) -> Plan {
+  forecast(timetable, evening.reports.map(report => report.delay), holds)
 }
 
 // A half-made plan, whose holds are for the departures that the search has come to so far.
@@ -60,34 +96,6 @@ fn Candidate.new(evening: Evening, take holds: List<Connection>) -> Candidate {
 
 // Lower is better. A tie goes to the one with fewer holds.
 fn Candidate.rank(self) -> ((Int, Int), Int) { (@loss.rank(), @holds.size) }
-
-pub fn best_holds(evening: Evening) -> List<Connection> {
-  claim every hold in result { connections.has(hold) }
-
-  // No way of running the evening does better, whichever connections it holds.
-  claim every rival: Plan {
-    if is_possible(rival, evening) {
-      rank_of(evening.parties, plan_for(evening, result)) <= rank_of(evening.parties, rival)
-    }
-  }
-
-  var candidates: List<Candidate> = [Candidate(evening, [])]
-  proof start_covers(candidates, evening)
-  for next in 0..timetable.size {
-    invariant are_half_made(candidates, next, evening) and cover(candidates, next, evening)
-
-    if connections.any(connection => connection.onward == next) {
-      candidates = branches_of(best_of_each_outlook(candidates, next, evening), next, evening)
-    } else {
-      proof going_covers(candidates, next, evening)
-    }
-  }
-
-  best =
-    candidates.min_by(candidate => candidate.rank()) else panic("the search always keeps a plan")
-  proof end_covers(candidates, best, evening)
-  best.holds
-}
 
 // Any later holds would add the same loss to two candidates with the same outlook.
 fn best_of_each_outlook(candidates: [Candidate], next: LegId, evening: Evening) -> List<Candidate> {

@@ -1,11 +1,12 @@
 import ./evening { EveningNumber }
-import ./helpers { evening_of_two_holds, from_express, to_last_mountain_train }
+import ./helpers { evening_of_two_holds, from_express, loss_with, to_last_mountain_train }
 import ./shift { Order, always }
 
 test "the search sees that one hold can call for another" {
   evening = evening_of_two_holds()
-  expect best_holds(evening) == [from_express, to_last_mountain_train]
-  expect loss_with(evening, best_holds(evening)) == Loss { minutes: 2000 + 150 + 70 }
+  best = BestPlan(evening)
+  expect best.holds == [from_express, to_last_mountain_train]
+  expect best.loss == Loss { minutes: 2000 + 150 + 70 }
   expect always(:go, evening).loss() == Loss { minutes: 2000 + 600 }
 }
 
@@ -20,13 +21,12 @@ fn least_loss_of_all(shift: Shift) -> (Int, Int) {
 test "the search does as well as trying every sequence of orders" {
   set_time_limit(120s)
   evening = Evening(each(1, 2, 4, 5))
-  expect loss_with(evening, best_holds(evening)).rank() == least_loss_of_all(Shift(evening))
+  expect BestPlan(evening).loss.rank() == least_loss_of_all(Shift(evening))
 }
 
 // The best plan strands nobody on any of these evenings.
 fn least_minutes(number: EveningNumber) -> Int {
-  evening = Evening(number)
-  loss = loss_with(evening, best_holds(evening))
+  loss = BestPlan(Evening(number)).loss
   if loss.stranded > 0 { panic("the best plan strands people") }
   loss.minutes
 }
@@ -46,12 +46,12 @@ test least_minutes {
 test "answering each question as the best plan does gives just its loss" (number: EveningNumber) {
   set_time_limit(120s)
   evening = Evening(number)
-  holds = best_holds(evening)
+  BestPlan { holds, loss, .. } = BestPlan(evening)
   var shift = Shift(evening)
   while not shift.is_over() {
     connection = copy shift.queue[0]
     expect shift.give(Order { connection, choice: if holds.has(connection) { :hold } else { :go } })
   }
 
-  expect shift.loss() == loss_with(evening, holds)
+  expect shift.loss() == loss and loss == loss_with(evening, holds)
 }

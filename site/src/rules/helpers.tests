@@ -2,8 +2,8 @@ import ./chain { Chain }
 import ./dilemma { Dilemma }
 import ./evening { Evening, EveningNumber, Report }
 import ./network { Station }
-import ./passengers { Party }
-import ./running { Connection, Delay }
+import ./passengers { Loss, Party, total_loss }
+import ./running { Connection, Delay, forecast }
 import ./shift { Choice, Order, Shift }
 import ./timetable { LegId, timetable }
 
@@ -40,6 +40,12 @@ pub fn evening_of_two_holds() -> Evening {
   ]
 
   Evening.of(99, parties, [Report { delay: late("Ex 577", 20), trouble: :deer }])
+}
+
+// What the evening loses with just these holds, once every delay is in.
+pub fn loss_with(evening: Evening, holds: [Connection]) -> Loss {
+  delays = evening.reports.map(report => report.delay)
+  total_loss(evening.parties, forecast(timetable, delays, holds))
 }
 
 // How much later the train leaves if it's held.

@@ -1,9 +1,8 @@
 import ./evening { Evening, EveningNumber, Report }
 import ./helpers {
-  Pick, connection, evening_of_two_holds, finished_shift, from_express, late, reaching,
+  Pick, connection, evening_of_two_holds, finished_shift, from_express, late, loss_with, reaching,
   to_last_mountain_train, turns_of,
 }
-import ./best_plan { loss_with }
 import ./running { forecast }
 import ./shift { Order, replay }
 import ./timetable { timetable }

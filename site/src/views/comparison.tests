@@ -2,7 +2,7 @@ import test_tabs { css }
 import ../helpers {
   load, mixed_shift, open_evening, press_until_over, sample_shift, text_of, width_of,
 }
-import ../rules/best_plan
+import ../rules/best_plan { BestPlan }
 
 with test_tabs
 
@@ -27,8 +27,7 @@ test "the report sets the shift beside the best plan, in both counts" {
   shift = sample_shift(each(1..=6))
   tab = open_evening(1)
   load(tab, shift)
-  holds = best_plan.best_holds(shift.evening)
-  losses = [shift.loss(), best_plan.loss_with(shift.evening, holds)]
+  losses = [shift.loss(), BestPlan(shift.evening).loss]
   expect tab.texts(css(".comparison .minutes"))[..2]
     == losses.map(loss => "{loss.minutes.with_commas()} min")
   expect tab.texts(css(".comparison .stranded"))[..2]

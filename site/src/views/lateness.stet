@@ -3,8 +3,7 @@ import fields
 import extra/data_table
 import ../desk
 import ../rules/punctuality { Band, Punctuality, Tenths }
-import ../rules/best_plan { plan_for }
-import ../rules/running { Connection }
+import ../rules/running { Plan }
 import ./words { passenger_count }
 
 // The last row has no band, since it's for the average.
@@ -19,9 +18,9 @@ table label_of(band: Band) -> Str {
   :stranded      => "Stranded"
 }
 
-pub view Lateness(best_holds: List<Connection>) {
+pub view Lateness(best_plan: Plan) {
   live own = Punctuality(desk.evening.parties, desk.shift.plan)
-  live best = Punctuality(desk.evening.parties, plan_for(desk.evening, best_holds))
+  live best = Punctuality(desk.evening.parties, best_plan)
   live rows = Band.all.map(band => Row { label: label_of(band), band })
     + [Row { label: "Average delay", band: none }]
   live columns = [

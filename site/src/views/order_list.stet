@@ -2,10 +2,9 @@
 import fields
 import extra/data_table
 import ../desk
+import ../rules/best_plan { BestPlan }
 import ../rules/ledger { Ledger }
 import ../rules/passengers { next_departure }
-import ../rules/best_plan { plan_for }
-import ../rules/running { Connection, Plan }
 import ../rules/shift { Choice, Shift }
 import ../rules/timetable { clock_text }
 import ./words { choice_name, connection_name, station_of, train_name }
@@ -18,17 +17,16 @@ data Row {
   choice: Choice,
   people: Int,
   outcome: Text,
-  best: Text,
+  best: Choice?,
   minutes: Int,
   stranded: Int,
 }
 
 Row is fields.Fields
 
-pub view OrderList(ledger: Ledger, best_holds: List<Connection>) {
+pub view OrderList(ledger: Ledger, best: BestPlan) {
   var query = data_table.Query {}
 
-  live best_plan = plan_for(desk.evening, best_holds)
   live rows = List.filled_by(desk.shift.log.size, position => {
     entry = desk.shift.log[position]
     connection = entry.connection
@@ -40,7 +38,7 @@ pub view OrderList(ledger: Ledger, best_holds: List<Connection>) {
       choice: entry.choice,
       people: desk.evening.people_on(connection),
       outcome: outcome(position, desk.shift),
-      best: advice(connection, best_holds, @best_plan),
+      best: best.choice_for(connection),
       minutes: ledger.charges[position].minutes,
       stranded: ledger.charges[position].stranded,
     }
@@ -71,7 +69,7 @@ pub view OrderList(ledger: Ledger, best_holds: List<Connection>) {
             <span class="trains">{row.connection}</span>" at {row.station}"
           </span>
           "choice" => <span class="stamp {row.choice.name}">{choice_name(row.choice)}</span>
-          "best" => <span class.agrees={row.best == choice_name(row.choice)}>{row.best}</span>
+          "best" => <span class.agrees={row.best == row.choice}>{advice(row.best)}</span>
           "minutes" => "{row.minutes.with_commas()}"
           "stranded" => <span class.alarming={row.stranded > 0}>"{row.stranded}"</span>
           else => "{@table.cell_text(row, field)}"
@@ -85,9 +83,8 @@ pub view OrderList(ledger: Ledger, best_holds: List<Connection>) {
   </section>
 }
 
-fn advice(connection: Connection, best_holds: [Connection], best_plan: Plan) -> Text {
-  if best_holds.has(connection) { return choice_name(:hold) }
-  if best_plan.breaks(connection) { choice_name(:go) } else { "No order needed" }
+fn advice(best: Choice?) -> Str {
+  if best is some(choice) { choice_name(choice) } else { "No order needed" }
 }
 
 fn outcome(position: Size, shift: Shift) -> Text {

@@ -3,7 +3,6 @@ import ../helpers {
   best_line, fits, hold_shows, load, mixed_shift, open_evening, order_column, press_keys, queue,
   rows_of, sample_shift, text_of,
 }
-import ../rules/best_plan as search
 import ../rules/evening { Evening }
 import ../rules/shift { always }
 
@@ -115,12 +114,11 @@ test "each order's row says what the best plan does with its connection" {
   shift = sample_shift(each(1..=6))
   tab = open_evening(1)
   load(tab, shift)
-  holds = search.best_holds(shift.evening)
-  best_plan = search.plan_for(shift.evening, holds)
-  for row, advice in order_column(tab, 6) {
+  best = BestPlan(shift.evening)
+  for row, shown in order_column(tab, 6) {
     connection = shift.log[row].connection
-    expect (advice == "Hold") == holds.has(connection)
-    expect (advice == "Go") == best_plan.breaks(connection)
+    expect (shown == "Hold") == best.holds.has(connection)
+    expect (shown == "Go") == best.plan.breaks(connection)
   }
 }
 

@@ -1,9 +1,9 @@
 // The end of the shift: what was lost, how that compares, and every order that was given.
 import ../desk
+import ../rules/best_plan { BestPlan }
 import ../rules/evening { last_evening }
 import ../rules/ledger { Ledger }
 import ../rules/passengers { Loss }
-import ../rules/best_plan
 import ./comparison { Comparison }
 import ./evening_graph { EveningGraph }
 import ./lateness { Lateness }
@@ -13,8 +13,7 @@ import ./words { passenger_count }
 pub view Report() {
   live number = desk.evening.number
   live loss = desk.shift.loss()
-  live best_holds = best_plan.best_holds(desk.evening)
-  live best = best_plan.loss_with(desk.evening, @best_holds)
+  live best = BestPlan(desk.evening)
   live ledger = Ledger(desk.shift)
   live holds = desk.shift.holds().size
 
@@ -23,7 +22,7 @@ pub view Report() {
       <hgroup>
         <p class="caption">"End of the shift"</p>
         <h2 id="headline" tabindex="-1" autofocus>{headline(@loss)}</h2>
-        <p class="verdict">{verdict(@loss, @best)}</p>
+        <p class="verdict">{verdict(@loss, @best.loss)}</p>
       </hgroup>
       // These rest like Hold and Go, since a double click on the last order could land here.
       <div class="row">
@@ -57,10 +56,10 @@ pub view Report() {
           <dd class="note">"{@holds} to hold, {desk.shift.log.size - @holds} to go"</dd>
         </div>
       </dl>
-      <Comparison own={@loss} best={@best} express_minutes={@ledger.express_minutes}/>
+      <Comparison own={@loss} best={@best.loss} express_minutes={@ledger.express_minutes}/>
     </div>
-    <Lateness best_holds={@best_holds}/>
-    <OrderList ledger={@ledger} best_holds={@best_holds}/>
+    <Lateness best_plan={@best.plan}/>
+    <OrderList ledger={@ledger} best={@best}/>
     <EveningGraph/>
   </main>
 }
