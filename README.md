@@ -2,127 +2,149 @@
 
 The express is late into Jasenec, a made-up Czech junction. Does the branch train wait?
 
-You're the dispatcher for one evening. For each threatened connection, the page sets **Hold** beside **Go**, shows who pays for each, and traces both through the later stops, the single-track meetings and the train's next trip. A hold can threaten other connections, and those join your queue. The shift ends with your orders, the passenger minutes that each one lost, and how you did against the very best plan, worked out with hindsight.
+This page makes you the dispatcher for one evening. If a train waits, the people off the express keep their connection, but everyone aboard is late, and so are the trains that it meets on the single track. The page shows who pays for each choice, and you decide. Your aim is to get everyone home, and then to lose as few passenger minutes as you can. Ten people who arrive six minutes late lose 60 of those.
+
+## Running it
 
     stet run --watch    # serves it at http://127.0.0.1:8080
     stet release        # writes the site to site/dist
 
-It needs no server, and keeps your shift in the browser. It's written in Stet, whose pages are experimental, and it has only been tried in Chromium. Running it from source needs Node 22.15 or later, and its tests need Chromium.
+The page needs no server. It's written in Stet, whose pages are experimental, and it has only been tried in Chromium. Running it from source needs Node 22.15 or later, and its tests need Chromium.
 
-Press Hold or Go, or the keys H and G. Open any connection in the queue to answer it early, and take an order back with Undo. **Evenings** has three written evenings, and draws any other from its number. **Help** has the rest.
+## Working a shift
 
-## Chains of holds
+The clock runs until a connection is about to be missed, and then stops for your order. The **queue** has a ticket for each threatened connection, and the most urgent one is open. You can open any other to answer it early.
 
-A hold can threaten connections that further holds would save. They're listed above the cards, in the queue's order, each with a tick box.
+Two **cards** set Hold beside Go, and the **balance** under them gives the difference. Below that, the **trace**, headed "Down the line", and a train graph follow both choices. Press **Hold** or **Go**, or the key H or G, and the clock runs on. **Undo** takes an order back. When no question is left, the **report** lists your orders and what each one lost.
 
-- **A connection is listed** exactly when it's safe now, and would be missed under the hold together with the ticked rows above it. Its minutes short are reckoned the same way. So a tick can add or remove rows below it, and a row that goes loses its tick. One that's in the queue is never listed, and nor is one whose order to go still stands.
-- **A tick gives no order.** The cards, the balance, the trace and the train graph set the hold and its ticked holds, taken together, against Go. "This departure" is still the one in question. Opening another connection, giving an order, starting an evening or reloading clears the ticks, and so does a change to the shift in another tab.
-- **The best chain** is on a line above the list, and "Tick the best", or B, sets just its ticks. Of all ways of ticking, on the delays heard so far, it strands fewest in the whole evening, then loses fewest minutes, then has fewest ticks. If two are still tied, it's the one that ticks the first row where they differ.
-- **People who could have their own hold are pointed out.** The best chain's line and "On balance" each go on, for the holding that they describe: "Os 5312 → Ex 582 is in the queue, where a hold of 1 min would also get its 4 home." There's one sentence, in the queue's order, for each queued connection to another departure whose people Go strands and that holding gets home. The minutes are its minutes short in the queue. "No further hold does better." gets none.
-- **A click on a row, or on "Tick the best", leaves it where it was on the screen.** All that a tick changes is below it, so Hold and Go sit lower when the list is longer. At least a screenful of page is left under the list, even if some of that is blank.
-- **Hold gives the whole chain** at the time on the clock, before any further delay is heard: first the hold in question, and then down the list. Each has its own line in the desk log and row in the report. Go ignores the ticks.
-- **One Undo takes back the whole chain,** even after a reload, and reopens its question with its ticks set.
+**Evenings** has three written evenings, and draws any other from its number. **Help** lists the rest of the keys.
 
-## How late people were
+### An example
 
-This panel of the report counts everyone who travelled that evening, whether or not an order touched them. It has one column for your orders, and one for the best plan found.
+The page first opens on evening 1, "An ordinary Tuesday". If you have a shift already, choose that evening under Evenings.
 
-- **The bands** are on time (up to 5 minutes late), 6 to 15 min, 16 to 59 min, and 60 min or more. Lateness is measured as it is for the passenger minutes. Each band has its passengers, their share of all who travelled, and a bar.
-- **The stranded have a line of their own,** under the bands, and are in none of them. They never arrive, so they have no lateness, and they're always counted apart from the delayed.
-- **The average delay** is all the passenger minutes, even those of people who count as on time, over the people who got home. Counting the stranded would make them look punctual. Where anyone is stranded, the panel says that the average leaves them out.
-- Shares and averages have one decimal, with halves rounded up, so the shares needn't add to 100.
+1. It's 18:03, and the page asks, "Does the 18:05 to Kamenný Brod wait?" Ex 573 is 15 minutes late, with 29 people for that train. Go loses 1,740 passenger minutes, since they would each wait an hour. Hold loses 2,156, partly because it would make 14 other people miss two connections farther on.
+2. Those two connections are listed under "Further holds". Press **Tick the best**, which ticks both, and Hold falls to 1,478. Press **Hold all 3**.
+3. For the 18:09 to Lázně Vřesná, Hold loses 483 minutes and Go loses 480. Press **Go**.
+4. Holding the 20:05 to Kamenný Brod would strand 3 people, who would miss a last train farther on. Press **Tick the best**, which gets them home, and then **Hold all 2**.
+5. Press **Hold** for the 20:09, and **Go** for the 21:05.
+6. The last question is about the last train to Lázně Vřesná. Go loses no minutes, but it strands 5 people. Press **Tick the best**, and then **Hold all 2**.
 
-## The rules, and what's proved
+The report says, "Everyone got home." You lost 12,378 passenger minutes, and so does the best plan.
 
-These are proved for any delays, any passengers and any orders, and for a chain as for a single hold. The claims are in site/src/rules.
+## The rules
 
-The proofs cover how the figures are worked out, taking the network and the timetable as they're written. They don't cover what's drawn, or rule out a crash. After every order, the page saves your orders and rebuilds the shift from them, and that step is only tested.
+### The trains
 
-**The trains**
+- No train leaves before its published time, or arrives before it.
+- Opposing trains never share a single-track section. One has left it at least a minute before the next enters. They meet at their published station, and you can't move a meeting.
+- A held train waits until its passengers have had 4 minutes to change. An express can be held too, when a late branch train has passengers for it.
+- Coaches get 4 minutes to turn round for their next trip.
+- Every late departure is explained, to the minute, by a hold, by the single track, or by its own coaches coming in late.
+- A delay makes its train at least that late. A train loses no other time between stations, and wins back all that it can, which is a little on each of the longer sections.
 
-- **No train leaves before its published time,** or arrives before it.
-- **Opposing trains never share a single-track section.** One has left it at least a minute before the next enters.
-- A held train waits until its passengers have had 4 minutes to change, and coaches get 4 to turn round. Every late departure is explained, to the minute, by a hold, by the single track, or by its own coaches coming in late.
-- A delay makes its train at least that late. A train loses no other time between stations, and wins back all that it can.
-- **Every train whose times a holding changes has a row in the trace where Hold and Go differ.**
+### The passengers
 
-**The passengers**
+- Each passenger changes at most once, and only by an advertised connection. Their minutes lost are measured where they get off.
+- People who miss a connection take the first train that still leaves their way. They are **stranded** exactly when there is no such train.
+- The stranded are always counted apart from the delayed, and are never turned into minutes. That goes for the evening's totals, the cards and the report.
+- One plan is **better** than another if it strands fewer people in the whole evening. Minutes only break a tie.
 
-- **People who lose the last service are counted apart.** A passenger is stranded exactly when they have to change and no train still leaves their way. Others who miss a connection take the first train that does. The evening's total has all of the stranded in one count, and only the others in the minutes.
-- **The cards count them apart too.** A card's stranded are those who can't get home under its choice, if they're changing to this departure or the other choice would get them home. None of them is in its minutes.
-- The two cards differ by exactly what the order does to the whole evening, in minutes and in people stranded. Everyone whom it affects is on just one line of each card.
-- A Hold card's "Still short" notes name every connection to this departure that the hold wouldn't save, and no other, with the minutes that each lacks.
-- **The report counts the stranded apart as well.** People who miss a connection are charged to its order to go, as stranded or in minutes, but never both. A hold is charged with the delay that it adds, on top of earlier orders, for people who miss no connection.
-- The report adds up. The orders' stranded make the evening's total, and so do their minutes together with the expresses' own. The expresses' own include none that an order cost.
-
-**How late people were**
-
-- **A column counts every passenger exactly once.** Each band has just the people who arrive that late, and the stranded are in none of the four.
-- A column has the same stranded as its plan's total, and its average comes from the same minutes. Giving each column the right plan is only tested.
-- A share, or an average, is the nearest tenth to the true figure, with halves rounded up.
-
-**The shift**
+### The queue
 
 - The forecast comes from the timetable, the delays heard and the holds ordered, and from nothing else. Every delay is heard by the time of its report, and the shift doesn't end while one is still to come.
-- **Every newly threatened connection joins the queue,** and stays until it's answered or saved. Nothing else joins it. That covers the advertised connections, and no passenger relies on any other. The one that's due to leave first is at the top, and the clock stops before any of them has left.
+- Every newly threatened connection joins the queue, and stays until it's answered or saved. Nothing else joins it. The one that's due to leave first is at the top, and the clock stops before any of them has left.
 - A connection that you hold is kept, and you aren't asked about it again unless you undo the hold.
-- After an order, the trains run as its card assumed, until another delay is reported or another hold is ordered.
+- An order to go lapses if something else then saves the connection. If that's threatened again, you're asked again, and the report lists both orders.
 
-**The chains**
+### The cards
 
-- The list has just the rows that "Chains of holds" describes, with their minutes short. A tick counts only while its row is listed.
-- **No way of ticking does better than the best chain,** on the delays heard so far. Better means fewer stranded in the whole evening, then fewer minutes, and then fewer ticks. Setting its ticks gives just that chain.
-- **Whenever a holding gets home stranded people who are queued for another departure, their connection is picked out,** in the queue's order, and no other is. Putting its sentence on both lines, with the right figures, is only tested.
-- **Hold gives the chain that was weighed, and holds nothing else.** The log gains the hold in question and then each ticked one, all at the time on the clock. An order to go adds only itself.
+- The cards assume that nothing else is held, so a connection that a hold threatens counts as missed until you tick it or hold it. The Hold card names those connections.
+- People off a late train are shown with their whole delay. Bystanders are shown with only what the order adds to theirs.
+- A card's stranded are those who can't get home under its choice, if they're changing to this departure or the other choice would get them home.
+- People who are changing to this departure off another train, and would be stranded under both choices, have a line of their own on both cards. That's so whether their connection is in the queue or was let go. People who are stranded either way at any other departure are only in the evening's total.
+- The Hold card has a note for every other connection to this departure that would still be missed, last train or not, and for no other: "Still 1 min short for 17 off Ex 580." The minutes are how much longer the train would have to wait.
 
-**The best plan**
+### The trace
 
-- **No orders that you can give beat the report's best plan.** No finished shift strands fewer, or strands as few and loses fewer minutes. The best plan runs by the same rules as yours, and holds only advertised connections.
+The trace has the held train's later stops, its meetings and its next trip. If that trip's arrivals are all the same under Hold and Go, it has just one row, where it sets out. Two rules then add rows underneath.
 
-## What's only tested
+1. Any other train whose arrivals change is shown at its last changed arrival.
+2. A train whose times change, and that still has no row where Hold and Go differ, is shown at its first changed departure.
 
-- The timetable, the passenger counts, which connections are advertised, and when a delay is reported.
-- Whether a bystander goes on a card's line for the held train, or on the one for other trains.
-- How many people a "Still short" note names, and which train the line for those stranded either way names.
-- Which hold a question names as the reason that its train is late. If several have made it late, only the one that decides its time is named.
-- That the connections which a Hold card says it threatens are just the ones that then join the queue.
-- Which rows the trace gives a train. It has the held train's later stops, its meetings and its next trip. Any other train is shown at the last station that the hold makes it reach later. A train whose times change, and whose rows would all be the same under Hold and Go, gains a row at its first changed departure.
-- That every row of the trace is shown, however many there are. A test reads back a trace of 19 rows, and another counts the rows for chains.
-- That the clock never goes back, that no report is heard early, and that no order changes a departure that has happened.
-- That the search for the best chain goes through the ways of ticking in the order that settles a full tie. That order, and the chain that it picks, are compared with a slow model.
-- That the best plan can be matched from the desk, which is tried on drawn evenings, and that the report shows that one plan throughout. The search is also compared with trying every sequence of orders, on four evenings.
-- That the two columns of "How late people were" are for the same plans as the rest of the report. Page tests compare them on eight evenings.
-- That a click leaves a further hold, or "Tick the best", where it was. Tests measure that in Chromium, from a phone's screen to a tall one.
-- That the report's tables fit the screen. A test measures every cell in Chromium, at 71 widths from 320 to 1,441.
-- That text can be read in high-contrast mode. test/forced-colours.mjs measures the contrast of each text on the desk, in the report and in the dialogs, with Chromium's emulation of both themes.
-- Everything that's drawn, along with saving, Undo, the keys, when ticks are cleared and how the map scrolls. Page tests read back the figures, tables, map and graphs, and compare them with answers worked out by hand. On a dozen evenings they also compare the cards and the queue with the proved figures at every turn, and the report at the end.
+### Chains of holds
 
-The forecast's departures are also compared with a separate minute-by-minute model.
+A hold can threaten connections that further holds would save. They're listed above the cards, in the queue's order, each with a tick box. The hold in question and its ticked rows make a **chain**.
+
+- A connection is listed exactly when it's safe now, and would be missed under the hold together with the ticked rows above it. Its minutes short are reckoned the same way. So a tick can add or remove rows below it, and a row that goes loses its tick. A connection that's in the queue is never listed, and nor is one whose order to go still stands.
+- A tick gives no order. The cards, the balance, the trace and the train graph set the whole chain against Go, and "this departure" is still the one in question.
+- Hold gives the whole chain at the time on the clock, before any further delay is heard. The hold in question comes first, and the others follow down the list. Each has its own line in the desk log and its own row in the report. Go ignores the ticks.
+- A chain counts as one step. One Undo takes it all back, even after a reload, and reopens its question with its ticks set. An order to go still stands if one of the chain's holds would save its connection and a later one loses it again.
+- The ticks are cleared when you open another connection, give an order, start an evening or reload, and when another tab changes the shift.
+- The **best chain** is on a line above the list, and "Tick the best", or B, sets just its ticks. It's the way of ticking that gives the best plan on the delays heard so far. A tie goes to the one with fewest ticks, and then to the one that ticks the first row where they differ.
+- A holding may get people home who could have a hold of their own. The best chain's line and the balance each say so, for the holding that they describe: "Os 5312 → Ex 582 is in the queue, where a hold of 1 min would also get its 4 home." There's one sentence, in the queue's order, for each queued connection to another departure whose people Go strands and that holding gets home. The minutes are its minutes short in the queue. The line "No further hold does better." gets no such sentence.
+
+### The report
+
+- A hold is charged with the delay that it adds, on top of earlier orders, for people who miss no connection. People who miss one are charged to its order to go, with all that they lose, even if it was a hold that made them late. The remaining minutes are the expresses' own.
+- "Best plan found" is the very best plan, worked out with hindsight. It runs by the same rules as yours, and holds only advertised connections. If several are tied, an evening always gets the same one.
+- Beside each order, "Best plan" says Hold, Go or "No order needed", and has a tick if that's the order that you gave. It may say Hold where the train would wait as long for another connection anyway.
+
+The panel "How late people were" counts everyone who travelled, whether or not an order touched them. It has one column for your orders, and one for the best plan.
+
+- Its bands are on time (up to 5 minutes late), 6 to 15 min, 16 to 59 min, and 60 min or more. Lateness is measured as it is for the passenger minutes. Each band has its passengers, their share of all who travelled, and a bar. The stranded never arrive, so they have a line of their own under the bands.
+- The average delay is all the passenger minutes, even those of people who count as on time, over the people who got home. Counting the stranded would make them look punctual, so where there are any, the panel says that it leaves them out.
+- Shares and averages are the nearest tenth to the true figure, with halves rounded up, so the shares needn't add to 100.
+
+### Saving
+
+The browser keeps one shift. Starting an evening replaces it, and Undo doesn't bring it back. Once the shift has an order, the Evenings dialog warns that its orders will be cleared, or its report if it's finished. "Work it again" and "Next evening" start at once.
+
+### On the screen
+
+- A click on a further hold, or on "Tick the best", leaves it where it was on the screen. All that a tick changes is below it, so Hold and Go sit lower when the list is longer. At least a screenful of page is left under the list, even if some of that is blank.
+- On a narrow screen, the map scrolls to the station in question at each question, and when the screen's width changes. In between, it stays where you put it.
+- "Your orders" never needs scrolling sideways, from 320 pixels wide. Its text wraps, and a phone or a narrow tablet leaves out "Given at" and "Changing".
+- In high-contrast mode (forced colours), all text can be read in both themes, and a heavy border marks the open ticket. The map and the graphs write their names in the theme's colour, and their trains and tracks keep their own.
+- That mode has a limit. The bars on the cards and in the report aren't drawn, and Hold and Go have no outline.
+
+## What is proved
+
+These are proved for any delays, any passengers and any orders, and for a chain as for a single hold. The proofs cover how the figures are worked out, taking the network and the timetable as they're written. They don't cover what's drawn, or rule out a crash.
+
+- **The trains, the passengers and the queue** keep the rules under those three headings.
+- **The cards hide nothing.** They differ by exactly what the order does to the whole evening, in minutes and in people stranded, and everyone whom it affects is on just one line of each. They count the right people as stranded, and the "Still short" notes have the right connections and minutes.
+- **What a card shows is what happens.** After an order, the trains run as its card assumed, until another delay is reported or another hold is ordered.
+- **The trace leaves no train out.** Every train whose times a holding changes has a row where Hold and Go differ. The next trip has a row even if nothing changes for it.
+- **The list of further holds** has just the rows that it should, with their minutes short, and a tick counts only while its row is listed. Hold gives the chain that was weighed, in its order and at one time, and holds nothing else. An order to go adds only itself.
+- **No way of ticking beats the best chain,** or ties with it on fewer ticks. Setting its ticks gives just that chain.
+- **The right connections are picked out** for the sentence about people who could have their own hold, in the right order.
+- **The report adds up.** Each order is charged as described. The orders' stranded make the evening's total, and so do their minutes together with the expresses' own, which include none that an order cost.
+- **No orders that you can give beat the best plan.** Its two totals are those of the holds that it names.
+- **"How late people were" counts every passenger exactly once,** in the right band or as stranded. A column has its plan's own stranded and minutes, and its shares and average are rounded correctly.
+
+## What is only tested
+
+- The timetable and the passenger counts are only tested. So are which connections are advertised, which trains meet, which trip is a train's next, and when a delay is reported. The forecast's departures are also compared with a separate minute-by-minute model.
+- Drawn shifts check that the clock never goes back, that no report is heard early, and that no order changes a departure that has happened.
+- After every order, the page saves your orders and rebuilds the shift from them. Tests check that this gives the same shift, and that older saves still open. They also cover Undo, the keys, and when ticks are cleared.
+- Tests check whether a bystander goes on a card's line for the held train or for other trains, how many people a "Still short" note names, and which train the line for those stranded either way names. They also check that the connections which a Hold card says it threatens are just the ones that then join the queue.
+- Tests check which hold a question names as the reason that its train is late. If several have made it late, only the one that decides its time is named.
+- Which rows the trace gives a train is only tested, and so is showing all of them, however many there are. One test reads back a trace of 19 rows.
+- A slow model checks which of two fully tied chains is the best. Drawn shifts check the wording and figures of the sentence about people who could have their own hold, on both lines.
+- Drawn evenings check that the best plan can be matched from the desk, and on four evenings its search is compared with trying every sequence of orders. Page tests check what "Best plan" says of each order, and that the whole report uses the same two plans.
+- Everything that's drawn is only tested. Page tests read back the figures, tables, map and graphs, and compare them with answers worked out by hand. One follows the example above. On a dozen evenings they also compare the cards and the queue with the proved figures at every turn, and the report at the end.
+- The rules under "On the screen" are measured in Chromium. The report's tables are tried at 71 widths from 320 to 1,441, and test/forced-colours.mjs measures the contrast of each text, with both themes emulated.
 
 Run `stet prove --thorough` and `stet test --thorough --scripts` to check it all.
 
-## Where the brief was silent
-
-- A change takes 4 minutes, and turning a train round takes 4. A late train wins back a little on the longer sections.
-- Meetings stay at their published stations. The dispatcher can't move one.
-- An order to go lapses if something else then saves the connection. If it's threatened again, you're asked again, and the report lists both orders. A chain counts as one step, so the order stands if one of its holds would save the connection and a later one loses it again.
-- Each passenger changes at most once. Minutes lost are measured where they get off.
-- The cards assume that nothing else is held, so a connection that a hold threatens counts as missed until you tick it or hold it. Bystanders are shown with only what the order adds to their delay.
-- **The cards count everyone whom this departure strands.** People changing to it off another train, who'd be stranded under both choices, are in both cards' stranded, whether their connection is in the queue or was let go. They have a line of their own, and add no minutes. People stranded either way at any other departure are in the evening's total, and on neither card.
-- Whenever another connection to this departure would still be missed under Hold, last train or not, the Hold card says so: "Still 1 min short for 17 off Ex 580." The minutes are how much longer the train would have to wait for them.
-- In the report, people who miss a connection are charged to its order to go, with all that they lose, even if it was a hold that made them late.
-- Stranding is never turned into minutes. One plan beats another if it strands fewer people, and minutes only break a tie.
-- Of tied best plans, an evening always gets the same one. "Best plan" may say Hold where the train would wait as long for another connection anyway.
-- Expresses can be held too, when a late branch train has passengers for them.
-- On a narrow screen, the map scrolls to the station in question at each question, and when the screen's width changes. In between, it stays where you put it.
-- **"Your orders" never needs scrolling sideways,** from 320 pixels wide. Its text wraps, and a phone or a narrow tablet leaves out "Given at" and "Changing".
-- **In high-contrast mode** (forced colours), all text can be read in both themes, and a heavy border marks the open ticket. The map and the graphs write their names in the theme's colour, and their trains and tracks keep their own.
-- **Only one shift is kept.** Starting an evening replaces it, and Undo doesn't bring it back. Once the shift has an order, the Evenings dialog warns that its orders will be cleared, or its report if it's finished. "Work it again" and "Next evening" start at once.
-
 ## The code
 
-- site/src/rules has the railway, with no vars or views. Begin with running.stet, passengers.stet and shift.stet, and then chain.stet. review.stet finds the best plan, by way of outlook.stet. The proofs/ folder has only lemmas and their definitions.
-- desk.stet, clock.stet and commands.stet have the page's state. Only the evening's number and the orders are saved, with a chain as one order.
-- site/src/views draws it, with a style sheet beside each view.
+Everything is under site/src.
 
-It uses Stet's look, data_table, dialog, tabs, shortcuts and icons. It leaves out extra/zoomable, which would shrink the wide map and graph to a sliver on a phone, so those scroll sideways. It leaves out extra/undo, since the saved list of orders is already the history, and toasts, since the desk log says what happened.
+- rules/ has the railway and its claims, with no vars or views. Begin with running.stet, passengers.stet and shift.stet. Then dilemma.stet weighs one question, with chain.stet, stakes.stet, notes.stet and trace.stet for its parts. The report comes from ledger.stet, punctuality.stet and best_plan.stet, whose search uses outlook.stet. The proofs/ folder there has only lemmas and their definitions.
+- desk.stet, clock.stet and commands.stet have the page's state. Only the evening's number and the orders are saved, with a chain as one order.
+- views/ draws the page, with a style sheet beside each view.
+- A file's tests are beside it, under the same name. Page tests reach their starting point with `open_evening` or `load`, from helpers.tests, and drawn shifts come from `turns_of`, in rules/helpers.tests.
+
+The page uses Stet's look, data_table, dialog, tabs, shortcuts and icons. It leaves out extra/zoomable, which would shrink the wide map and graph to a sliver on a phone, so those scroll sideways. It leaves out extra/undo, since the saved list of orders is already the history, and toasts, since the desk log says what happened.

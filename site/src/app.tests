@@ -1,5 +1,5 @@
-import test_tabs { css, open_tab }
-import ./helpers { open_evening, press_each, text_of }
+import test_tabs { BrowserTab, css, open_tab }
+import ./helpers { hold_shows, open_evening, press_each, text_of, ticked }
 
 with test_tabs
 
@@ -14,6 +14,32 @@ test "the first screen asks about the most urgent connection" {
   expect tab.texts(css(".ticket small"))
     == ["Jasenec · 29 changing · 10 min short", "Jasenec · 8 changing · 6 min short"]
 }
+
+test "the example in README.md runs as shown" {
+  tab = open_evening(1)
+  expect text_of(tab, ".masthead p").ends_with("An ordinary Tuesday")
+  expect asked(tab) == "Does the 18:05 to Kamenný Brod wait? | 2,156 | 0 | 1,740 | 0"
+  press_each(tab, ["Tick the best"])
+  expect ticked(tab).size == 2 and hold_shows(tab) == ["1,478", "0"]
+  press_each(tab, ["Hold all 3"])
+  expect asked(tab) == "Does the 18:09 to Lázně Vřesná wait? | 483 | 0 | 480 | 0"
+  press_each(tab, ["Go"])
+  expect asked(tab) == "Does the 20:05 to Kamenný Brod wait? | 792 | 3 | 1,260 | 0"
+  press_each(tab, ["Tick the best"])
+  expect hold_shows(tab) == ["842", "0"]
+  press_each(tab, ["Hold all 2"])
+  expect asked(tab).starts_with("Does the 20:09 ")
+  press_each(tab, ["Hold"])
+  expect asked(tab).starts_with("Does the 21:05 ")
+  press_each(tab, ["Go"])
+  expect asked(tab) == "Does the last train to Lázně Vřesná wait? | 931 | 6 | 0 | 5"
+  press_each(tab, ["Tick the best", "Hold all 2"])
+  expect text_of(tab, "#headline") == "Everyone got home."
+  expect tab.texts(css(".comparison .minutes"))[..2] == ["12,378 min", "12,378 min"]
+}
+
+// The question, and then the minutes and the stranded of Hold and of Go.
+fn asked(tab: BrowserTab) -> Text { text_of(tab, "#question, .choice .figures dd") }
 
 test "on a phone, nothing sticks out and each new question comes into view" {
   set_time_limit(120s)

@@ -1,3 +1,5 @@
+// The list and its ticks. That a click moves nothing is tested in further_holds_pointer.tests, and
+// giving, undoing and clearing the ticks in desk.tests.
 import test_tabs { css, wait }
 import ../helpers {
   further_holds, hold_shows, load, logged, open_evening, open_name, queue, rows_of, text_of, ticked,
